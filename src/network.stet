@@ -1,0 +1,81 @@
+// The railways of a city: their lines, stations and fare tables.
+import json { Json }
+import ./bands { Bands }
+import ./units { Km }
+
+// A network as its author writes it. Stations on different lines that share a name are one station.
+pub data Definition is Json {
+  operators: Map<Text, Operator>,
+  lines: Map<Text, Line>,
+  // Each is a group of stations with different names, between which a rider can change trains.
+  interchanges: List<List<Text>> = [],
+}
+
+pub data Operator { fares: Bands }
+
+// Each station has its distance from the start of the line, which also gives their order.
+pub data Line { operator: Text, stations: Map<Text, Km> }
+
+// Why a definition was refused. `place` is the part of it that's wrong, such as "line Red".
+pub data NetworkError { place: Text, flaw: Flaw }
+
+pub type Flaw = unknown_operator(Text) | unknown_station(Text) | same_position(Text, Text)
+
+pub NetworkError is Shown {
+  fn text(self) -> Text {
+    match @flaw {
+      :unknown_operator(name) => "{@place}: there's no operator named {name}"
+      :unknown_station(name) => "{@place}: there's no station named {name}"
+      :same_position(one, other) => "{@place}: {one} and {other} are at the same distance"
+    }
+  }
+}
+
+// A definition that has been checked, so that every name in it refers to something.
+pub type Network { definition: Definition }
+
+pub fn Network.new(take definition: Definition) -> Network {
+  var stations = Set<Text>()
+  for name, line in definition.lines {
+    definition.check_line(line) catch flaw { fail NetworkError { place: "line {name}", flaw } }
+    stations.extend(line.stations.keys())
+  }
+
+  for at, group in definition.interchanges {
+    if group.first_where(name => not stations.has(name)) is some(name) {
+      fail NetworkError { place: "interchange {at + 1}", flaw: :unknown_station(name) }
+    }
+  }
+
+  Network { definition }
+}
+
+// A misspelled field is refused, since skipping it would silently change fares.
+pub fn Network.from_json(source: [u8]) -> Network {
+  Network.new(json.decode_strict<Definition>(source))
+}
+
+pub fn Network.line(self, name: Str) -> read Line? { @definition.lines.get(name) }
+
+// `name` has to be the operator of one of this network's lines.
+pub fn Network.operator(self, name: Str) -> read Operator {
+  @definition.operators.get(name) else panic("Network.new has checked each line's operator")
+}
+
+// Whether a rider who gets off at `arrival` can board the next train at `departure`.
+pub fn Network.connects(self, arrival: Str, departure: Str) -> Bool {
+  arrival == departure
+    or @definition.interchanges.any(group => group.has(arrival) and group.has(departure))
+}
+
+fn Definition.check_line(self, line: Line) {
+  if not @operators.has(line.operator) { fail Flaw.unknown_operator(line.operator) }
+
+  // Two stations in one place would have no order, and a ride between them no distance.
+  stops = line.stations.entry_list().sorted_by(stop => stop.value)
+  for at in 1..stops.size {
+    if stops[at - 1].value == stops[at].value {
+      fail Flaw.same_position(stops[at - 1].key, stops[at].key)
+    }
+  }
+}

@@ -1,0 +1,41 @@
+import ./helpers { city, city_with }
+
+fn refusal(original: Str, replacement: Str) -> Text {
+  _ = city_with(original, replacement) catch e { return "{e}" }
+  "accepted"
+}
+
+test "a network is read from JSON" {
+  network = city()
+  expect network.line("Red") is some(red) and red.stations.get("Central") == 4.5
+  expect network.line("Green") is none
+  expect network.operator("Metro").fares[0].price == 180
+}
+
+test "stations connect if they have one name or share an interchange" {
+  network = city()
+  expect network.connects("Central", "Central")
+  expect network.connects("Northgate", "North Square")
+  expect network.connects("North Square", "Northgate")
+  expect not network.connects("Northgate", "Central")
+}
+
+test "a name that refers to nothing is refused" {
+  expect refusal(`"operator": "Hill"`, `"operator": "Dale"`)
+    == "line Ridge: there's no operator named Dale"
+  expect refusal(`[["Northgate"`, `[["Nowhere"`)
+    == "interchange 1: there's no station named Nowhere"
+}
+
+test "two stations can't be in one place" {
+  expect refusal(`"Museum": 5.7`, `"Museum": 2.1`)
+    == "line Red: Market and Museum are at the same distance"
+}
+
+test "a misspelled field, a repeated station and a bad distance are refused" {
+  expect city_with(`"interchanges"`, `"interchange"`) fails json.Error { .. }
+  expect city_with(
+    `"Museum": 5.7`,
+    each(`"Market": 5.7`, `"Museum": -1`, `"Museum": 5.7001`),
+  ) fails json.Error { .. }
+}
