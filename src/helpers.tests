@@ -1,5 +1,6 @@
 // What the tests of several modules share.
 import ./network { Network }
+import ./trip { Leg }
 
 pub const city_json: Str = embed "../examples/city.json"
 
@@ -9,4 +10,15 @@ pub fn city() -> Network { Network.from_json(city_json) }
 pub fn city_with(original: Str, replacement: Str) -> Network {
   expect city_json.contains(original)
   Network.from_json(city_json.replace(original, replacement))
+}
+
+pub fn leg(line: Str, from: Str, to: Str) -> Leg { Leg { line, from, to } }
+
+// Crosses all three operators.
+pub fn across_town() -> List<Leg> {
+  [
+    leg("Shore", "Harbor", "Westgate"),
+    leg("Red", "Westgate", "Eastgate"),
+    leg("Ridge", "Eastgate", "College"),
+  ]
 }

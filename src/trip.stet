@@ -1,0 +1,29 @@
+// What a rider asks to have priced, and the ways in which that can be refused.
+import json { Json }
+
+// Travel along one line. Any other journey is several legs, even if it's on one train.
+pub data Leg is Json {
+  line: Text,
+  from: Text,
+  to: Text,
+  left_gates_before: Bool = false,  // The rider went out and came back in since the previous leg.
+}
+
+pub type Refusal =
+  | empty_route
+  | unknown_line(Text)
+  | not_on_line(station: Text, line: Text)
+  | goes_nowhere(station: Text, line: Text)
+  | no_connection(arrival: Text, departure: Text)
+
+pub Refusal is Shown {
+  fn text(self) -> Text {
+    match self {
+      :empty_route => "the route has no legs"
+      :unknown_line(line) => "there's no line named {line}"
+      :not_on_line(station, line) => "{station} isn't on the line {line}"
+      :goes_nowhere(station, line) => "a stretch of the line {line} starts and ends at {station}"
+      :no_connection(arrival, departure) => "there's no way to change from {arrival} to {departure}"
+    }
+  }
+}
