@@ -33,3 +33,14 @@ pub fn sections(network: Network, stretch: Stretch) -> List<Section> {
     Section { stretch: Stretch { line: stretch.line, start, end }, stations: (first, second) }
   })
 }
+
+pub fn length(sections: [Section]) -> Km {
+  claim if succeeds { result == sections.sum(section => section.km()) }
+
+  var total: Km = 0
+  for section in sections {
+    total = total.checked_add(section.km()) else fail Refusal.too_large
+  }
+
+  total
+}

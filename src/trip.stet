@@ -1,8 +1,11 @@
 // What a rider asks to have priced, and the ways in which that can be refused.
 import json { Json }
+import ./units { Km }
+
+pub data Trip is Json { route: List<Leg> }
 
 // Travel along one line. Any other journey is several legs, even if it's on one train.
-pub data Leg is Json {
+pub data Leg {
   line: Text,
   from: Text,
   to: Text,
@@ -15,6 +18,8 @@ pub type Refusal =
   | not_on_line(station: Text, line: Text)
   | goes_nowhere(station: Text, line: Text)
   | no_connection(arrival: Text, departure: Text)
+  | beyond_bands(table_name: Text, km: Km)
+  | too_large
 
 pub Refusal is Shown {
   fn text(self) -> Text {
@@ -24,6 +29,8 @@ pub Refusal is Shown {
       :not_on_line(station, line) => "{station} isn't on the line {line}"
       :goes_nowhere(station, line) => "a stretch of the line {line} starts and ends at {station}"
       :no_connection(arrival, departure) => "there's no way to change from {arrival} to {departure}"
+      :beyond_bands(table_name, km) => "{table_name} has no price for {units.km_text(km)}"
+      :too_large => "the distances or the prices are too large to add up"
     }
   }
 }

@@ -5,3 +5,5 @@ pub type Money = Int where it >= 0, "can't be negative"
 
 // Kilometers, to the meter.
 pub type Km = Decimal(3) where it >= 0, "can't be negative"
+
+pub fn km_text(km: Km) -> Text { "{km.text().without_trailing_zeros()} km" }
