@@ -1,4 +1,5 @@
 // The answer for a trip: what the rider pays, why, and which operators get it.
+import json { Json }
 import ./trip { Refusal }
 import ./units { Km, Money }
 
@@ -22,6 +23,8 @@ pub type Quote {
   claim every operator: Text {
     (@portions.get(operator) else 0) == earned(@charges, operator)
   }
+
+pub Quote is Json
 
 spec fn earned(charges: [Charge], operator: Text) -> Int {
   charges.sum(charge => if charge.operator == operator { charge.amount } else { 0 })

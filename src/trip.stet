@@ -4,6 +4,9 @@ import ./units { Km }
 
 pub data Trip is Json { route: List<Leg> }
 
+// A misspelled field is refused, since skipping it would silently change the fare.
+pub fn Trip.from_json(source: [u8]) -> Trip { json.decode_strict<Trip>(source) }
+
 // Travel along one line. Any other journey is several legs, even if it's on one train.
 pub data Leg {
   line: Text,

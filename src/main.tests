@@ -1,0 +1,69 @@
+// These tests run the real main on a simulated machine.
+import server/scenarios { CommandResult, run_command }
+import ./helpers { city_json }
+
+const across_town: Str = embed "../examples/across-town.json"
+
+fn with_tool(scene: fn()) {
+  scenarios.run(main, autostart: false, files: [("city", city_json), ("trip", across_town)], scene)
+}
+
+fn failure(exit_code: u8, message: Str) -> CommandResult {
+  CommandResult { exit_code, stderr: "fares: {message}\n" }
+}
+
+test "a receipt shows each ride, the fare and the portions" with scenarios {
+  expected = """
+    Coast: Harbor to Westgate
+      base fare for 22 km        310
+
+    Metro: Westgate to Eastgate
+      base fare for 9 km         210
+
+    Hill: Eastgate to College
+      base fare for 9.9 km       330
+
+    Fare                         850
+      to Coast                   310
+      to Metro                   210
+      to Hill                    330
+
+    """
+  with_tool(() => {
+    expect run_command("city trip") == CommandResult { stdout: expected }
+    expect run_command("city -", input: across_town) == CommandResult { stdout: expected }
+  })
+}
+
+test "a quote can be printed as JSON" with scenarios {
+  with_tool(() => {
+    quote = json.parse(run_command("--json city trip").stdout)
+    expect quote.at("total").int() == 850
+    expect quote.at("portions").at("Metro").int() == 210
+    expect quote.at("charges").item(2).at("km").float() == 9.9
+  })
+}
+
+test "a trip that can't be priced exits with 1" with scenarios {
+  with_tool(() => {
+    expect run_command("city -", input: across_town.replace("College", "Colege"))
+      == failure(1, "Colege isn't on the line Ridge")
+  })
+}
+
+test "input that can't be read exits with 2" with scenarios {
+  with_tool(() => {
+    expect run_command("town trip")
+      == failure(2, `can't read the network: "town": no such file or folder`)
+    expect run_command("city -", input: `{"route": 1}`)
+      == failure(2, `can't read the trip: "route": must be a list`)
+
+    scenarios.write_file("falling", city_json.replace(`"price": 450`, `"price": 45`))
+    expect run_command("falling trip") == failure(
+      2,
+      `can't read the network: "operators.*.fares, line 11": `
+        + "each band must reach further than the one before, and cost no less",
+    )
+    expect run_command("city").exit_code == 2
+  })
+}
