@@ -1,4 +1,5 @@
 {
+  "date": "2027-01-07",
   "route": [
     {"line": "Shore", "from": "Harbor", "to": "Westgate"},
     {"line": "Red", "from": "Westgate", "to": "Eastgate"},

@@ -1,19 +1,18 @@
 // Prices a trip. This is the library's entry point.
-import ./bands
+import ./base_fare { BaseFare }
 import ./network { Network }
+import ./passes { Cover }
 import ./quote { Charge, Quote }
 import ./route { Ride }
-import ./track
 import ./trip { Refusal, Trip }
 
 pub fn price(network: Network, trip: Trip) -> Quote fails Refusal {
-  Quote.new(route.rides(network, trip.route).map(ride => charge_for(network, ride)))
+  rides = route.rides(network, trip.route)
+  cover = Cover.new(network, trip)
+  Quote.new(rides.map(ride => charge_for(network, ride, cover)))
 }
 
-fn charge_for(network: Network, ride: Ride) -> Charge {
-  operator = ride.operator()
-  km = track.length(ride.sections())
-  base_fare =
-    bands.price(network.operator(operator).fares, km) else fail Refusal.beyond_bands(operator, km)
-  Charge { operator, from: ride.from(), to: ride.to(), km, base_fare, amount: base_fare }
+fn charge_for(network: Network, ride: Ride, cover: Cover) -> Charge {
+  base = BaseFare.new(network, ride, cover)
+  Charge { operator: ride.operator(), from: ride.from(), to: ride.to(), base, amount: base.price }
 }

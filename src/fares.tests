@@ -1,7 +1,7 @@
-import ./helpers { across_town, city, city_with, leg }
-import ./trip { Leg }
+import ./helpers { across_town, city, city_with, january, leg, pass_for }
+import ./trip { Leg, Pass }
 
-fn trip_on(route: [Leg]) -> Trip { Trip { route } }
+fn trip_on(route: [Leg], passes: [Pass] = []) -> Trip { Trip { date: january(7), route, passes } }
 
 // A quote in short, such as "Coast 310 + Metro 210 = 520".
 fn split(trip: Trip, network: Network = city()) -> Text {
@@ -41,4 +41,47 @@ test "sums that don't fit are refused" {
   far = city_with(`"Eastgate": 9.0`, `"Eastgate": 9000000000000000`)
   route = [leg("Red", "Westgate", "Eastgate"), leg("Red", "Eastgate", "Westgate")]
   expect price(far, trip_on(route)) fails Refusal.too_large
+}
+
+test "a ride that a pass covers is free, in either direction" {
+  pass = each(pass_for("Red", "Westgate", "Museum"), pass_for("Red", "Museum", "Westgate"))
+  ride = each(leg("Red", "Market", "Museum"), leg("Red", "Central", "Westgate"))
+  expect split(trip_on([ride], [pass])) == "Metro 0 = 0"
+}
+
+test "riding beyond a pass costs only the rest of the distance" {
+  pass = pass_for("Shore", "Harbor", "Saltworks")
+  expect split(trip_on([leg("Shore", "Harbor", "Westgate")], [pass])) == "Coast 170 = 170"
+}
+
+test "the distances on both sides of a pass share one fare" {
+  trip = trip_on([leg("Shore", "Harbor", "Westgate")], [pass_for("Shore", "Dunes", "Canal")])
+  expect split(trip) == "Coast 230 = 230"
+  base = price(city(), trip).charges[0].base
+  expect base.covered_km == 11.2 and base.charged_km == 10.8
+}
+
+test "passes may meet or overlap" {
+  passes = [
+    pass_for("Shore", "Harbor", "Saltworks"),
+    pass_for("Shore", each("Saltworks", "Dunes"), "Westgate"),
+  ]
+  expect split(trip_on([leg("Shore", "Harbor", "Westgate")], passes)) == "Coast 0 = 0"
+}
+
+test "a pass covers only its own lines" {
+  pass = pass_for("Red", "Westgate", "Eastgate")
+  expect split(trip_on([leg("Blue", "Stadium", "Northgate")], [pass])) == "Metro 210 = 210"
+}
+
+test "a pass is valid from its first day to its last" {
+  trip = trip_on([leg("Shore", "Harbor", "Canal")], [pass_for("Shore", "Harbor", "Canal")])
+  (day, total) = each((4, 310), (5, 0), (20, 0), (21, 310))
+  expect price(city(), Trip { ..trip, date: january(day) }).total == total
+}
+
+test "a pass for track that doesn't exist is refused, but only while it's valid" {
+  trip = trip_on([leg("Shore", "Harbor", "Canal")], [pass_for("Shore", "Harbor", "Old Pier")])
+  expect price(city(), trip) fails Refusal.not_on_line("Old Pier", "Shore")
+  expect split(Trip { ..trip, date: january(21) }) == "Coast 310 = 310"
 }

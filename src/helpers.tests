@@ -1,6 +1,7 @@
 // What the tests of several modules share.
+import time { Date }
 import ./network { Network }
-import ./trip { Leg }
+import ./trip { Leg, Pass, PassLeg }
 
 pub const city_json: Str = embed "../examples/city.json"
 
@@ -21,4 +22,11 @@ pub fn across_town() -> List<Leg> {
     leg("Red", "Westgate", "Eastgate"),
     leg("Ridge", "Eastgate", "College"),
   ]
+}
+
+pub fn january(day: time.Day) -> Date { Date { year: 2027, month: 1, day } }
+
+// A pass that's valid from the 5th to the 20th of January.
+pub fn pass_for(line: Str, from: Str, to: Str) -> Pass {
+  Pass { first_day: january(5), last_day: january(20), route: [PassLeg { line, from, to }] }
 }

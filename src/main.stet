@@ -1,7 +1,6 @@
 // The command that drives the library: fares [--json] NETWORK TRIP
 import cli
 import io
-import json
 import system
 import ./fares
 import ./network { Network }
@@ -36,7 +35,7 @@ fn main() -> u8 {
   }
 
   quote = fares.price(railways, journey) catch e { return report(trip_refused, "{e}") }
-  output = if options.json { json.pretty(json.encode(quote)) + "\n" } else { receipt.text(quote) }
+  output = if options.json { receipt.json_text(quote) } else { receipt.text(quote) }
   io.write_stdout(output) catch e { return report(output_lost, "the output was lost: {e}") }
 
   0

@@ -1,4 +1,5 @@
 // These tests run the real main on a simulated machine.
+import json
 import server/scenarios { CommandResult, run_command }
 import ./helpers { city_json }
 
@@ -40,7 +41,7 @@ test "a quote can be printed as JSON" with scenarios {
     quote = json.parse(run_command("--json city trip").stdout)
     expect quote.at("total").int() == 850
     expect quote.at("portions").at("Metro").int() == 210
-    expect quote.at("charges").item(2).at("km").float() == 9.9
+    expect quote.at("charges").item(2).at("base").at("charged_km").float() == 9.9
   })
 }
 

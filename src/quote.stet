@@ -1,15 +1,14 @@
 // The answer for a trip: what the rider pays, why, and which operators get it.
-import json { Json }
+import ./base_fare { BaseFare }
 import ./trip { Refusal }
-import ./units { Km, Money }
+import ./units { Money }
 
 // How one ride was priced.
 pub data Charge {
   operator: Text,
   from: Text,
   to: Text,
-  km: Km,
-  base_fare: Money,
+  base: BaseFare,
   amount: Money,  // What the rider pays for this ride.
 }
 
@@ -23,8 +22,6 @@ pub type Quote {
   claim every operator: Text {
     (@portions.get(operator) else 0) == earned(@charges, operator)
   }
-
-pub Quote is Json
 
 spec fn earned(charges: [Charge], operator: Text) -> Int {
   charges.sum(charge => if charge.operator == operator { charge.amount } else { 0 })

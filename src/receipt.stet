@@ -1,7 +1,8 @@
-// Shows a quote to a person.
+// Shows a quote to a person or to another program.
+import json { Json }
 import unicode
 import ./quote { Charge, Quote }
-import ./units { km_text }
+import ./units { Money, km_text }
 
 type Row = List<Text>
 
@@ -15,7 +16,20 @@ pub fn text(quote: Quote) -> Text {
 
 fn charge_rows(charge: Charge) -> List<Row> {
   var rows: List<Row> = [["{charge.operator}: {charge.from} to {charge.to}"]]
-  rows.push(["  base fare for {km_text(charge.km)}", "{charge.base_fare}"])
+  base = charge.base
+  if base.covered_km > 0 { rows.push(["  pass covers {km_text(base.covered_km)}", "0"]) }
+  if base.charged_km > 0 {
+    rows.push(["  base fare for {km_text(base.charged_km)}", "{base.price}"])
+  }
+
   rows.push([])
   rows
+}
+
+// Quote itself isn't Json, or one could be read in whose portions don't match its charges.
+data QuoteJson is Json { total: Money, portions: Map<Text, Money>, charges: List<Charge> }
+
+pub fn json_text(quote: Quote) -> Text {
+  fields = QuoteJson { total: quote.total, portions: quote.portions, charges: quote.charges }
+  json.pretty(json.encode(fields)) + "\n"
 }

@@ -6,6 +6,10 @@ import ./units { Km }
 // A part of a line, by distance from the line's start. It's the same in both directions of travel.
 pub data Stretch { line: Text, start: Km, end: Km } where start <= end
 
+pub fn Stretch.includes(self, other: Stretch) -> Bool {
+  @line == other.line and @start <= other.start and other.end <= @end
+}
+
 // The track between two neighboring stations.
 pub data Section { stretch: Stretch, stations: (Text, Text) }
 

@@ -1,8 +1,9 @@
 // What a rider asks to have priced, and the ways in which that can be refused.
 import json { Json }
+import time { Date }
 import ./units { Km }
 
-pub data Trip is Json { route: List<Leg> }
+pub data Trip is Json { date: Date, route: List<Leg>, passes: List<Pass> = [] }
 
 // A misspelled field is refused, since skipping it would silently change the fare.
 pub fn Trip.from_json(source: [u8]) -> Trip { json.decode_strict<Trip>(source) }
@@ -14,6 +15,12 @@ pub data Leg {
   to: Text,
   left_gates_before: Bool = false,  // The rider went out and came back in since the previous leg.
 }
+
+// A commuter pass. It's valid on its first and last days too, and in both directions.
+pub data Pass { first_day: Date, last_day: Date, route: List<PassLeg> }
+  where first_day <= last_day, "can't end before it starts"
+
+pub data PassLeg { line: Text, from: Text, to: Text }
 
 pub type Refusal =
   | empty_route
