@@ -15,6 +15,11 @@
         {"up_to_km": 11, "price": 210},
         {"up_to_km": 19, "price": 260},
         {"price": 300}
+      ],
+      "short_hops": [
+        {"name": "Downtown", "up_to_stops": 2, "price": 110,
+          "among": ["Market", "Central", "Museum", "Library"]},
+        {"name": "One Stop", "up_to_stops": 1, "price": 130}
       ]
     },
     "Hill": {

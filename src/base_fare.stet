@@ -1,13 +1,18 @@
 // Prices the part of a ride that no pass covers.
 import ./bands
-import ./network { Network }
+import ./network { Network, ShortHop }
 import ./passes { Cover }
 import ./route { Ride }
-import ./track
+import ./track { Section }
 import ./trip { Refusal }
 import ./units { Km, Money }
 
-pub data BaseFare { covered_km: Km, charged_km: Km, price: Money }
+pub data BaseFare {
+  covered_km: Km,
+  charged_km: Km,
+  short_hop: Text? = none,  // The special that set the price, if one beat the operator's table.
+  price: Money,
+}
 
 pub fn BaseFare.new(network: Network, ride: Ride, cover: Cover) -> BaseFare {
   spec ridden = ride.sections()
@@ -18,7 +23,8 @@ pub fn BaseFare.new(network: Network, ride: Ride, cover: Cover) -> BaseFare {
 
   claim if succeeds and ridden.all(section => cover.has(section)) { result.price == 0 }
   claim if succeeds and result.charged_km > 0 {
-    result.price == bands.price(network.operator(ride.operator()).fares, result.charged_km)
+    bands.price(network.operator(ride.operator()).fares, result.charged_km) is some(listed)
+      and if result.short_hop is none { result.price == listed } else { result.price < listed }
   }
 
   sections = ride.sections()
@@ -30,5 +36,16 @@ pub fn BaseFare.new(network: Network, ride: Ride, cover: Cover) -> BaseFare {
   operator = network.operator(ride.operator())
   price = bands.price(operator.fares, charged_km)
     else fail Refusal.beyond_bands(ride.operator(), charged_km)
+  specials = operator.short_hops.filter(hop => qualifies(charged, hop))
+  if specials.min_by(hop => hop.price) is some(hop) and hop.price < price {
+    return BaseFare { covered_km, charged_km, short_hop: hop.name, price: hop.price }
+  }
+
   BaseFare { covered_km, charged_km, price }
+}
+
+fn qualifies(charged: [Section], hop: ShortHop) -> Bool {
+  if charged.size > hop.up_to_stops { return false }
+  area = hop.among else return true
+  charged.all(section => area.has(section.stations.0) and area.has(section.stations.1))
 }

@@ -85,3 +85,28 @@ test "a pass for track that doesn't exist is refused, but only while it's valid"
   expect price(city(), trip) fails Refusal.not_on_line("Old Pier", "Shore")
   expect split(Trip { ..trip, date: january(21) }) == "Coast 310 = 310"
 }
+
+test "the cheapest special that fits a ride sets its fare" {
+  expect split(trip_on([leg("Red", "Market", "Central")])) == "Metro 110 = 110"
+  expect split(trip_on([leg("Red", "Westgate", "Market")])) == "Metro 130 = 130"
+  expect split(trip_on([leg("Red", "Museum", "Eastgate")])) == "Metro 130 = 130"
+  expect split(trip_on([leg("Red", "Westgate", "Central")])) == "Metro 180 = 180"
+}
+
+test "a special counts stops across a change of trains" {
+  onward = leg("Blue", "Central", "Library")
+  expect split(trip_on([leg("Red", "Market", "Central"), onward])) == "Metro 110 = 110"
+  expect split(trip_on([leg("Red", "Central", "Market"), leg("Red", "Market", "Central"), onward]))
+    == "Metro 210 = 210"
+}
+
+test "a special looks only at what a pass leaves" {
+  trip = trip_on([leg("Red", "Westgate", "Eastgate")], [pass_for("Red", "Westgate", "Museum")])
+  expect split(trip) == "Metro 130 = 130"
+}
+
+test "a special that saves nothing isn't used" {
+  network = city_with(`"price": 130`, each(`"price": 180`, `"price": 500`))
+  base = price(network, trip_on([leg("Red", "Westgate", "Market")])).charges[0].base
+  expect base.price == 180 and base.short_hop is none
+}

@@ -1,7 +1,7 @@
 // The railways of a city: their lines, stations and fare tables.
 import json { Json }
 import ./bands { Bands }
-import ./units { Km }
+import ./units { Km, Money }
 
 // A network as its author writes it. Stations on different lines that share a name are one station.
 pub data Definition is Json {
@@ -11,7 +11,12 @@ pub data Definition is Json {
   interchanges: List<List<Text>> = [],
 }
 
-pub data Operator { fares: Bands }
+pub data Operator { fares: Bands, short_hops: List<ShortHop> = [] }
+
+// A flat fare for a ride of a few stops. With `among`, it's only for travel among those stations.
+pub data ShortHop { name: Text, up_to_stops: Stops, among: List<Text>? = none, price: Money }
+
+pub type Stops = Int where it >= 1
 
 // Each station has its distance from the start of the line, which also gives their order.
 pub data Line { operator: Text, stations: Map<Text, Km> }
@@ -19,13 +24,18 @@ pub data Line { operator: Text, stations: Map<Text, Km> }
 // Why a definition was refused. `place` is the part of it that's wrong, such as "line Red".
 pub data NetworkError { place: Text, flaw: Flaw }
 
-pub type Flaw = unknown_operator(Text) | unknown_station(Text) | same_position(Text, Text)
+pub type Flaw =
+  | unknown_operator(Text)
+  | unknown_station(Text)
+  | not_served(station: Text, operator: Text)
+  | same_position(Text, Text)
 
 pub NetworkError is Shown {
   fn text(self) -> Text {
     match @flaw {
       :unknown_operator(name) => "{@place}: there's no operator named {name}"
       :unknown_station(name) => "{@place}: there's no station named {name}"
+      :not_served(station, operator) => "{@place}: {operator} has no station named {station}"
       :same_position(one, other) => "{@place}: {one} and {other} are at the same distance"
     }
   }
@@ -39,6 +49,12 @@ pub fn Network.new(take definition: Definition) -> Network {
   for name, line in definition.lines {
     definition.check_line(line) catch flaw { fail NetworkError { place: "line {name}", flaw } }
     stations.extend(line.stations.keys())
+  }
+
+  for name, operator in definition.operators {
+    definition.check_operator(name, operator) catch flaw {
+      fail NetworkError { place: "operator {name}", flaw }
+    }
   }
 
   for at, group in definition.interchanges {
@@ -76,6 +92,20 @@ fn Definition.check_line(self, line: Line) {
   for at in 1..stops.size {
     if stops[at - 1].value == stops[at].value {
       fail Flaw.same_position(stops[at - 1].key, stops[at].key)
+    }
+  }
+}
+
+fn Definition.check_operator(self, name: Str, operator: Operator) {
+  for hop in operator.short_hops {
+    if hop.among is some(stations) { @check_served(name, stations) }
+  }
+}
+
+fn Definition.check_served(self, operator: Str, stations: [Text]) {
+  for station in stations {
+    if not @lines.any((_, line) => line.operator == operator and line.stations.has(station)) {
+      fail Flaw.not_served(station, operator)
     }
   }
 }

@@ -39,3 +39,8 @@ test "a misspelled field, a repeated station and a bad distance are refused" {
     each(`"Market": 5.7`, `"Museum": -1`, `"Museum": 5.7001`),
   ) fails json.Error { .. }
 }
+
+test "a special is only for its own operator's stations" {
+  expect refusal(`"among": ["Market"`, `"among": ["Harbor"`)
+    == "operator Metro: Metro has no station named Harbor"
+}

@@ -19,7 +19,8 @@ fn charge_rows(charge: Charge) -> List<Row> {
   base = charge.base
   if base.covered_km > 0 { rows.push(["  pass covers {km_text(base.covered_km)}", "0"]) }
   if base.charged_km > 0 {
-    rows.push(["  base fare for {km_text(base.charged_km)}", "{base.price}"])
+    kind = if base.short_hop is some(name) { "{name} special" } else { "base fare" }
+    rows.push(["  {kind} for {km_text(base.charged_km)}", "{base.price}"])
   }
 
   rows.push([])
