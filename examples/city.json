@@ -7,7 +7,13 @@
         {"up_to_km": 15, "price": 230},
         {"up_to_km": 25, "price": 310},
         {"up_to_km": 40, "price": 450}
-      ]
+      ],
+      "expresses": {
+        "Seagull": {
+          "lines": ["Shore"],
+          "supplements": [{"up_to_km": 20, "price": 250}, {"up_to_km": 30, "price": 400}]
+        }
+      }
     },
     "Metro": {
       "fares": [

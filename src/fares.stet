@@ -1,5 +1,6 @@
 // Prices a trip. This is the library's entry point.
 import ./base_fare { BaseFare }
+import ./express
 import ./network { Network }
 import ./passes { Cover }
 import ./quote { Charge, Quote }
@@ -14,5 +15,11 @@ pub fn price(network: Network, trip: Trip) -> Quote fails Refusal {
 
 fn charge_for(network: Network, ride: Ride, cover: Cover) -> Charge {
   base = BaseFare.new(network, ride, cover)
-  Charge { operator: ride.operator(), from: ride.from(), to: ride.to(), base, amount: base.price }
+  supplements = express.supplements(network, ride)
+  var amount = base.price
+  for supplement in supplements {
+    amount = amount.checked_add(supplement.price) else fail Refusal.too_large
+  }
+
+  Charge { operator: ride.operator(), from: ride.from(), to: ride.to(), base, supplements, amount }
 }

@@ -110,3 +110,43 @@ test "a special that saves nothing isn't used" {
   base = price(network, trip_on([leg("Red", "Westgate", "Market")])).charges[0].base
   expect base.price == 180 and base.short_hop is none
 }
+
+fn seagull(from: Str, to: Str) -> Leg { Leg { line: "Shore", from, to, express: "Seagull" } }
+
+test "a supplement is for the distance on the express" {
+  expect split(trip_on([seagull("Harbor", "Westgate")])) == "Coast 710 = 710"
+  expect split(trip_on([seagull("Harbor", "Canal"), leg("Shore", "Canal", "Westgate")]))
+    == "Coast 560 = 560"
+}
+
+test "consecutive legs on an express share a supplement, and a local train parts them" {
+  first = seagull("Harbor", "Dunes")
+  expect split(trip_on([first, seagull("Dunes", "Westgate")])) == "Coast 710 = 710"
+  expect split(trip_on([first, leg("Shore", "Dunes", "Canal"), seagull("Canal", "Westgate")]))
+    == "Coast 810 = 810"
+}
+
+test "a pass doesn't cover a supplement" {
+  trip = trip_on([seagull("Harbor", "Westgate")], [pass_for("Shore", "Harbor", "Westgate")])
+  expect split(trip) == "Coast 400 = 400"
+}
+
+test "an express is refused off its lines, or beyond its table" {
+  stray = Leg { line: "Red", from: "Westgate", to: "Market", express: "Seagull" }
+  expect price(city(), trip_on([stray])) fails Refusal.no_express("Seagull", "Red")
+
+  with_spur = city_with(
+    `"Shore": {`,
+    `"Spur": {"operator": "Coast", "stations": {"Dunes": 0, "Pier": 1}}, "Shore": {`,
+  )
+  to_pier = Leg { line: "Spur", from: "Dunes", to: "Pier", express: "Seagull" }
+  expect price(with_spur, trip_on([seagull("Harbor", "Dunes"), to_pier])) fails Refusal.no_express(
+    "Seagull",
+    "Spur",
+  )
+
+  expect price(
+    city(),
+    trip_on([seagull("Harbor", "Westgate"), seagull("Westgate", "Dunes")]),
+  ) fails Refusal.beyond_bands("Seagull", 35.6)
+}

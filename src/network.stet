@@ -11,12 +11,19 @@ pub data Definition is Json {
   interchanges: List<List<Text>> = [],
 }
 
-pub data Operator { fares: Bands, short_hops: List<ShortHop> = [] }
+pub data Operator {
+  fares: Bands,
+  short_hops: List<ShortHop> = [],
+  expresses: Map<Text, Express> = Map(),
+}
 
 // A flat fare for a ride of a few stops. With `among`, it's only for travel among those stations.
 pub data ShortHop { name: Text, up_to_stops: Stops, among: List<Text>? = none, price: Money }
 
 pub type Stops = Int where it >= 1
+
+// A service that costs extra, by the distance that's ridden on it.
+pub data Express { lines: List<Text>, supplements: Bands }
 
 // Each station has its distance from the start of the line, which also gives their order.
 pub data Line { operator: Text, stations: Map<Text, Km> }
@@ -28,6 +35,7 @@ pub type Flaw =
   | unknown_operator(Text)
   | unknown_station(Text)
   | not_served(station: Text, operator: Text)
+  | not_operated(line: Text, operator: Text)
   | same_position(Text, Text)
 
 pub NetworkError is Shown {
@@ -36,6 +44,7 @@ pub NetworkError is Shown {
       :unknown_operator(name) => "{@place}: there's no operator named {name}"
       :unknown_station(name) => "{@place}: there's no station named {name}"
       :not_served(station, operator) => "{@place}: {operator} has no station named {station}"
+      :not_operated(line, operator) => "{@place}: {operator} has no line named {line}"
       :same_position(one, other) => "{@place}: {one} and {other} are at the same distance"
     }
   }
@@ -99,6 +108,12 @@ fn Definition.check_line(self, line: Line) {
 fn Definition.check_operator(self, name: Str, operator: Operator) {
   for hop in operator.short_hops {
     if hop.among is some(stations) { @check_served(name, stations) }
+  }
+
+  for _, express in operator.expresses {
+    for line in express.lines {
+      if @lines.get(line)?.operator != name { fail Flaw.not_operated(line, name) }
+    }
   }
 }
 

@@ -44,3 +44,9 @@ test "a special is only for its own operator's stations" {
   expect refusal(`"among": ["Market"`, `"among": ["Harbor"`)
     == "operator Metro: Metro has no station named Harbor"
 }
+
+test "an express runs only on its own operator's lines" {
+  line = each("Red", "Green")
+  expect refusal(`"lines": ["Shore"]`, "\"lines\": [\"{line}\"]")
+    == "operator Coast: Coast has no line named {line}"
+}

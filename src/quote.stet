@@ -1,5 +1,6 @@
 // The answer for a trip: what the rider pays, why, and which operators get it.
 import ./base_fare { BaseFare }
+import ./express { Supplement }
 import ./trip { Refusal }
 import ./units { Money }
 
@@ -9,6 +10,7 @@ pub data Charge {
   from: Text,
   to: Text,
   base: BaseFare,
+  supplements: List<Supplement>,
   amount: Money,  // What the rider pays for this ride.
 }
 

@@ -23,6 +23,10 @@ fn charge_rows(charge: Charge) -> List<Row> {
     rows.push(["  {kind} for {km_text(base.charged_km)}", "{base.price}"])
   }
 
+  for extra in charge.supplements {
+    rows.push(["  {extra.express} supplement for {km_text(extra.km)}", "{extra.price}"])
+  }
+
   rows.push([])
   rows
 }

@@ -13,6 +13,7 @@ pub data Leg {
   line: Text,
   from: Text,
   to: Text,
+  express: Text? = none,
   left_gates_before: Bool = false,  // The rider went out and came back in since the previous leg.
 }
 
@@ -28,6 +29,7 @@ pub type Refusal =
   | not_on_line(station: Text, line: Text)
   | goes_nowhere(station: Text, line: Text)
   | no_connection(arrival: Text, departure: Text)
+  | no_express(name: Text, line: Text)
   | beyond_bands(table_name: Text, km: Km)
   | too_large
 
@@ -39,6 +41,7 @@ pub Refusal is Shown {
       :not_on_line(station, line) => "{station} isn't on the line {line}"
       :goes_nowhere(station, line) => "a stretch of the line {line} starts and ends at {station}"
       :no_connection(arrival, departure) => "there's no way to change from {arrival} to {departure}"
+      :no_express(name, line) => "no express named {name} runs on the line {line}"
       :beyond_bands(table_name, km) => "{table_name} has no price for {units.km_text(km)}"
       :too_large => "the distances or the prices are too large to add up"
     }
