@@ -1,6 +1,7 @@
 // The command that drives the library: fares [--json] NETWORK TRIP
 import cli
 import io
+import json
 import system
 import ./fares
 import ./network { Network }
@@ -27,11 +28,13 @@ fn report(exit_code: u8, message: Str) -> u8 {
 fn main() -> u8 {
   options = cli.read<Options>("fares") catch e { return cli.report(e) }
   railways = Network.from_json(io.read(options.network.path())) catch e {
-    return report(bad_input, "can't read the network: {e}")
+    reason = if e is json.Error(error) { error.public_message() } else { "{e}" }
+    return report(bad_input, "can't read the network: {reason}")
   }
 
   journey = Trip.from_json(io.reader_or_stdin(options.trip.path()).read_all()) catch e {
-    return report(bad_input, "can't read the trip: {e}")
+    reason = if e is json.Error(error) { error.public_message() } else { "{e}" }
+    return report(bad_input, "can't read the trip: {reason}")
   }
 
   quote = fares.price(railways, journey) catch e { return report(trip_refused, "{e}") }

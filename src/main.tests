@@ -62,7 +62,7 @@ test "input that can't be read exits with 2" with scenarios {
     scenarios.write_file("falling", city_json.replace(`"price": 450`, `"price": 45`))
     expect run_command("falling trip") == failure(
       2,
-      `can't read the network: "operators.*.fares, line 10": `
+      `can't read the network: "operators.Coast.fares": `
         + "each band must reach further than the one before, and cost no less",
     )
     expect run_command("city").exit_code == 2
