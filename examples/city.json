@@ -13,7 +13,8 @@
           "lines": ["Shore"],
           "supplements": [{"up_to_km": 20, "price": 250}, {"up_to_km": 30, "price": 400}]
         }
-      }
+      },
+      "child_rounding": {"step": 10, "direction": "down"}
     },
     "Metro": {
       "fares": [
@@ -26,7 +27,8 @@
         {"name": "Downtown", "up_to_stops": 2, "price": 110,
           "among": ["Market", "Central", "Museum", "Library"]},
         {"name": "One Stop", "up_to_stops": 1, "price": 130}
-      ]
+      ],
+      "child_rounding": {"step": 10, "direction": "up"}
     },
     "Hill": {
       "fares": [

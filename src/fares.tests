@@ -150,3 +150,15 @@ test "an express is refused off its lines, or beyond its table" {
     trip_on([seagull("Harbor", "Westgate"), seagull("Westgate", "Dunes")]),
   ) fails Refusal.beyond_bands("Seagull", 35.6)
 }
+
+fn for_child(trip: Trip) -> Trip { Trip { ..trip, rider: :child } }
+
+test "each operator rounds a child's fare its own way" {
+  expect split(for_child(trip_on([leg("Shore", "Harbor", "Westgate")]))) == "Coast 150 = 150"
+  route = [leg("Blue", "Stadium", "Northgate"), leg("Ridge", "North Square", "Summit")]
+  expect split(for_child(trip_on(route))) == "Metro 110 + Hill 165 = 275"
+}
+
+test "a child's fare and supplement are rounded together" {
+  expect split(for_child(trip_on([seagull("Harbor", "Canal")]))) == "Coast 280 = 280"
+}

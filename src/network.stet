@@ -1,6 +1,7 @@
 // The railways of a city: their lines, stations and fare tables.
 import json { Json }
 import ./bands { Bands }
+import ./child { Rounding }
 import ./units { Km, Money }
 
 // A network as its author writes it. Stations on different lines that share a name are one station.
@@ -15,6 +16,7 @@ pub data Operator {
   fares: Bands,
   short_hops: List<ShortHop> = [],
   expresses: Map<Text, Express> = Map(),
+  child_rounding: Rounding = Rounding { step: 1, direction: :down },
 }
 
 // A flat fare for a ride of a few stops. With `among`, it's only for travel among those stations.

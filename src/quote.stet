@@ -11,6 +11,7 @@ pub data Charge {
   to: Text,
   base: BaseFare,
   supplements: List<Supplement>,
+  child_reduction: Money,
   amount: Money,  // What the rider pays for this ride.
 }
 

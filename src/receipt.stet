@@ -27,6 +27,10 @@ fn charge_rows(charge: Charge) -> List<Row> {
     rows.push(["  {extra.express} supplement for {km_text(extra.km)}", "{extra.price}"])
   }
 
+  if charge.child_reduction > 0 {
+    rows.push(["  child reduction", "-{charge.child_reduction}"])
+  }
+
   rows.push([])
   rows
 }

@@ -3,7 +3,14 @@ import json { Json }
 import time { Date }
 import ./units { Km }
 
-pub data Trip is Json { date: Date, route: List<Leg>, passes: List<Pass> = [] }
+pub data Trip is Json {
+  date: Date,
+  rider: Rider = :adult,
+  route: List<Leg>,
+  passes: List<Pass> = [],
+}
+
+pub type Rider = adult | child
 
 // A misspelled field is refused, since skipping it would silently change the fare.
 pub fn Trip.from_json(source: [u8]) -> Trip { json.decode_strict<Trip>(source) }
