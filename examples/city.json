@@ -56,5 +56,9 @@
       "stations": {"Eastgate": 0, "North Square": 2.6, "Orchard": 4.1, "College": 9.9, "Summit": 16.3}
     }
   },
-  "interchanges": [["Northgate", "North Square"]]
+  "interchanges": [["Northgate", "North Square"]],
+  "transfer_discounts": [
+    {"shares": {"Coast": 20, "Metro": 10}},
+    {"shares": {"Metro": 30, "Hill": 40}, "at": ["Eastgate"]}
+  ]
 }

@@ -1,39 +1,23 @@
 // Prices a trip. This is the library's entry point.
 import ./base_fare { BaseFare }
-import ./child
-import ./express
+import ./charge { Charge }
 import ./network { Network }
 import ./passes { Cover }
-import ./quote { Charge, Quote }
-import ./route { Ride }
-import ./trip { Refusal, Rider, Trip }
+import ./quote { Quote }
+import ./route
+import ./transfers
+import ./trip { Refusal, Trip }
 
 pub fn price(network: Network, trip: Trip) -> Quote fails Refusal {
   rides = route.rides(network, trip.route)
   cover = Cover.new(network, trip)
-  Quote.new(rides.map(ride => charge_for(network, ride, cover, trip.rider)))
-}
-
-fn charge_for(network: Network, ride: Ride, cover: Cover, rider: Rider) -> Charge {
-  base = BaseFare.new(network, ride, cover)
-  supplements = express.supplements(network, ride)
-  var adult = base.price
-  for supplement in supplements {
-    adult = adult.checked_add(supplement.price) else fail Refusal.too_large
+  bases = rides.map(ride => BaseFare.new(network, ride, cover))
+  counts = bases.map(base => base.charged_km > 0)
+  var charges = List<Charge>()
+  for at, ride in rides {
+    offer = transfers.offer(network, rides, counts, at)
+    charges.push(Charge.new(network, ride, bases[at], offer, trip.rider))
   }
 
-  amount = match rider {
-    :adult => adult
-    :child => child.price(adult, network.operator(ride.operator()).child_rounding)
-  }
-
-  Charge {
-    operator: ride.operator(),
-    from: ride.from(),
-    to: ride.to(),
-    base,
-    supplements,
-    child_reduction: adult - amount,
-    amount,
-  }
+  Quote.new(charges)
 }

@@ -162,3 +162,45 @@ test "each operator rounds a child's fare its own way" {
 test "a child's fare and supplement are rounded together" {
   expect split(for_child(trip_on([seagull("Harbor", "Canal")]))) == "Coast 280 = 280"
 }
+
+test "each operator takes its share of a discount off its own fare, in either direction" {
+  expect split(trip_on(across_town())) == "Coast 290 + Metro 170 + Hill 290 = 750"
+  back = across_town().reversed().map(out => leg(out.line, out.to, out.from))
+  expect split(trip_on(back)) == "Hill 290 + Metro 170 + Coast 290 = 750"
+}
+
+test "a discount that names stations is only for those, and either end of a walk counts" {
+  trip = trip_on([leg("Blue", "Stadium", "Northgate"), leg("Ridge", "North Square", "Summit")])
+  expect split(trip) == "Metro 210 + Hill 330 = 540"
+  network = city_with(`"at": ["Eastgate"]`, each(`"at": ["Northgate"]`, `"at": ["North Square"]`))
+  expect split(trip, network) == "Metro 180 + Hill 290 = 470"
+}
+
+test "a transfer gets the largest discount that fits, and the first of equal ones" {
+  trip = trip_on(across_town()[..2])
+  listed = `{"shares": {"Coast": 20, "Metro": 10}},`
+  expect split(trip, city_with(listed, listed + `{"shares": {"Coast": 0, "Metro": 31}},`))
+    == "Coast 310 + Metro 179 = 489"
+  expect split(trip, city_with(listed, listed + `{"shares": {"Coast": 0, "Metro": 30}},`))
+    == "Coast 290 + Metro 200 = 490"
+}
+
+test "a discount stops at the base fare, and leaves a supplement alone" {
+  network = city_with(
+    `{"Coast": 20, "Metro": 10}`,
+    `{"Coast": 9223372036854775807, "Metro": 9223372036854775807}`,
+  )
+  route = [seagull("Harbor", "Westgate")] + across_town()[1..]
+  expect split(trip_on(route), network) == "Coast 400 + Metro 0 + Hill 290 = 690"
+}
+
+test "a ride that a pass covers in full earns no discount, but one that's partly paid for does" {
+  expect split(trip_on(across_town(), [pass_for("Red", "Westgate", "Eastgate")]))
+    == "Coast 310 + Metro 0 + Hill 330 = 640"
+  expect split(trip_on(across_town(), [pass_for("Red", "Westgate", "Museum")]))
+    == "Coast 290 + Metro 90 + Hill 290 = 670"
+}
+
+test "a child's half is taken after the discount" {
+  expect split(for_child(trip_on(across_town()))) == "Coast 140 + Metro 90 + Hill 145 = 375"
+}

@@ -17,17 +17,20 @@ test "a receipt shows each ride, the fare and the portions" with scenarios {
   expected = """
     Coast: Harbor to Westgate
       base fare for 22 km        310
+      transfer discount          -20
 
     Metro: Westgate to Eastgate
       base fare for 9 km         210
+      transfer discount          -40
 
     Hill: Eastgate to College
       base fare for 9.9 km       330
+      transfer discount          -40
 
-    Fare                         850
-      to Coast                   310
-      to Metro                   210
-      to Hill                    330
+    Fare                         750
+      to Coast                   290
+      to Metro                   170
+      to Hill                    290
 
     """
   with_tool(() => {
@@ -39,8 +42,8 @@ test "a receipt shows each ride, the fare and the portions" with scenarios {
 test "a quote can be printed as JSON" with scenarios {
   with_tool(() => {
     quote = json.parse(run_command("--json city trip").stdout)
-    expect quote.at("total").int() == 850
-    expect quote.at("portions").at("Metro").int() == 210
+    expect quote.at("total").int() == 750
+    expect quote.at("portions").at("Metro").int() == 170
     expect quote.at("charges").item(2).at("base").at("charged_km").float() == 9.9
   })
 }

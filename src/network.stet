@@ -10,6 +10,7 @@ pub data Definition is Json {
   lines: Map<Text, Line>,
   // Each is a group of stations with different names, between which a rider can change trains.
   interchanges: List<List<Text>> = [],
+  transfer_discounts: List<TransferDiscount> = [],
 }
 
 pub data Operator {
@@ -26,6 +27,12 @@ pub type Stops = Int where it >= 1
 
 // A service that costs extra, by the distance that's ridden on it.
 pub data Express { lines: List<Text>, supplements: Bands }
+
+// What each of two operators takes off its own base fare when a rider changes between them, either
+// way. With `at`, the rider has to get off or on at one of those stations.
+pub data TransferDiscount { shares: Shares, at: List<Text>? = none }
+
+pub type Shares = Map<Text, Money> where it.size == 2, "must name two operators"
 
 // Each station has its distance from the start of the line, which also gives their order.
 pub data Line { operator: Text, stations: Map<Text, Km> }
@@ -56,10 +63,8 @@ pub NetworkError is Shown {
 pub type Network { definition: Definition }
 
 pub fn Network.new(take definition: Definition) -> Network {
-  var stations = Set<Text>()
   for name, line in definition.lines {
     definition.check_line(line) catch flaw { fail NetworkError { place: "line {name}", flaw } }
-    stations.extend(line.stations.keys())
   }
 
   for name, operator in definition.operators {
@@ -69,8 +74,14 @@ pub fn Network.new(take definition: Definition) -> Network {
   }
 
   for at, group in definition.interchanges {
-    if group.first_where(name => not stations.has(name)) is some(name) {
-      fail NetworkError { place: "interchange {at + 1}", flaw: :unknown_station(name) }
+    definition.check_stations(group) catch flaw {
+      fail NetworkError { place: "interchange {at + 1}", flaw }
+    }
+  }
+
+  for at, discount in definition.transfer_discounts {
+    definition.check_discount(discount) catch flaw {
+      fail NetworkError { place: "transfer discount {at + 1}", flaw }
     }
   }
 
@@ -88,6 +99,8 @@ pub fn Network.line(self, name: Str) -> read Line? { @definition.lines.get(name)
 pub fn Network.operator(self, name: Str) -> read Operator {
   @definition.operators.get(name) else panic("Network.new has checked each line's operator")
 }
+
+pub fn Network.transfer_discounts(self) -> [TransferDiscount] { @definition.transfer_discounts }
 
 // Whether a rider who gets off at `arrival` can board the next train at `departure`.
 pub fn Network.connects(self, arrival: Str, departure: Str) -> Bool {
@@ -115,6 +128,22 @@ fn Definition.check_operator(self, name: Str, operator: Operator) {
   for _, express in operator.expresses {
     for line in express.lines {
       if @lines.get(line)?.operator != name { fail Flaw.not_operated(line, name) }
+    }
+  }
+}
+
+fn Definition.check_discount(self, discount: TransferDiscount) {
+  for name, _ in discount.shares {
+    if not @operators.has(name) { fail Flaw.unknown_operator(name) }
+  }
+
+  if discount.at is some(stations) { @check_stations(stations) }
+}
+
+fn Definition.check_stations(self, stations: [Text]) {
+  for station in stations {
+    if not @lines.any((_, line) => line.stations.has(station)) {
+      fail Flaw.unknown_station(station)
     }
   }
 }

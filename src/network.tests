@@ -50,3 +50,11 @@ test "an express runs only on its own operator's lines" {
   expect refusal(`"lines": ["Shore"]`, "\"lines\": [\"{line}\"]")
     == "operator Coast: Coast has no line named {line}"
 }
+
+test "a discount names two operators and stations that exist" {
+  expect refusal(`{"Coast": 20,`, `{"Dale": 20,`)
+    == "transfer discount 1: there's no operator named Dale"
+  expect refusal(`"at": ["Eastgate"]`, `"at": ["Nowhere"]`)
+    == "transfer discount 2: there's no station named Nowhere"
+  expect refusal(`{"Coast": 20,`, `{`).ends_with("must name two operators")
+}

@@ -1,19 +1,7 @@
 // The answer for a trip: what the rider pays, why, and which operators get it.
-import ./base_fare { BaseFare }
-import ./express { Supplement }
+import ./charge { Charge }
 import ./trip { Refusal }
 import ./units { Money }
-
-// How one ride was priced.
-pub data Charge {
-  operator: Text,
-  from: Text,
-  to: Text,
-  base: BaseFare,
-  supplements: List<Supplement>,
-  child_reduction: Money,
-  amount: Money,  // What the rider pays for this ride.
-}
 
 pub type Quote {
   pub readonly total: Money,

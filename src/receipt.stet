@@ -1,7 +1,8 @@
 // Shows a quote to a person or to another program.
 import json { Json }
 import unicode
-import ./quote { Charge, Quote }
+import ./charge { Charge }
+import ./quote { Quote }
 import ./units { Money, km_text }
 
 type Row = List<Text>
@@ -23,6 +24,7 @@ fn charge_rows(charge: Charge) -> List<Row> {
     rows.push(["  {kind} for {km_text(base.charged_km)}", "{base.price}"])
   }
 
+  if charge.discount > 0 { rows.push(["  transfer discount", "-{charge.discount}"]) }
   for extra in charge.supplements {
     rows.push(["  {extra.express} supplement for {km_text(extra.km)}", "{extra.price}"])
   }
