@@ -44,6 +44,8 @@ pub fn BaseFare.new(network: Network, ride: Ride, cover: Cover) -> BaseFare {
   BaseFare { covered_km, charged_km, price }
 }
 
+pub fn BaseFare.is_charged(self) -> Bool { @charged_km > 0 }
+
 fn qualifies(charged: [Section], hop: ShortHop) -> Bool {
   if charged.size > hop.up_to_stops { return false }
   area = hop.among else return true

@@ -204,3 +204,17 @@ test "a ride that a pass covers in full earns no discount, but one that's partly
 test "a child's half is taken after the discount" {
   expect split(for_child(trip_on(across_town()))) == "Coast 140 + Metro 90 + Hill 145 = 375"
 }
+
+test "the rider keeps the discounts if losing them would make a pass dearer than none" {
+  network = city_with(`{"Coast": 20, "Metro": 10}`, `{"Coast": 150, "Metro": 10}`)
+  expect split(trip_on(across_town()), network) == "Coast 160 + Metro 170 + Hill 290 = 620"
+
+  // Without the discounts, this would come to 640.
+  expect split(trip_on(across_town(), [pass_for("Red", "Westgate", "Eastgate")]), network)
+    == "Coast 160 + Metro 0 + Hill 290 = 450"
+}
+
+test "a pass may cover a ride that's too long for its table" {
+  route = [leg("Shore", "Harbor", "Westgate"), leg("Shore", "Westgate", "Harbor")]
+  expect split(trip_on(route, [pass_for("Shore", "Harbor", "Westgate")])) == "Coast 0 = 0"
+}

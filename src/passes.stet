@@ -19,6 +19,8 @@ pub fn Cover.new(network: Network, trip: Trip) -> Cover {
   Cover { stretches: legs.map(leg => track.find_stretch(network, leg.line, leg.from, leg.to)) }
 }
 
+pub fn Cover.nothing() -> Cover { Cover { stretches: [] } }
+
 pub fn Cover.has(self, section: Section) -> Bool {
   @stretches.any(stretch => stretch.includes(section.stretch))
 }
