@@ -8,7 +8,8 @@ SPEC.md is a brief, so these were decided without the owner.
    minimum fare. Some railways charge each end separately.
 2. **Does a ride that a pass covers in full earn a transfer discount?** No, since the rider pays no
    second minimum fare there. But a short ride can cost less than the discounts around it, and then
-   showing the pass would raise the fare. On such a trip the rider keeps the discounts.
+   showing the pass would raise the fare. On such a trip the rider keeps the discounts, and a child
+   also keeps them whenever an adult would.
 3. **What is a short-hop special?** A flat fare for up to so many stops, either anywhere on an
    operator's lines or among some of its stations.
 4. **What does a child pay?** Half of each ride's adult price, after discounts and supplements,
@@ -22,6 +23,6 @@ A *ride* is consecutive travel with one operator, without leaving the gates.
 3. The operators' portions add up exactly to what I pay, and each gets what its own rides cost.
 4. No discount takes a fare or a portion below zero.
 5. Showing a pass never makes my trip dearer than showing none.
-6. A child never pays more for a ride than its adult price, and a special never raises a fare.
+6. A child never pays more than an adult for the same trip, and a special never raises a fare.
 
 ## Other rules

@@ -11,17 +11,25 @@ import ./trip { Refusal, Rider, Trip }
 pub fn price(network: Network, trip: Trip) -> Quote fails Refusal {
   rides = route.rides(network, trip.route)
   cover = Cover.new(network, trip)
-  usual = quote_for(network, rides, trip.rider, cover, :charged_rides)
-  if usual.charges.all(charge => charge.base.is_charged()) { return usual }
 
-  // A ride that's covered in full earns no discounts, and those can be worth more than its fare. So
-  // compare with showing no pass, unless the trip is too long to have a fare without one.
-  without_pass = quote_for(network, rides, trip.rider, Cover.nothing(), :charged_rides) catch _ {
-    return usual
+  // A ride that's covered in full earns no discounts, and those can be worth more than its fare.
+  // Then the rider keeps them. A child also keeps them whenever an adult would, so as never to pay
+  // more.
+  keeps_discounts = is_dearer_with_pass(network, rides, :adult, cover)
+    or (trip.rider == :child and is_dearer_with_pass(network, rides, :child, cover))
+  earners: Earners = if keeps_discounts { :all_rides } else { :charged_rides }
+  quote_for(network, rides, trip.rider, cover, earners)
+}
+
+// This is false if there aren't two fares to compare, as when a ride only fits its table with a
+// pass.
+fn is_dearer_with_pass(network: Network, rides: [Ride], rider: Rider, cover: Cover) -> Bool {
+  shown = quote_for(network, rides, rider, cover, :charged_rides) catch _ { return false }
+  withheld = quote_for(network, rides, rider, Cover.nothing(), :charged_rides) catch _ {
+    return false
   }
 
-  if usual.total <= without_pass.total { return usual }
-  quote_for(network, rides, trip.rider, cover, :all_rides)
+  shown.total > withheld.total
 }
 
 // The rides that earn a discount for a transfer to or from them.

@@ -1,4 +1,6 @@
-import ./helpers { across_town, city, city_with, january, leg, pass_for }
+import json
+import ./helpers { across_town, city, city_json, city_with, january, leg, pass_for }
+import ./network { Definition }
 import ./trip { Leg, Pass }
 
 fn trip_on(route: [Leg], passes: [Pass] = []) -> Trip { Trip { date: january(7), route, passes } }
@@ -217,4 +219,16 @@ test "the rider keeps the discounts if losing them would make a pass dearer than
 test "a pass may cover a ride that's too long for its table" {
   route = [leg("Shore", "Harbor", "Westgate"), leg("Shore", "Westgate", "Harbor")]
   expect split(trip_on(route, [pass_for("Shore", "Harbor", "Westgate")])) == "Coast 0 = 0"
+}
+
+// Rounding hides the loss from a child, who would pay 150 with the pass or without it.
+test "a child keeps the discounts whenever an adult does" {
+  var definition = json.decode<Definition>(city_json)
+  definition.transfer_discounts[0].shares = Map.of_pairs([("Coast", 300), ("Metro", 0)])
+  edit metro = definition.operators.get("Metro") else panic("the sample has a Metro")
+  metro.child_rounding.step = 150
+
+  trip = trip_on(across_town()[..2], [pass_for("Red", "Westgate", "Eastgate")])
+  expect split(trip, Network.new(definition)) == "Coast 10 + Metro 0 = 10"
+  expect split(for_child(trip), Network.new(definition)) == "Coast 0 + Metro 0 = 0"
 }

@@ -1,0 +1,192 @@
+// Compares the library with a plain model, which walks a trip one station at a time and calls
+// nothing of the library's.
+import random
+import ./bands { Band }
+import ./fares
+import ./made_up
+import ./network { Definition, Network }
+import ./trip { Leg, Trip }
+
+// A move to the next station.
+data Step { operator: Text, from: Text, to: Text, meters: Int, express: Text?, is_covered: Bool }
+
+fn must_get<T: Copy + Owned>(map: Map<Text, T>, key: Str) -> T {
+  map.get(key) else panic("no such name")
+}
+
+// The pairs of neighbors that are passed between two stations, in the order of travel.
+fn moves(stops: [Text], from: Text, to: Text) -> List<(Text, Text)> {
+  var at = stops.find(from) else panic("no such station"), found = List<(Text, Text)>()
+  end = stops.find(to) else panic("no such station")
+  while at != end {
+    next = at + (end - at).sign()
+    found.push((stops[at], stops[next]))
+    at = next
+  }
+
+  found
+}
+
+fn walk(city: Definition, trip: Trip) -> List<List<Step>> {
+  var rides = List<List<Step>>(), previous_operator = ""
+  for leg in trip.route {
+    line = must_get(city.lines, leg.line)
+    stops = line.stations.keys()
+    on_pass = trip.passes
+      .filter(pass => pass.first_day.through(pass.last_day).has(trip.date))
+      .flat_map(pass => pass.route.filter(part => part.line == leg.line))
+      .flat_map(part => moves(stops, part.from, part.to) + moves(stops, part.to, part.from))
+
+    if leg.left_gates_before or line.operator != previous_operator { rides.push([]) }
+    previous_operator = line.operator
+    for (from, to) in moves(stops, leg.from, leg.to) {
+      meters = (must_get(line.stations, from).units - must_get(line.stations, to).units).abs()
+      is_covered = on_pass.has((from, to))
+      rides[rides.size - 1].push(Step {
+        operator: line.operator,
+        from,
+        to,
+        meters,
+        express: leg.express,
+        is_covered,
+      })
+    }
+  }
+
+  rides
+}
+
+fn look_up(rows: [Band], meters: Int) -> Int {
+  passed = rows.count(band => band.up_to_km is some(end) and end.units < meters)
+  rows[passed].price
+}
+
+fn base_of(city: Definition, ride: [Step]) -> Int {
+  paid = ride.filter(step => not step.is_covered)
+  if paid.is_empty() { return 0 }
+
+  operator = must_get(city.operators, ride[0].operator)
+  var fare = look_up(operator.fares, paid.sum(step => step.meters))
+  for hop in operator.short_hops {
+    strays =
+      hop.among is some(area) and paid.any(step => not area.has(step.from) or not area.has(step.to))
+    if paid.size <= hop.up_to_stops and not strays { fare = min(fare, hop.price) }
+  }
+
+  fare
+}
+
+fn supplements_of(city: Definition, ride: [Step]) -> Int {
+  var total = 0, meters = 0
+  for at, step in ride {
+    name = step.express else continue
+    meters += step.meters
+    if at + 1 == ride.size or ride[at + 1].express != name {
+      express = must_get(must_get(city.operators, step.operator).expresses, name)
+      total += look_up(express.supplements, meters)
+      meters = 0
+    }
+  }
+
+  total
+}
+
+// What the operators before and after a change each give.
+fn shares_at(city: Definition, off: Step, on: Step) -> (Int, Int) {
+  var best = (0, 0)
+  if off.operator == on.operator { return best }
+  for discount in city.transfer_discounts {
+    first = discount.shares.get(off.operator) else continue
+    second = discount.shares.get(on.operator) else continue
+    if discount.at is some(stations) and not stations.has(off.to) { continue }
+    if first + second > best.0 + best.1 { best = (first, second) }
+  }
+
+  best
+}
+
+fn portions_of(city: Definition, trip: Trip, keeps_discounts: Bool = false) -> Map<Text, Int> {
+  rides = walk(city, trip)
+  var bases = rides.map(ride => base_of(city, ride))
+  for at in 1..rides.size {
+    both_pay = rides[at - 1..at + 1].all(ride => ride.any(step => not step.is_covered))
+    if not (both_pay or keeps_discounts) { continue }
+    (first, second) = shares_at(city, rides[at - 1][rides[at - 1].size - 1], rides[at][0])
+    bases[at - 1] -= first
+    bases[at] -= second
+  }
+
+  var portions = Map<Text, Int>()
+  for at, ride in rides {
+    adult = max(bases[at], 0) + supplements_of(city, ride)
+    rounding = must_get(city.operators, ride[0].operator).child_rounding
+    var half = 0
+    while 2 * half < adult { half += rounding.step }
+    if rounding.direction == :down and 2 * half > adult { half -= rounding.step }
+    portions.get_or_insert(ride[0].operator, 0) += if trip.rider == :child {
+      min(half, adult)
+    } else {
+      adult
+    }
+  }
+
+  portions
+}
+
+fn pass_would_hurt(city: Definition, trip: Trip) -> Bool {
+  without_pass = portions_of(city, Trip { ..trip, passes: [] })
+  portions_of(city, trip).values().sum() > without_pass.values().sum()
+}
+
+// Runs a check on several trips in one city.
+fn for_each_trip<E>(seed: u64, check_trip: fn(Definition, Trip) fails E) {
+  var rng = random.new(seed)
+  city = made_up.city(edit rng)
+  for _ in 0..20 { check_trip(city, made_up.trip_in(edit rng, city)) }
+}
+
+test "the library agrees with the model" {
+  var kept_discounts = 0
+  for seed in 0..300 {
+    for_each_trip(u64(seed), (city, trip) => {
+      keeps_discounts =
+        pass_would_hurt(city, trip) or pass_would_hurt(city, Trip { ..trip, rider: :adult })
+      if keeps_discounts { kept_discounts += 1 }
+      expected = portions_of(city, trip, keeps_discounts)
+
+      quote = fares.price(Network.new(city), trip)
+      expect quote.portions.map((name, amount) => (name, Int(amount)))
+        == expected.map((name, amount) => (name, amount))
+      expect quote.total == expected.values().sum()
+    })
+  }
+
+  expect kept_discounts >= 10  // The trips reach the rarest rule too.
+}
+
+test "neither a pass nor being a child makes a trip dearer" (seed: u64) {
+  for_each_trip(seed, (city, trip) => {
+    network = Network.new(city)
+    total = fares.price(network, trip).total
+    expect total <= fares.price(network, Trip { ..trip, passes: [] }).total
+    expect total <= fares.price(network, Trip { ..trip, rider: :adult }).total
+  })
+}
+
+test "changing trains at every station leaves the quote as it was" (seed: u64) {
+  for_each_trip(seed, (city, trip) => {
+    var route = List<Leg>()
+    for leg in trip.route {
+      for at, (from, to) in moves(
+        must_get(city.lines, leg.line).stations.keys(),
+        leg.from,
+        leg.to,
+      ) {
+        route.push(Leg { ..leg, from, to, left_gates_before: at == 0 and leg.left_gates_before })
+      }
+    }
+
+    network = Network.new(city)
+    expect fares.price(network, Trip { ..trip, route }) == fares.price(network, trip)
+  })
+}
