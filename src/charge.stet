@@ -27,6 +27,7 @@ pub fn Charge.new(
   rider: Rider,
 ) -> Charge {
   claim if succeeds { result.base == base and result.operator == ride.operator() }
+  claim if succeeds { result.discount <= base.price }
   claim if succeeds {
     result.amount
       == base.price

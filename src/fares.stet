@@ -2,15 +2,34 @@
 import ./base_fare { BaseFare }
 import ./charge { Charge }
 import ./network { Network }
-import ./passes { Cover }
+import ./passes { Cover, is_on_valid_pass }
 import ./quote { Quote }
 import ./route { Ride }
+import ./track { Section }
 import ./transfers
 import ./trip { Refusal, Rider, Trip }
 
 pub fn price(network: Network, trip: Trip) -> Quote fails Refusal {
+  claim if succeeds {
+    result.charges.size == route.fares_started(network, trip.route)
+  }
+
+  claim if succeeds {
+    every at, ride in route.rides(network, trip.route) {
+      result.charges[at].operator == ride.operator()
+        and spares_covered_sections(network, trip, ride.sections(), result.charges[at].base)
+    }
+  }
+
   rides = route.rides(network, trip.route)
   cover = Cover.new(network, trip)
+  prove every ride in rides {
+    if BaseFare.new(network, ride, cover) returns base {
+      spares_covered_sections(network, trip, ride.sections(), base)
+    }
+  } by {
+    cover_spares_sections(network, trip, ride, cover)
+  }
 
   // A ride that's covered in full earns no discounts, and those can be worth more than its fare.
   // Then the rider keeps them. A child also keeps them whenever an adult would, so as never to pay
@@ -19,6 +38,29 @@ pub fn price(network: Network, trip: Trip) -> Quote fails Refusal {
     or (trip.rider == :child and is_dearer_with_pass(network, rides, :child, cover))
   earners: Earners = if keeps_discounts { :all_rides } else { :charged_rides }
   quote_for(network, rides, trip.rider, cover, earners)
+}
+
+spec fn spares_covered_sections(
+  network: Network,
+  trip: Trip,
+  ridden: [Section],
+  base: BaseFare,
+) -> Bool {
+  base.charged_km == ridden.sum(section => if is_on_valid_pass(network, trip, section) {
+    0
+  } else {
+    section.km()
+  }) and if ridden.all(section => is_on_valid_pass(network, trip, section)) { base.price == 0 }
+}
+
+proof fn cover_spares_sections(network: Network, trip: Trip, ride: Ride, cover: Cover) {
+  require every section: Section {
+    cover.has(section) == is_on_valid_pass(network, trip, section)
+  }
+
+  claim if BaseFare.new(network, ride, cover) returns base {
+    spares_covered_sections(network, trip, ride.sections(), base)
+  }
 }
 
 // This is false if there aren't two fares to compare, as when a ride only fits its table with a
@@ -42,6 +84,13 @@ fn quote_for(
   cover: Cover,
   earners: Earners,
 ) -> Quote {
+  claim if succeeds {
+    result.charges.size == rides.size and every at, ride in rides {
+      result.charges[at].operator == ride.operator()
+        and result.charges[at].base == BaseFare.new(network, ride, cover)
+    }
+  }
+
   bases = rides.map(ride => BaseFare.new(network, ride, cover))
   counts = bases.map(base => earners == :all_rides or base.is_charged())
   var charges = List<Charge>()
