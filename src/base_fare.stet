@@ -51,3 +51,28 @@ fn qualifies(charged: [Section], hop: ShortHop) -> Bool {
   area = hop.among else return true
   charged.all(section => area.has(section.stations.0) and area.has(section.stations.1))
 }
+
+pub proof fn more_cover_costs_less(network: Network, ride: Ride, wider: Cover, narrower: Cover) {
+  require every section: Section { wider.has(section) or not narrower.has(section) }
+
+  claim if BaseFare.new(network, ride, wider) returns less
+      and BaseFare.new(network, ride, narrower) returns more {
+    less.price <= more.price
+  }
+
+  few = ride.sections().filter(section => not wider.has(section))
+  many = ride.sections().filter(section => not narrower.has(section))
+  prove few.size <= many.size
+  prove every hop: ShortHop {
+    if qualifies(many, hop) { qualifies(few, hop) }
+  }
+
+  if BaseFare.new(network, ride, wider) returns less
+      and BaseFare.new(network, ride, narrower) returns more {
+    prove less.charged_km <= more.charged_km
+    if not few.is_empty() {
+      listed = network.operator(ride.operator()).fares
+      bands.shorter_is_never_dearer(listed, less.charged_km, more.charged_km)
+    }
+  }
+}

@@ -2,7 +2,7 @@
 import ./base_fare { BaseFare }
 import ./child
 import ./express { Supplement }
-import ./network { Network }
+import ./network { Network, Operator }
 import ./route { Ride }
 import ./transfers { Offer }
 import ./trip { Refusal, Rider }
@@ -27,13 +27,17 @@ pub fn Charge.new(
   rider: Rider,
 ) -> Charge {
   claim if succeeds { result.base == base and result.operator == ride.operator() }
-  claim if succeeds { result.discount <= base.price }
+  claim if succeeds { result.discount == min(offer.total(), base.price) }
   claim if succeeds {
-    result.amount
-      == base.price
-        - result.discount
-        + result.supplements.sum(extra => extra.price)
-        - result.child_reduction
+    express.supplements(network, ride) returns due and result.supplements == due
+  }
+
+  claim if succeeds {
+    adult = base.price - result.discount + result.supplements.sum(extra => extra.price)
+    result.amount + result.child_reduction == adult
+      and adult <= Int.max_value()
+      and network.operator(ride.operator()) returns _
+      and result.amount == price_for(rider, adult, network.operator(ride.operator()))
   }
 
   discount = offer.discount_on(base.price)
@@ -43,11 +47,7 @@ pub fn Charge.new(
     adult = adult.checked_add(extra.price) else fail Refusal.too_large
   }
 
-  amount = match rider {
-    :adult => adult
-    :child => child.price(adult, network.operator(ride.operator()).child_rounding)
-  }
-
+  amount = price_for(rider, adult, network.operator(ride.operator()))
   Charge {
     operator: ride.operator(),
     from: ride.from(),
@@ -57,5 +57,34 @@ pub fn Charge.new(
     supplements,
     child_reduction: adult - amount,
     amount,
+  }
+}
+
+fn price_for(rider: Rider, adult: Money, operator: Operator) -> Money {
+  match rider {
+    :adult => adult
+    :child => child.price(adult, operator.child_rounding)
+  }
+}
+
+// A lower base fare, a larger offer and being a child can each only lower a charge.
+pub proof fn keeps_order(
+  network: Network,
+  ride: Ride,
+  better: (BaseFare, Offer, Rider),
+  worse: (BaseFare, Offer, Rider),
+) {
+  require better.0.price <= worse.0.price, better.1.total() >= worse.1.total()
+  require better.2 == :child or worse.2 == :adult
+
+  claim if Charge.new(network, ride, better.0, better.1, better.2) returns less
+      and Charge.new(network, ride, worse.0, worse.1, worse.2) returns more {
+    less.amount <= more.amount
+  }
+
+  prove every less: Money, more: Money, rounding: child.Rounding {
+    if less <= more { child.price(less, rounding) <= child.price(more, rounding) }
+  } by {
+    if less <= more { child.keeps_order(less, more, rounding) }
   }
 }

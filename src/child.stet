@@ -21,3 +21,9 @@ pub fn price(adult: Money, rounding: Rounding) -> Money {
     :down => adult / 2 / rounding.step * rounding.step
   }
 }
+
+pub proof fn keeps_order(less: Money, more: Money, rounding: Rounding) {
+  require less <= more
+
+  claim price(less, rounding) <= price(more, rounding)
+}

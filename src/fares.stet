@@ -1,4 +1,6 @@
 // Prices a trip. This is the library's entry point.
+part never_dearer
+
 import ./base_fare { BaseFare }
 import ./charge { Charge }
 import ./network { Network }
@@ -77,6 +79,8 @@ fn is_dearer_with_pass(network: Network, rides: [Ride], rider: Rider, cover: Cov
 // The rides that earn a discount for a transfer to or from them.
 type Earners = charged_rides | all_rides
 
+fn Earners.include(self, base: BaseFare) -> Bool { self == :all_rides or base.is_charged() }
+
 fn quote_for(
   network: Network,
   rides: [Ride],
@@ -86,18 +90,48 @@ fn quote_for(
 ) -> Quote {
   claim if succeeds {
     result.charges.size == rides.size and every at, ride in rides {
-      result.charges[at].operator == ride.operator()
+      BaseFare.new(network, ride, cover) returns _
         and result.charges[at].base == BaseFare.new(network, ride, cover)
     }
   }
 
+  claim if succeeds {
+    earning = result.charges.map(priced => earners.include(priced.base))
+    every at, priced in result.charges { is_charge_at(network, rides, rider, earning, at, priced) }
+  }
+
   bases = rides.map(ride => BaseFare.new(network, ride, cover))
-  counts = bases.map(base => earners == :all_rides or base.is_charged())
+  counts = bases.map(base => earners.include(base))
   var charges = List<Charge>()
   for at, ride in rides {
+    invariant charges.size == at
+    invariant every done in 0..at { charges[done].base == bases[done] }
+    invariant every done in 0..at {
+      is_charge_at(network, rides, rider, counts, done, charges[done])
+    }
+
     offer = transfers.offer(network, rides, counts, at)
     charges.push(Charge.new(network, ride, bases[at], offer, rider))
   }
 
+  prove charges.map(priced => earners.include(priced.base)) == counts
   Quote.new(charges)
+}
+
+spec fn is_charge_at(
+  network: Network,
+  rides: [Ride],
+  rider: Rider,
+  counts: [Bool],
+  at: Int,
+  priced: Charge,
+) -> Bool {
+  if not (0 <= at < rides.size and transfers.offer(network, rides, counts, at) returns _) {
+    return false
+  }
+
+  offer = transfers.offer(network, rides, counts, at)
+  Charge.new(network, rides[at], priced.base, offer, rider) returns _
+    and priced
+      == (Charge.new(network, rides[at], priced.base, offer, rider) catch _ { return false })
 }

@@ -47,3 +47,21 @@ fn fits(discount: TransferDiscount, before: Ride, after: Ride) -> Bool {
   stations = discount.at else return true
   stations.has(before.to()) or stations.has(after.from())
 }
+
+pub spec fn Offer.total(self) -> Int { @boarding + @leaving }
+
+pub proof fn more_rides_earn_more(
+  network: Network,
+  rides: [Ride],
+  more: [Bool],
+  fewer: [Bool],
+  at: Size,
+) {
+  require at < rides.size, more.size == rides.size, fewer.size == rides.size
+  require every other in 0..rides.size { more[other] or not fewer[other] }
+
+  claim if offer(network, rides, more, at) returns larger
+      and offer(network, rides, fewer, at) returns smaller {
+    larger.total() >= smaller.total()
+  }
+}
