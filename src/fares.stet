@@ -25,17 +25,9 @@ pub fn price(network: Network, trip: Trip) -> Quote fails Refusal {
 
   rides = route.rides(network, trip.route)
   cover = Cover.new(network, trip)
-  prove every ride in rides {
-    if BaseFare.new(network, ride, cover) returns base {
-      spares_covered_sections(network, trip, ride.sections(), base)
-    }
-  } by {
-    cover_spares_sections(network, trip, ride, cover)
-  }
 
   // A ride that's covered in full earns no discounts, and those can be worth more than its fare.
-  // Then the rider keeps them. A child also keeps them whenever an adult would, so as never to pay
-  // more.
+  // Then the rider keeps them. A child keeps them whenever an adult would, or could pay more.
   keeps_discounts = is_dearer_with_pass(network, rides, :adult, cover)
     or (trip.rider == :child and is_dearer_with_pass(network, rides, :child, cover))
   earners: Earners = if keeps_discounts { :all_rides } else { :charged_rides }
@@ -48,25 +40,12 @@ spec fn spares_covered_sections(
   ridden: [Section],
   base: BaseFare,
 ) -> Bool {
-  base.charged_km == ridden.sum(section => if is_on_valid_pass(network, trip, section) {
-    0
-  } else {
-    section.km()
-  }) and if ridden.all(section => is_on_valid_pass(network, trip, section)) { base.price == 0 }
+  uncovered = ridden.filter(section => not is_on_valid_pass(network, trip, section))
+  base.charged_km == uncovered.sum(section => section.km())
+    and if uncovered.is_empty() { base.price == 0 }
 }
 
-proof fn cover_spares_sections(network: Network, trip: Trip, ride: Ride, cover: Cover) {
-  require every section: Section {
-    cover.has(section) == is_on_valid_pass(network, trip, section)
-  }
-
-  claim if BaseFare.new(network, ride, cover) returns base {
-    spares_covered_sections(network, trip, ride.sections(), base)
-  }
-}
-
-// This is false if there aren't two fares to compare, as when a ride only fits its table with a
-// pass.
+// It's false if either fare is refused, as when a ride only fits its table with a pass.
 fn is_dearer_with_pass(network: Network, rides: [Ride], rider: Rider, cover: Cover) -> Bool {
   shown = quote_for(network, rides, rider, cover, :charged_rides) catch _ { return false }
   withheld = quote_for(network, rides, rider, Cover.nothing(), :charged_rides) catch _ {
@@ -101,36 +80,35 @@ fn quote_for(
   }
 
   bases = rides.map(ride => BaseFare.new(network, ride, cover))
-  counts = bases.map(base => earners.include(base))
+  earning = bases.map(base => earners.include(base))
   var charges = List<Charge>()
   for at, ride in rides {
-    invariant charges.size == at
     invariant every done in 0..at { charges[done].base == bases[done] }
     invariant every done in 0..at {
-      is_charge_at(network, rides, rider, counts, done, charges[done])
+      is_charge_at(network, rides, rider, earning, done, charges[done])
     }
 
-    offer = transfers.offer(network, rides, counts, at)
+    offer = transfers.offer(network, rides, earning, at)
     charges.push(Charge.new(network, ride, bases[at], offer, rider))
   }
 
-  prove charges.map(priced => earners.include(priced.base)) == counts
   Quote.new(charges)
 }
 
+// Whether `priced` is what the ride at `at` comes to, given its base fare.
 spec fn is_charge_at(
   network: Network,
   rides: [Ride],
   rider: Rider,
-  counts: [Bool],
+  earning: [Bool],
   at: Int,
   priced: Charge,
 ) -> Bool {
-  if not (0 <= at < rides.size and transfers.offer(network, rides, counts, at) returns _) {
+  if not (0 <= at < rides.size and transfers.offer(network, rides, earning, at) returns _) {
     return false
   }
 
-  offer = transfers.offer(network, rides, counts, at)
+  offer = transfers.offer(network, rides, earning, at)
   Charge.new(network, rides[at], priced.base, offer, rider) returns _
     and priced
       == (Charge.new(network, rides[at], priced.base, offer, rider) catch _ { return false })

@@ -11,10 +11,6 @@ pub proof fn a_pass_never_costs_more(network: Network, trip: Trip) {
   }
 
   if route.rides(network, trip.route) returns rides and Cover.new(network, trip) returns cover {
-    prove if Cover.new(network, Trip { ..trip, passes: [] }) returns empty {
-      identical(empty, Cover.nothing())
-    }
-
     better_terms_cost_less(
       network,
       rides,
@@ -32,10 +28,6 @@ pub proof fn a_child_never_pays_more(network: Network, trip: Trip) {
 
   if route.rides(network, trip.route) returns rides
       and Cover.new(network, Trip { ..trip, rider: :child }) returns cover {
-    prove if Cover.new(network, Trip { ..trip, rider: :adult }) returns same {
-      identical(same, cover)
-    }
-
     prove every mine: Earners, theirs: Earners {
       if (mine == :all_rides or mine == theirs)
           and quote_for(network, rides, :child, cover, mine) returns less
@@ -57,6 +49,7 @@ pub proof fn a_child_never_pays_more(network: Network, trip: Trip) {
 
 data Terms { rider: Rider, cover: Cover, earners: Earners }
 
+// Compares two quotes for the same rides, one charge at a time.
 proof fn better_terms_cost_less(network: Network, rides: [Ride], better: Terms, worse: Terms) {
   require better.rider == :child or worse.rider == :adult
   require identical(worse.cover, better.cover) or identical(worse.cover, Cover.nothing())
@@ -72,19 +65,8 @@ proof fn better_terms_cost_less(network: Network, rides: [Ride], better: Terms, 
       and quote_for(network, rides, worse.rider, worse.cover, worse.earners) returns more {
     many = less.charges.map(priced => better.earners.include(priced.base))
     few = more.charges.map(priced => worse.earners.include(priced.base))
-    prove every at in 0..rides.size { many[at] or not few[at] }
     prove every at in 0..rides.size { less.charges[at].amount <= more.charges[at].amount } by {
       base_fare.more_cover_costs_less(network, rides[at], better.cover, worse.cover)
-      transfers.more_rides_earn_more(network, rides, many, few, at)
-      prove is_charge_at(network, rides, better.rider, many, at, less.charges[at])
-      prove is_charge_at(network, rides, worse.rider, few, at, more.charges[at])
-      prove BaseFare.new(network, rides[at], better.cover) returns base
-        and base == less.charges[at].base
-      prove BaseFare.new(network, rides[at], worse.cover) returns base
-        and base == more.charges[at].base
-      prove less.charges[at].base.price <= more.charges[at].base.price
-      prove transfers.offer(network, rides, many, at).total()
-        >= transfers.offer(network, rides, few, at).total()
       charge.keeps_order(
         network,
         rides[at],

@@ -21,6 +21,7 @@ pub fn rides(network: Network, route: [Leg]) -> List<Ride> {
 
   var joined = List<Ride>()
   for at, leg in route {
+    // The legs so far have started as many rides as they may.
     invariant joined.size == fares_started(network, route[..at])
     invariant if at > 0 {
       joined.last() is some(ride) and ride.operator() == operator_of(network, route[at - 1])

@@ -6,17 +6,17 @@ import ./units { Money }
 // What a ride's operator offers for the transfer onto that ride, and for the one off it.
 pub data Offer { boarding: Money, leaving: Money }
 
-// `counts` says of each ride whether transfers to and from it earn a discount.
-pub fn offer(network: Network, rides: [Ride], counts: [Bool], at: Size) -> Offer {
-  require at < rides.size, counts.size == rides.size
+// `earning` says of each ride whether the rides beside it get a discount for that transfer.
+pub fn offer(network: Network, rides: [Ride], earning: [Bool], at: Size) -> Offer {
+  require at < rides.size, earning.size == rides.size
 
   ride = rides[at]
   var found = Offer { boarding: 0, leaving: 0 }
-  if at > 0 and counts[at - 1] {
+  if at > 0 and earning[at - 1] {
     found.boarding = share(network, ride.operator(), rides[at - 1], ride)
   }
 
-  if at + 1 < rides.size and counts[at + 1] {
+  if at + 1 < rides.size and earning[at + 1] {
     found.leaving = share(network, ride.operator(), ride, rides[at + 1])
   }
 
