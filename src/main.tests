@@ -4,6 +4,7 @@ import server/scenarios { CommandResult, run_command }
 import ./helpers { city_json }
 
 const across_town: Str = embed "../examples/across-town.json"
+const commute: Str = embed "../examples/commute.json"
 
 fn with_tool(scene: fn()) {
   scenarios.run(main, autostart: false, files: [("city", city_json), ("trip", across_town)], scene)
@@ -39,6 +40,36 @@ test "a receipt shows each ride, the fare and the portions" with scenarios {
   })
 }
 
+test "a receipt shows each step that priced a ride" with scenarios {
+  expected = """
+    Coast: Harbor to Westgate
+      base fare for 22 km            310
+      transfer discount              -20
+      Seagull supplement for 22 km   400
+      child reduction               -350
+
+    Metro: Westgate to Eastgate
+      pass covers 5.7 km               0
+      One Stop special for 3.3 km    130
+      transfer discount              -40
+      child reduction                -40
+
+    Hill: Eastgate to College
+      base fare for 9.9 km           330
+      transfer discount              -40
+      child reduction               -145
+
+    Fare                             535
+      to Coast                       340
+      to Metro                        50
+      to Hill                        145
+
+    """
+  with_tool(() => {
+    expect run_command("city -", input: commute) == CommandResult { stdout: expected }
+  })
+}
+
 test "a quote can be printed as JSON" with scenarios {
   with_tool(() => {
     quote = json.parse(run_command("--json city trip").stdout)
@@ -68,6 +99,8 @@ test "input that can't be read exits with 2" with scenarios {
       `can't read the network: "operators.Coast.fares": `
         + "each band must reach further than the one before, and cost no less",
     )
+    expect run_command("city -", input: commute.replace("2027-03-31", "2026-03-31"))
+      == failure(2, `can't read the trip: "passes[0]": can't end before it starts`)
     expect run_command("city").exit_code == 2
   })
 }
