@@ -26,3 +26,13 @@ A *ride* is consecutive travel with one operator, without leaving the gates.
 6. A child never pays more than an adult for the same trip, and a special never raises a fare.
 
 ## Other rules
+- Stations on different lines that share a name are one station. Names are compared exactly.
+- A band includes its end. A ride or an express that goes beyond its last band is refused.
+- The route is priced as it's given, so track that's ridden twice counts twice.
+- A pass is valid on its first and last days, in both directions, and only on the lines that it
+  names. One that isn't valid on the day is ignored.
+- A special counts every uncovered section as a stop, even on an express.
+- A transfer gets one discount: the one that fits with the largest sum of shares, or the first of
+  equal ones. Leaving the gates between two operators doesn't lose it.
+- Consecutive legs of a ride on the same express pay one supplement, for their whole distance.
+- Rounding up never takes a child's price for a ride above the adult's.

@@ -27,6 +27,7 @@ pub fn find_stretch(network: Network, line: Str, from: Str, to: Str) -> Stretch 
   Stretch { line, start: min(one, other), end: max(one, other) }
 }
 
+// `stretch` has to run between two stations, as one from `find_stretch` does.
 pub fn sections(network: Network, stretch: Stretch) -> List<Section> {
   stops = find_line(network, stretch.line).stations
     .filter_map((name, km) => if stretch.start <= km <= stretch.end { (km, name) } else { none })
