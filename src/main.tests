@@ -1,6 +1,6 @@
 // These tests run the real main on a simulated machine.
 import json
-import server/scenarios { CommandResult, run_command }
+import server/scenarios { CommandResult, run_command, start_command }
 import ./helpers { city_json }
 
 const across_town: Str = embed "../examples/across-town.json"
@@ -79,6 +79,38 @@ test "a quote can be printed as JSON" with scenarios {
   })
 }
 
+test "the JSON has each step that priced a ride" with scenarios {
+  expected = """
+    \{
+      "total": 535,
+      "portions": \{"Coast": 340, "Metro": 50, "Hill": 145},
+      "charges": [
+        \{
+          "operator": "Coast", "from": "Harbor", "to": "Westgate",
+          "base": \{"covered_km": 0.000, "charged_km": 22.000, "price": 310},
+          "discount": 20,
+          "supplements": [\{"express": "Seagull", "km": 22.000, "price": 400}],
+          "child_reduction": 350, "amount": 340
+        },
+        \{
+          "operator": "Metro", "from": "Westgate", "to": "Eastgate",
+          "base": \{"covered_km": 5.700, "charged_km": 3.300, "short_hop": "One Stop", "price": 130},
+          "discount": 40, "supplements": [], "child_reduction": 40, "amount": 50
+        },
+        \{
+          "operator": "Hill", "from": "Eastgate", "to": "College",
+          "base": \{"covered_km": 0.000, "charged_km": 9.900, "price": 330},
+          "discount": 40, "supplements": [], "child_reduction": 145, "amount": 145
+        }
+      ]
+    }
+    """
+  with_tool(() => {
+    expect run_command("--json city -", input: commute)
+      == CommandResult { stdout: json.pretty(expected) + "\n" }
+  })
+}
+
 test "a trip that can't be priced exits with 1" with scenarios {
   with_tool(() => {
     expect run_command("city -", input: across_town.replace("College", "Colege"))
@@ -90,6 +122,8 @@ test "input that can't be read exits with 2" with scenarios {
   with_tool(() => {
     expect run_command("town trip")
       == failure(2, `can't read the network: "town": no such file or folder`)
+    expect run_command("city errand")
+      == failure(2, `can't read the trip: "errand": no such file or folder`)
     expect run_command("city -", input: `{"route": 1}`)
       == failure(2, `can't read the trip: "route": must be a list`)
 
@@ -102,5 +136,30 @@ test "input that can't be read exits with 2" with scenarios {
     expect run_command("city -", input: commute.replace("2027-03-31", "2026-03-31"))
       == failure(2, `can't read the trip: "passes[0]": can't end before it starts`)
     expect run_command("city").exit_code == 2
+  })
+}
+
+test "a misspelled field of a trip is refused, and not skipped" with scenarios {
+  (field, typo, place, line) = each(
+    ("passes", "pases", "pases", 9),
+    ("rider", "ryder", "ryder", 3),
+    ("express", "expres", "route[0].expres", 5),
+  )
+  reason = "line {line}: {typo} isn't allowed here. Did you mean {field}?"
+  with_tool(() => {
+    expect run_command("city -", input: commute.replace(field, typo))
+      == failure(2, "can't read the trip: \"{place}\": {reason}")
+  })
+}
+
+test "output that's lost exits with 3" with scenarios {
+  arguments = each("city -", "--json city -")
+  with_tool(() => {
+    command = start_command(arguments, has_piped_output: true)
+    command.close_output()
+    command.type_text(across_town)
+    command.close_input()
+    expect command.wait_for_exit(1s) == 3
+    expect command.stderr() == "fares: the output was lost: \"standard output\": it's closed\n"
   })
 }
