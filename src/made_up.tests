@@ -28,17 +28,18 @@ fn price_table(edit rng: Rng) -> Bands {
   made + [Band { price }]
 }
 
+// The stations are listed in no order, either of distance or of name.
 fn line_of(edit rng: Rng, operator: Str, stops: Size) -> Line {
-  var stations = Map<Text, Km>(), meters = 0
+  var stations = List<(Text, Km)>(), meters = 0
   for name in rng.sample(station_names, stops) {
     meters += 500 * rng.between(1, 4)
-    stations[name] = Km.units(meters)
+    stations.push((name, Km.units(meters)))
   }
 
-  Line { operator, stations }
+  rng.shuffle(edit stations)
+  Line { operator, stations: Map.of_pairs(stations) }
 }
 
-// Each line lists its stations in order.
 pub fn city(edit rng: Rng) -> Definition {
   var made = Definition { operators: Map(), lines: Map() }
   for name in operator_names {
@@ -65,6 +66,10 @@ pub fn city(edit rng: Rng) -> Definition {
     made.operators[name] = operator
   }
 
+  for _ in 0..rng.below(3) {
+    made.interchanges.push(rng.sample(station_names, rng.between(2, 3)))
+  }
+
   for _ in 0..4 {
     shares = Map.of(rng.sample(operator_names, 2), name => (name, Money(rng.below(40))))
     made.transfer_discounts.push(TransferDiscount { shares, at: some_stations(edit rng) })
@@ -81,7 +86,8 @@ pub fn trip_in(edit rng: Rng, definition: Definition) -> Trip {
     to = pick(edit rng, stops_of(definition, line).filter(name => name != from))
     express: Text? = if rng.chance(0.3) { pick(edit rng, ["first", "second"]) } else { none }
     route.push(Leg { line, from, to, express, left_gates_before: rng.chance(0.2) })
-    from = to
+    walks = definition.interchanges.filter(group => group.has(to))
+    from = pick(edit rng, [to] + walks.flat_map(group => group))
   }
 
   var passes = List<Pass>()

@@ -4,7 +4,7 @@ import random
 import ./bands { Band }
 import ./fares
 import ./made_up
-import ./network { Definition, Network }
+import ./network { Definition, Line, Network }
 import ./trip { Leg, Trip }
 
 // A move to the next station.
@@ -15,7 +15,8 @@ fn must_get<T: Copy + Owned>(map: Map<Text, T>, key: Str) -> T {
 }
 
 // The pairs of neighbors that are passed between two stations, in the order of travel.
-fn moves(stops: [Text], from: Text, to: Text) -> List<(Text, Text)> {
+fn moves(line: Line, from: Text, to: Text) -> List<(Text, Text)> {
+  stops = line.stations.keys().sorted_by(name => must_get(line.stations, name))
   var at = stops.find(from) else panic("no such station"), found = List<(Text, Text)>()
   end = stops.find(to) else panic("no such station")
   while at != end {
@@ -31,15 +32,14 @@ fn walk(city: Definition, trip: Trip) -> List<List<Step>> {
   var rides = List<List<Step>>(), previous_operator = ""
   for leg in trip.route {
     line = must_get(city.lines, leg.line)
-    stops = line.stations.keys()
     on_pass = trip.passes
       .filter(pass => pass.first_day.through(pass.last_day).has(trip.date))
       .flat_map(pass => pass.route.filter(part => part.line == leg.line))
-      .flat_map(part => moves(stops, part.from, part.to) + moves(stops, part.to, part.from))
+      .flat_map(part => moves(line, part.from, part.to) + moves(line, part.to, part.from))
 
     if leg.left_gates_before or line.operator != previous_operator { rides.push([]) }
     previous_operator = line.operator
-    for (from, to) in moves(stops, leg.from, leg.to) {
+    for (from, to) in moves(line, leg.from, leg.to) {
       meters = (must_get(line.stations, from).units - must_get(line.stations, to).units).abs()
       is_covered = on_pass.has((from, to))
       rides[rides.size - 1].push(Step {
@@ -98,7 +98,11 @@ fn shares_at(city: Definition, off: Step, on: Step) -> (Int, Int) {
   for discount in city.transfer_discounts {
     first = discount.shares.get(off.operator) else continue
     second = discount.shares.get(on.operator) else continue
-    if discount.at is some(stations) and not stations.has(off.to) { continue }
+    if discount.at is some(stations)
+        and not stations.any(name => name == off.to or name == on.from) {
+      continue
+    }
+
     if first + second > best.0 + best.1 { best = (first, second) }
   }
 
@@ -177,11 +181,7 @@ test "changing trains at every station leaves the quote as it was" (seed: u64) {
   for_each_trip(seed, (city, trip) => {
     var route = List<Leg>()
     for leg in trip.route {
-      for at, (from, to) in moves(
-        must_get(city.lines, leg.line).stations.keys(),
-        leg.from,
-        leg.to,
-      ) {
+      for at, (from, to) in moves(must_get(city.lines, leg.line), leg.from, leg.to) {
         route.push(Leg { ..leg, from, to, left_gates_before: at == 0 and leg.left_gates_before })
       }
     }

@@ -30,6 +30,8 @@ test "a name that refers to nothing is refused" {
 test "two stations can't be in one place" {
   expect refusal(`"Museum": 5.7`, `"Museum": 2.1`)
     == "line Red: Market and Museum are at the same distance"
+  expect refusal(`"Eastgate": 9.0`, `"Eastgate": 0`)
+    == "line Red: Westgate and Eastgate are at the same distance"
 }
 
 test "a misspelled field, a repeated station and a bad distance are refused" {

@@ -1,4 +1,4 @@
-import ./helpers { across_town, city, leg }
+import ./helpers { across_town, city, city_with, leg }
 
 fn outline(route: [Leg]) -> List<Text> {
   rides(city(), route).map(ride => "{ride.operator()} {ride.from()}-{ride.to()}")
@@ -31,6 +31,19 @@ test "a leg has the same sections in both directions" {
   route = [each(leg("Red", "Market", "Museum"), leg("Red", "Museum", "Market"))]
   expect rides(city(), route)[0].sections().map(section => (section.stations, section.km()))
     == [(("Market", "Central"), 2.4), (("Central", "Museum"), 1.2)]
+}
+
+test "a line's stations may be listed in any order" {
+  network = city_with(
+    `"Westgate": 0, "Market": 2.1, "Central": 4.5, "Museum": 5.7, "Eastgate": 9.0`,
+    each(
+      `"Eastgate": 9.0, "Museum": 5.7, "Central": 4.5, "Market": 2.1, "Westgate": 0`,
+      `"Central": 4.5, "Eastgate": 9.0, "Westgate": 0, "Museum": 5.7, "Market": 2.1`,
+    ),
+  )
+  ride = rides(network, [leg("Red", "Market", "Eastgate")])[0]
+  expect ride.sections().map(section => (section.stations, section.km()))
+    == [(("Market", "Central"), 2.4), (("Central", "Museum"), 1.2), (("Museum", "Eastgate"), 3.3)]
 }
 
 test "a route that can't be ridden is refused" {
