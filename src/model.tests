@@ -2,10 +2,15 @@
 // nothing of the library's.
 import random
 import ./bands { Band }
+import ./base_fare { BaseFare }
+import ./charge { Charge }
+import ./child { Rounding }
+import ./express { Supplement }
 import ./fares
 import ./made_up
 import ./network { Definition, Line, Network }
 import ./trip { Leg, Trip }
+import ./units { Km }
 
 // A move to the next station.
 data Step { operator: Text, from: Text, to: Text, meters: Int, express: Text?, is_covered: Bool }
@@ -56,39 +61,51 @@ fn walk(city: Definition, trip: Trip) -> List<List<Step>> {
   rides
 }
 
-fn look_up(rows: [Band], meters: Int) -> Int {
-  passed = rows.count(band => band.up_to_km is some(end) and end.units < meters)
+fn km_of(steps: [Step]) -> Km { Km.units(steps.sum(step => step.meters)) }
+
+fn look_up(rows: [Band], km: Km) -> Int {
+  passed = rows.count(band => band.up_to_km is some(end) and end < km)
   rows[passed].price
 }
 
-fn base_of(city: Definition, ride: [Step]) -> Int {
+fn base_of(city: Definition, ride: [Step]) -> BaseFare {
   paid = ride.filter(step => not step.is_covered)
-  if paid.is_empty() { return 0 }
+  var base = BaseFare {
+    covered_km: km_of(ride.filter(step => step.is_covered)),
+    charged_km: km_of(paid),
+    price: 0,
+  }
+
+  if paid.is_empty() { return base }
 
   operator = must_get(city.operators, ride[0].operator)
-  var fare = look_up(operator.fares, paid.sum(step => step.meters))
+  base.price = look_up(operator.fares, km_of(paid))
   for hop in operator.short_hops {
     strays =
       hop.among is some(area) and paid.any(step => not area.has(step.from) or not area.has(step.to))
-    if paid.size <= hop.up_to_stops and not strays { fare = min(fare, hop.price) }
-  }
-
-  fare
-}
-
-fn supplements_of(city: Definition, ride: [Step]) -> Int {
-  var total = 0, meters = 0
-  for at, step in ride {
-    name = step.express else continue
-    meters += step.meters
-    if at + 1 == ride.size or ride[at + 1].express != name {
-      express = must_get(must_get(city.operators, step.operator).expresses, name)
-      total += look_up(express.supplements, meters)
-      meters = 0
+    if paid.size <= hop.up_to_stops and not strays and hop.price < base.price {
+      base.price = hop.price
+      base.short_hop = hop.name
     }
   }
 
-  total
+  base
+}
+
+fn supplements_of(city: Definition, ride: [Step]) -> List<Supplement> {
+  var found = List<Supplement>(), aboard = List<Step>()
+  for at, step in ride {
+    name = step.express else continue
+    aboard.push(step)
+    if at + 1 == ride.size or ride[at + 1].express != name {
+      service = must_get(must_get(city.operators, step.operator).expresses, name)
+      km = km_of(aboard)
+      found.push(Supplement { express: name, km, price: look_up(service.supplements, km) })
+      aboard.clear()
+    }
+  }
+
+  found
 }
 
 // What the operators before and after a change each give.
@@ -109,37 +126,49 @@ fn shares_at(city: Definition, off: Step, on: Step) -> (Int, Int) {
   best
 }
 
-fn portions_of(city: Definition, trip: Trip, keeps_discounts: Bool = false) -> Map<Text, Int> {
+fn child_price(adult: Int, rounding: Rounding) -> Int {
+  var half = 0
+  while 2 * half < adult { half += rounding.step }
+  if rounding.direction == :down and 2 * half > adult { half -= rounding.step }
+  min(half, adult)
+}
+
+fn charges_of(city: Definition, trip: Trip, keeps_discounts: Bool = false) -> List<Charge> {
   rides = walk(city, trip)
-  var bases = rides.map(ride => base_of(city, ride))
+  var offered = List.filled(rides.size, 0)
   for at in 1..rides.size {
     both_pay = rides[at - 1..at + 1].all(ride => ride.any(step => not step.is_covered))
     if not (both_pay or keeps_discounts) { continue }
     (first, second) = shares_at(city, rides[at - 1][rides[at - 1].size - 1], rides[at][0])
-    bases[at - 1] -= first
-    bases[at] -= second
+    offered[at - 1] += first
+    offered[at] += second
   }
 
-  var portions = Map<Text, Int>()
-  for at, ride in rides {
-    adult = max(bases[at], 0) + supplements_of(city, ride)
+  List.filled_by(rides.size, at => {
+    ride = rides[at]
+    base = base_of(city, ride)
+    discounted = max(base.price - offered[at], 0)
+    supplements = supplements_of(city, ride)
+    adult = discounted + supplements.sum(extra => extra.price)
     rounding = must_get(city.operators, ride[0].operator).child_rounding
-    var half = 0
-    while 2 * half < adult { half += rounding.step }
-    if rounding.direction == :down and 2 * half > adult { half -= rounding.step }
-    portions.get_or_insert(ride[0].operator, 0) += if trip.rider == :child {
-      min(half, adult)
-    } else {
-      adult
+    amount = if trip.rider == :child { child_price(adult, rounding) } else { adult }
+    Charge {
+      operator: ride[0].operator,
+      from: ride[0].from,
+      to: ride[ride.size - 1].to,
+      base,
+      discount: base.price - discounted,
+      supplements,
+      child_reduction: adult - amount,
+      amount,
     }
-  }
-
-  portions
+  })
 }
 
+fn total_of(charges: [Charge]) -> Int { charges.sum(charge => charge.amount) }
+
 fn pass_would_hurt(city: Definition, trip: Trip) -> Bool {
-  without_pass = portions_of(city, Trip { ..trip, passes: [] })
-  portions_of(city, trip).values().sum() > without_pass.values().sum()
+  total_of(charges_of(city, trip)) > total_of(charges_of(city, Trip { ..trip, passes: [] }))
 }
 
 // Runs a check on several trips in one city.
@@ -156,12 +185,15 @@ test "the library agrees with the model" {
       keeps_discounts =
         pass_would_hurt(city, trip) or pass_would_hurt(city, Trip { ..trip, rider: :adult })
       if keeps_discounts { kept_discounts += 1 }
-      expected = portions_of(city, trip, keeps_discounts)
+      charges = charges_of(city, trip, keeps_discounts)
+      var portions = Map<Text, Int>()
+      for charge in charges { portions.get_or_insert(charge.operator, 0) += charge.amount }
 
       quote = fares.price(Network.new(city), trip)
+      expect quote.charges == charges
       expect quote.portions.map((name, amount) => (name, Int(amount)))
-        == expected.map((name, amount) => (name, amount))
-      expect quote.total == expected.values().sum()
+        == portions.map((name, amount) => (name, amount))
+      expect quote.total == total_of(charges)
     })
   }
 
