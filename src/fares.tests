@@ -40,6 +40,9 @@ test "sums that don't fit are refused" {
   dear = city_with(`{"up_to_km": 20, "price": 330}`, `{"price": 9223372036854775807}`)
   expect price(dear, trip_on(across_town())) fails Refusal.too_large
 
+  dear_express = city_with(`"price": 400`, `"price": 9223372036854775807`)
+  expect price(dear_express, trip_on([seagull("Harbor", "Westgate")])) fails Refusal.too_large
+
   far = city_with(`"Eastgate": 9.0`, `"Eastgate": 9000000000000000`)
   route = [leg("Red", "Westgate", "Eastgate"), leg("Red", "Eastgate", "Westgate")]
   expect price(far, trip_on(route)) fails Refusal.too_large

@@ -1,5 +1,6 @@
 // Makes up small cities and trips. Lines share a few stations, so that they often cross, and the
-// discounts are large beside the fares, so that they often run into their limits.
+// discounts are large beside the fares, so that they often run into their limits. Some tables end,
+// and some expresses keep to one line, so some trips have to be refused.
 import random { Rng }
 import ./bands { Band, Bands }
 import ./child { Rounding }
@@ -25,7 +26,8 @@ fn price_table(edit rng: Rng) -> Bands {
     price += rng.below(40)
   }
 
-  made + [Band { price }]
+  end: Km? = if rng.chance(0.3) { Km.units(meters + 1000 * rng.between(1, 6)) } else { none }
+  made + [Band { up_to_km: end, price }]
 }
 
 // The stations are listed in no order, either of distance or of name.
@@ -54,7 +56,8 @@ pub fn city(edit rng: Rng) -> Definition {
 
     var operator = Operator { fares: price_table(edit rng), child_rounding }
     for kind in ["first", "second"] {
-      operator.expresses[kind] = Express { lines, supplements: price_table(edit rng) }
+      served = if rng.chance(0.2) { rng.sample(lines, 1) } else { lines }
+      operator.expresses[kind] = Express { lines: served, supplements: price_table(edit rng) }
       operator.short_hops.push(ShortHop {
         name: kind,
         up_to_stops: rng.between(1, 3),

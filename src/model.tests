@@ -9,11 +9,20 @@ import ./express { Supplement }
 import ./fares
 import ./made_up
 import ./network { Definition, Line, Network }
-import ./trip { Leg, Trip }
+import ./quote { Quote }
+import ./trip { Leg, Refusal, Trip }
 import ./units { Km }
 
 // A move to the next station.
-data Step { operator: Text, from: Text, to: Text, meters: Int, express: Text?, is_covered: Bool }
+data Step {
+  operator: Text,
+  line: Text,
+  from: Text,
+  to: Text,
+  meters: Int,
+  express: Text?,
+  is_covered: Bool,
+}
 
 fn must_get<T: Copy + Owned>(map: Map<Text, T>, key: Str) -> T {
   map.get(key) else panic("no such name")
@@ -49,6 +58,7 @@ fn walk(city: Definition, trip: Trip) -> List<List<Step>> {
       is_covered = on_pass.has((from, to))
       rides[rides.size - 1].push(Step {
         operator: line.operator,
+        line: leg.line,
         from,
         to,
         meters,
@@ -63,9 +73,9 @@ fn walk(city: Definition, trip: Trip) -> List<List<Step>> {
 
 fn km_of(steps: [Step]) -> Km { Km.units(steps.sum(step => step.meters)) }
 
-fn look_up(rows: [Band], km: Km) -> Int {
+fn look_up(table_name: Str, rows: [Band], km: Km) -> Int {
   passed = rows.count(band => band.up_to_km is some(end) and end < km)
-  rows[passed].price
+  rows.get(passed)?.price else fail Refusal.beyond_bands(table_name, km)
 }
 
 fn base_of(city: Definition, ride: [Step]) -> BaseFare {
@@ -79,7 +89,7 @@ fn base_of(city: Definition, ride: [Step]) -> BaseFare {
   if paid.is_empty() { return base }
 
   operator = must_get(city.operators, ride[0].operator)
-  base.price = look_up(operator.fares, km_of(paid))
+  base.price = look_up(ride[0].operator, operator.fares, km_of(paid))
   for hop in operator.short_hops {
     strays =
       hop.among is some(area) and paid.any(step => not area.has(step.from) or not area.has(step.to))
@@ -96,11 +106,12 @@ fn supplements_of(city: Definition, ride: [Step]) -> List<Supplement> {
   var found = List<Supplement>(), aboard = List<Step>()
   for at, step in ride {
     name = step.express else continue
+    service = must_get(must_get(city.operators, step.operator).expresses, name)
+    if not service.lines.has(step.line) { fail Refusal.no_express(name, step.line) }
     aboard.push(step)
     if at + 1 == ride.size or ride[at + 1].express != name {
-      service = must_get(must_get(city.operators, step.operator).expresses, name)
       km = km_of(aboard)
-      found.push(Supplement { express: name, km, price: look_up(service.supplements, km) })
+      found.push(Supplement { express: name, km, price: look_up(name, service.supplements, km) })
       aboard.clear()
     }
   }
@@ -135,6 +146,7 @@ fn child_price(adult: Int, rounding: Rounding) -> Int {
 
 fn charges_of(city: Definition, trip: Trip, keeps_discounts: Bool = false) -> List<Charge> {
   rides = walk(city, trip)
+  bases = rides.map(ride => base_of(city, ride))
   var offered = List.filled(rides.size, 0)
   for at in 1..rides.size {
     both_pay = rides[at - 1..at + 1].all(ride => ride.any(step => not step.is_covered))
@@ -146,7 +158,7 @@ fn charges_of(city: Definition, trip: Trip, keeps_discounts: Bool = false) -> Li
 
   List.filled_by(rides.size, at => {
     ride = rides[at]
-    base = base_of(city, ride)
+    base = bases[at]
     discounted = max(base.price - offered[at], 0)
     supplements = supplements_of(city, ride)
     adult = discounted + supplements.sum(extra => extra.price)
@@ -168,7 +180,8 @@ fn charges_of(city: Definition, trip: Trip, keeps_discounts: Bool = false) -> Li
 fn total_of(charges: [Charge]) -> Int { charges.sum(charge => charge.amount) }
 
 fn pass_would_hurt(city: Definition, trip: Trip) -> Bool {
-  total_of(charges_of(city, trip)) > total_of(charges_of(city, Trip { ..trip, passes: [] }))
+  without_pass = charges_of(city, Trip { ..trip, passes: [] }) catch _ { return false }
+  total_of(charges_of(city, trip)) > total_of(without_pass)
 }
 
 // Runs a check on several trips in one city.
@@ -178,10 +191,23 @@ fn for_each_trip<E>(seed: u64, check_trip: fn(Definition, Trip) fails E) {
   for _ in 0..20 { check_trip(city, made_up.trip_in(edit rng, city)) }
 }
 
+type Outcome = quoted(Quote) | refused(Refusal)
+
+fn outcome(network: Network, trip: Trip) -> Outcome {
+  :quoted(fares.price(network, trip)) catch refusal { :refused(refusal) }
+}
+
 test "the library agrees with the model" {
-  var kept_discounts = 0
-  for seed in 0..300 {
+  var priced = 0, too_far = 0, off_express = 0, kept_discounts = 0
+  for seed in 0..400 {
     for_each_trip(u64(seed), (city, trip) => {
+      _ = charges_of(city, trip) catch refusal {
+        expect outcome(Network.new(city), trip) == :refused(refusal)
+        if refusal is :beyond_bands(_, _) { too_far += 1 } else { off_express += 1 }
+        return
+      }
+
+      priced += 1
       keeps_discounts =
         pass_would_hurt(city, trip) or pass_would_hurt(city, Trip { ..trip, rider: :adult })
       if keeps_discounts { kept_discounts += 1 }
@@ -197,15 +223,18 @@ test "the library agrees with the model" {
     })
   }
 
+  expect priced >= 6000 and too_far >= 100 and off_express >= 100
   expect kept_discounts >= 10  // The trips reach the rarest rule too.
 }
 
-test "neither a pass nor being a child makes a trip dearer" (seed: u64) {
+test "neither a pass nor being a child makes a trip dearer, or gets it refused" (seed: u64) {
   for_each_trip(seed, (city, trip) => {
     network = Network.new(city)
-    total = fares.price(network, trip).total
-    expect total <= fares.price(network, Trip { ..trip, passes: [] }).total
-    expect total <= fares.price(network, Trip { ..trip, rider: :adult }).total
+    for plainer in [Trip { ..trip, passes: [] }, Trip { ..trip, rider: :adult }] {
+      if outcome(network, plainer) is :quoted(most) {
+        expect fares.price(network, trip).total <= most.total
+      }
+    }
   })
 }
 
@@ -219,6 +248,6 @@ test "changing trains at every station leaves the quote as it was" (seed: u64) {
     }
 
     network = Network.new(city)
-    expect fares.price(network, Trip { ..trip, route }) == fares.price(network, trip)
+    expect outcome(network, Trip { ..trip, route }) == outcome(network, trip)
   })
 }
