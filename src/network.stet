@@ -61,6 +61,18 @@ pub NetworkError is Shown {
 
 // A definition that has been checked, so that every name in it refers to something.
 pub type Network { definition: Definition }
+  claim every _, line in @definition.lines { @definition.is_sound(line) }
+
+// A line has an operator, and its stations have an order.
+spec fn Definition.is_sound(self, line: Line) -> Bool {
+  @operators.has(line.operator) and line.has_stations_apart()
+}
+
+pub spec fn Line.has_stations_apart(self) -> Bool {
+  every one, here in @stations {
+    every other, there in @stations { one == other or here != there }
+  }
+}
 
 pub fn Network.new(take definition: Definition) -> Network {
   for name, line in definition.lines {
@@ -93,7 +105,13 @@ pub fn Network.from_json(source: [u8]) -> Network {
   Network.new(json.decode_strict<Definition>(source))
 }
 
-pub fn Network.line(self, name: Str) -> read Line? { @definition.lines.get(name) }
+pub fn Network.line(self, name: Str) -> read Line? {
+  claim if result is some(line) { @has_operator(line.operator) and line.has_stations_apart() }
+
+  @definition.lines.get(name)
+}
+
+pub spec fn Network.has_operator(self, name: Str) -> Bool { @definition.operators.has(name) }
 
 // `name` has to be the operator of one of this network's lines.
 pub fn Network.operator(self, name: Str) -> read Operator {
@@ -109,6 +127,8 @@ pub fn Network.connects(self, arrival: Str, departure: Str) -> Bool {
 }
 
 fn Definition.check_line(self, line: Line) {
+  claim succeeds == @is_sound(line)
+
   if not @operators.has(line.operator) { fail Flaw.unknown_operator(line.operator) }
 
   // Two stations in one place would have no order, and a ride between them no distance.
