@@ -21,6 +21,10 @@ pub fn BaseFare.new(network: Network, ride: Ride, cover: Cover) -> BaseFare {
     result.charged_km == ridden.sum(section => if cover.has(section) { 0 } else { section.km() })
   }
 
+  claim if succeeds {
+    result.covered_km + result.charged_km == ridden.sum(section => section.km())
+  }
+
   claim if succeeds and ridden.all(section => cover.has(section)) { result.price == 0 }
   claim if succeeds and result.charged_km > 0 {
     bands.price(network.operator(ride.operator()).fares, result.charged_km) is some(listed)

@@ -27,6 +27,7 @@ pub fn Charge.new(
   rider: Rider,
 ) -> Charge {
   claim if succeeds { result.base == base and result.operator == ride.operator() }
+  claim if succeeds { result.from == ride.from() and result.to == ride.to() }
   claim if succeeds { result.discount == min(offer.total(), base.price) }
   claim if succeeds {
     express.supplements(network, ride) returns due and result.supplements == due

@@ -17,8 +17,15 @@ pub fn price(network: Network, trip: Trip) -> Quote fails Refusal {
   }
 
   claim if succeeds {
+    route.are_rides_of(network, route.rides(network, trip.route), trip.route)
+  }
+
+  claim if succeeds {
     every at, ride in route.rides(network, trip.route) {
       result.charges[at].operator == ride.operator()
+        and result.charges[at].from == ride.legs[0].leg.from
+        and result.charges[at].to == ride.last_leg().to
+        and accounts_for_distance(network, ride, result.charges[at].base)
         and spares_covered_sections(network, trip, ride.sections(), result.charges[at].base)
     }
   }
@@ -31,7 +38,31 @@ pub fn price(network: Network, trip: Trip) -> Quote fails Refusal {
   keeps_discounts = is_dearer_with_pass(network, rides, :adult, cover)
     or (trip.rider == :child and is_dearer_with_pass(network, rides, :child, cover))
   earners: Earners = if keeps_discounts { :all_rides } else { :charged_rides }
-  quote_for(network, rides, trip.rider, cover, earners)
+  priced = quote_for(network, rides, trip.rider, cover, earners)
+  prove every at, ride in rides {
+    accounts_for_distance(network, ride, priced.charges[at].base)
+      and spares_covered_sections(network, trip, ride.sections(), priced.charges[at].base)
+  } by {
+    route.sections_add_up(network, ride)
+    base_spares_covered_sections(network, trip, ride, cover)
+  }
+
+  priced
+}
+
+// Every meter between the stations of a ride's legs is either covered or charged, and no other is.
+spec fn accounts_for_distance(network: Network, ride: Ride, base: BaseFare) -> Bool {
+  base.covered_km + base.charged_km == ride.legs.sum(traced => route.distance(network, traced.leg))
+}
+
+proof fn base_spares_covered_sections(network: Network, trip: Trip, ride: Ride, cover: Cover) {
+  require every section: Section {
+    cover.has(section) == is_on_valid_pass(network, trip, section)
+  }
+
+  claim if BaseFare.new(network, ride, cover) returns base {
+    spares_covered_sections(network, trip, ride.sections(), base)
+  }
 }
 
 spec fn spares_covered_sections(

@@ -2,6 +2,7 @@
 import ./network { Network }
 import ./track { Section }
 import ./trip { Leg, Refusal }
+import ./units { Km }
 
 // A leg, with what the network says about it.
 pub data TracedLeg { leg: Leg, operator: Text, sections: List<Section> }
@@ -15,7 +16,9 @@ pub fn Ride.to(self) -> Str { @legs[@legs.size - 1].leg.to }
 pub fn Ride.sections(self) -> List<Section> { @legs.flat_map(traced => traced.sections) }
 
 pub fn rides(network: Network, route: [Leg]) -> List<Ride> {
+  claim succeeds == can_be_followed(network, route)
   claim if succeeds { result.size == fares_started(network, route) }
+  claim if succeeds { are_rides_of(network, result, route) }
 
   if route.is_empty() { fail Refusal.empty_route }
 
@@ -23,9 +26,12 @@ pub fn rides(network: Network, route: [Leg]) -> List<Ride> {
   for at, leg in route {
     // The legs so far have started as many rides as they may.
     invariant joined.size == fares_started(network, route[..at])
+    invariant are_rides_of(network, joined, route[..at])
     invariant if at > 0 {
-      joined.last() is some(ride) and ride.operator() == operator_of(network, route[at - 1])
+      joined.last() is some(ride) and ride.last_leg() == route[at - 1]
     }
+
+    invariant at == 0 or can_be_followed(network, route[..at])
 
     traced = follow(network, leg)
     if at > 0 and not network.connects(route[at - 1].to, leg.from) {
@@ -38,22 +44,61 @@ pub fn rides(network: Network, route: [Leg]) -> List<Ride> {
   joined
 }
 
+// Each leg is on the network's track, and starts where the rider can change from the one before.
+pub spec fn can_be_followed(network: Network, route: [Leg]) -> Bool {
+  route.size > 0
+    and (every leg in route {
+      track.between(network, leg.line, leg.from, leg.to) is not none
+    })
+    and every at in 1..route.size { network.connects(route[at - 1].to, route[at].from) }
+}
+
+// The rides hold the route's legs, each once and in order, and break only where a new fare may
+// start.
+pub spec fn are_rides_of(network: Network, rides: [Ride], route: [Leg]) -> Bool {
+  rides.flat_map(ride => ride.legs).map(traced => traced.leg) == route
+    and (every ride in rides { is_one_ride(network, ride) })
+    and every at in 1..rides.size {
+      starts_new_fare(network, rides[at - 1].last_leg(), rides[at].legs[0].leg)
+    }
+}
+
+// Its legs are with one operator, and the rider stays inside the gates between them.
+pub spec fn is_one_ride(network: Network, ride: Ride) -> Bool {
+  every at, traced in ride.legs {
+    is_traced(network, traced)
+      and traced.operator == ride.operator()
+      and (at == 0 or not traced.leg.left_gates_before)
+  }
+}
+
+// A leg has its line's operator, and its sections are the track between its two stations.
+spec fn is_traced(network: Network, traced: TracedLeg) -> Bool {
+  leg = traced.leg
+  traced.operator == operator_of(network, leg)
+    and track.between(network, leg.line, leg.from, leg.to) is some(stretch)
+    and track.are_sections_of(network, traced.sections, stretch)
+}
+
+pub spec fn Ride.last_leg(self) -> Leg { @legs[@legs.size - 1].leg }
+
+spec fn starts_new_fare(network: Network, previous: Leg, next: Leg) -> Bool {
+  next.left_gates_before or operator_of(network, next) != operator_of(network, previous)
+}
+
 // How many minimum fares a route may start: one at the outset, and one more each time that the
 // rider leaves the gates or changes to another operator.
 pub spec fn fares_started(network: Network, route: [Leg]) -> Int {
   if route.size <= 1 { return route.size }
-  previous = route[route.size - 2]
-  last = route[route.size - 1]
-  is_new = last.left_gates_before or operator_of(network, last) != operator_of(network, previous)
+  is_new = starts_new_fare(network, route[route.size - 2], route[route.size - 1])
   fares_started(network, route[..route.size - 1]) + if is_new { 1 } else { 0 }
 }
 
 spec fn operator_of(network: Network, leg: Leg) -> Text? { network.line(leg.line)?.operator }
 
 fn follow(network: Network, leg: Leg) -> TracedLeg {
-  claim if succeeds {
-    result.leg == leg and result.operator == operator_of(network, leg)
-  }
+  claim succeeds == (track.between(network, leg.line, leg.from, leg.to) is not none)
+  claim if succeeds { result.leg == leg and is_traced(network, result) }
 
   stretch = track.find_stretch(network, leg.line, leg.from, leg.to)
   operator = track.find_line(network, leg.line).operator
@@ -70,4 +115,33 @@ fn add_leg(edit joined: List<Ride>, take next: TracedLeg) {
 
 fn Ride.continues_with(self, next: TracedLeg) -> Bool {
   next.operator == @operator() and not next.leg.left_gates_before
+}
+
+// How far apart a leg's two stations are.
+pub spec fn distance(network: Network, leg: Leg) -> Km {
+  stretch = track.between(network, leg.line, leg.from, leg.to) else return 0
+  stretch.end - stretch.start
+}
+
+pub proof fn sections_add_up(network: Network, ride: Ride) {
+  require is_one_ride(network, ride)
+
+  claim ride.sections().sum(section => section.km())
+    == ride.legs.sum(traced => distance(network, traced.leg))
+
+  prove every traced in ride.legs {
+    traced.sections.sum(section => section.km()) == distance(network, traced.leg)
+  } by {
+    leg = traced.leg
+    if track.between(network, leg.line, leg.from, leg.to) is some(stretch) {
+      track.sections_add_up(network, traced.sections, stretch)
+    }
+  }
+
+  sum_by_legs(ride.legs)
+}
+
+proof fn sum_by_legs(legs: [TracedLeg]) {
+  claim legs.flat_map(traced => traced.sections).sum(section => section.km())
+    == legs.sum(traced => traced.sections.sum(section => section.km()))
 }
