@@ -76,13 +76,14 @@ spec fn spares_covered_sections(
     and if uncovered.is_empty() { base.price == 0 }
 }
 
-// It's false if either fare is refused, as when a ride only fits its table with a pass.
+// It's false if the trip is refused without the pass, as when a ride only fits its table with one.
 fn is_dearer_with_pass(network: Network, rides: [Ride], rider: Rider, cover: Cover) -> Bool {
-  shown = quote_for(network, rides, rider, cover, :charged_rides) catch _ { return false }
   withheld = quote_for(network, rides, rider, Cover.nothing(), :charged_rides) catch _ {
     return false
   }
 
+  // The same trip has just been priced, so this can only fail by being too large to add up.
+  shown = quote_for(network, rides, rider, cover, :charged_rides) catch _ { return true }
   shown.total > withheld.total
 }
 

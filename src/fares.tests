@@ -235,3 +235,18 @@ test "a child keeps the discounts whenever an adult does" {
   expect split(trip, Network.new(definition)) == "Coast 10 + Metro 0 = 10"
   expect split(for_child(trip), Network.new(definition)) == "Coast 0 + Metro 0 = 0"
 }
+
+// Without the discounts, the fare with the pass would be 20 more than an Int can hold.
+test "the rider keeps the discounts if losing them would get the trip refused" {
+  most = Int.max_value()
+  network = Network.from_json(
+    city_json
+      .replace(`{"Coast": 20, "Metro": 10}`, `{"Coast": 150, "Metro": 10}`)
+      .replace(`"price": 330`, "\"price\": {most - 290}")
+  )
+  expect price(network, trip_on(across_town())).total == most
+
+  trip = trip_on(across_town(), [pass_for("Red", "Westgate", "Eastgate")])
+  expect price(network, trip).total == most - 170
+  expect split(for_child(trip), network).starts_with("Coast 80 + Metro 0")
+}
