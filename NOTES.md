@@ -9,7 +9,8 @@ SPEC.md is a brief, so these were decided without the owner.
 2. **Does a ride that a pass covers in full earn a transfer discount?** No, since the rider pays no
    second minimum fare there. But a short ride can cost less than the discounts around it, and then
    showing the pass would raise the fare. On such a trip the rider keeps the discounts, and a child
-   also keeps them whenever an adult would.
+   also keeps them whenever an adult would. The fare with the pass is weighed at table prices, since
+   otherwise a special could lose the rider the discounts, and so raise the fare.
 3. **What is a short-hop special?** A flat fare for up to so many stops, either anywhere on an
    operator's lines or among some of its stations.
 4. **What does a child pay?** Half of each ride's adult price, after discounts and supplements,

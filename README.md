@@ -67,7 +67,8 @@ the gates. Then, for each ride:
 2. The remaining distances are added up and priced once, from the operator's bands.
 3. The cheapest short-hop special that fits those sections replaces that price, if it's lower.
 4. The operator's share of the discount for a transfer at either end comes off, down to zero. A ride
-   that a pass covers in full earns its neighbors none, unless the pass would then raise the fare.
+   that a pass covers in full earns its neighbors none, unless the pass, at table prices, would then
+   raise the fare.
 5. Express supplements are added. A pass doesn't cover them.
 6. A child pays half of the result, rounded as the operator says.
 

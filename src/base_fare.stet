@@ -14,7 +14,10 @@ pub data BaseFare {
   price: Money,
 }
 
-pub fn BaseFare.new(network: Network, ride: Ride, cover: Cover) -> BaseFare {
+// Whether a short-hop special may replace the price in the operator's table.
+pub type Pricing = with_specials | table_only
+
+pub fn BaseFare.new(network: Network, ride: Ride, cover: Cover, pricing: Pricing) -> BaseFare {
   spec ridden = ride.sections()
 
   claim if succeeds {
@@ -40,6 +43,8 @@ pub fn BaseFare.new(network: Network, ride: Ride, cover: Cover) -> BaseFare {
   operator = network.operator(ride.operator())
   price = bands.price(operator.fares, charged_km)
     else fail Refusal.beyond_bands(ride.operator(), charged_km)
+  if pricing == :table_only { return BaseFare { covered_km, charged_km, price } }
+
   specials = operator.short_hops.filter(hop => qualifies(charged, hop))
   if specials.min_by(hop => hop.price) is some(hop) and hop.price < price {
     return BaseFare { covered_km, charged_km, short_hop: hop.name, price: hop.price }
@@ -56,23 +61,30 @@ fn qualifies(charged: [Section], hop: ShortHop) -> Bool {
   charged.all(section => area.has(section.stations.0) and area.has(section.stations.1))
 }
 
-pub proof fn more_cover_costs_less(network: Network, ride: Ride, wider: Cover, narrower: Cover) {
-  require every section: Section { wider.has(section) or not narrower.has(section) }
+// More cover and the use of specials can each only lower a base fare.
+pub proof fn keeps_order(
+  network: Network,
+  ride: Ride,
+  better: (Cover, Pricing),
+  worse: (Cover, Pricing),
+) {
+  require every section: Section { better.0.has(section) or not worse.0.has(section) }
+  require better.1 == :with_specials or worse.1 == :table_only
 
-  claim if BaseFare.new(network, ride, wider) returns less
-      and BaseFare.new(network, ride, narrower) returns more {
+  claim if BaseFare.new(network, ride, better.0, better.1) returns less
+      and BaseFare.new(network, ride, worse.0, worse.1) returns more {
     less.price <= more.price
   }
 
-  few = ride.sections().filter(section => not wider.has(section))
-  many = ride.sections().filter(section => not narrower.has(section))
+  few = ride.sections().filter(section => not better.0.has(section))
+  many = ride.sections().filter(section => not worse.0.has(section))
   prove few.size <= many.size
   prove every hop: ShortHop {
     if qualifies(many, hop) { qualifies(few, hop) }
   }
 
-  if BaseFare.new(network, ride, wider) returns less
-      and BaseFare.new(network, ride, narrower) returns more {
+  if BaseFare.new(network, ride, better.0, better.1) returns less
+      and BaseFare.new(network, ride, worse.0, worse.1) returns more {
     prove less.charged_km <= more.charged_km
     if not few.is_empty() {
       listed = network.operator(ride.operator()).fares

@@ -1,7 +1,7 @@
 // Prices a trip. This is the library's entry point.
 part never_dearer
 
-import ./base_fare { BaseFare }
+import ./base_fare { BaseFare, Pricing }
 import ./charge { Charge }
 import ./network { Network }
 import ./passes { Cover, is_on_valid_pass }
@@ -32,22 +32,16 @@ pub fn price(network: Network, trip: Trip) -> Quote fails Refusal {
 
   rides = route.rides(network, trip.route)
   cover = Cover.new(network, trip)
+  proof base_fares_follow_the_track(network, trip, rides, cover)
+  quote_for(network, rides, terms_for(network, rides, trip.rider, cover))
+}
 
-  // A ride that's covered in full earns no discounts, and those can be worth more than its fare.
-  // Then the rider keeps them. A child keeps them whenever an adult would, or could pay more.
+// A ride that's covered in full earns no discounts, and those can be worth more than its fare.
+// Then the rider keeps them. A child keeps them whenever an adult would, or could pay more.
+fn terms_for(network: Network, rides: [Ride], rider: Rider, take cover: Cover) -> Terms {
   keeps_discounts = is_dearer_with_pass(network, rides, :adult, cover)
-    or (trip.rider == :child and is_dearer_with_pass(network, rides, :child, cover))
-  earners: Earners = if keeps_discounts { :all_rides } else { :charged_rides }
-  priced = quote_for(network, rides, trip.rider, cover, earners)
-  prove every at, ride in rides {
-    accounts_for_distance(network, ride, priced.charges[at].base)
-      and spares_covered_sections(network, trip, ride.sections(), priced.charges[at].base)
-  } by {
-    route.sections_add_up(network, ride)
-    base_spares_covered_sections(network, trip, ride, cover)
-  }
-
-  priced
+    or (rider == :child and is_dearer_with_pass(network, rides, :child, cover))
+  Terms { rider, cover, earners: if keeps_discounts { :all_rides } else { :charged_rides } }
 }
 
 // Every meter between the stations of a ride's legs is either covered or charged, and no other is.
@@ -55,13 +49,19 @@ spec fn accounts_for_distance(network: Network, ride: Ride, base: BaseFare) -> B
   base.covered_km + base.charged_km == ride.legs.sum(traced => route.distance(network, traced.leg))
 }
 
-proof fn base_spares_covered_sections(network: Network, trip: Trip, ride: Ride, cover: Cover) {
+proof fn base_fares_follow_the_track(network: Network, trip: Trip, rides: [Ride], cover: Cover) {
+  require every ride in rides { route.is_one_ride(network, ride) }
   require every section: Section {
     cover.has(section) == is_on_valid_pass(network, trip, section)
   }
 
-  claim if BaseFare.new(network, ride, cover) returns base {
-    spares_covered_sections(network, trip, ride.sections(), base)
+  claim every ride in rides {
+    if BaseFare.new(network, ride, cover, :with_specials) returns base {
+      accounts_for_distance(network, ride, base)
+        and spares_covered_sections(network, trip, ride.sections(), base)
+    }
+  } by {
+    route.sections_add_up(network, ride)
   }
 }
 
@@ -76,15 +76,30 @@ spec fn spares_covered_sections(
     and if uncovered.is_empty() { base.price == 0 }
 }
 
+// Whether losing the discounts around covered rides would make a pass dearer than none. The pass is
+// weighed at table prices, or a special could tip the balance and so cost the rider the discounts.
 // It's false if the trip is refused without the pass, as when a ride only fits its table with one.
 fn is_dearer_with_pass(network: Network, rides: [Ride], rider: Rider, cover: Cover) -> Bool {
-  withheld = quote_for(network, rides, rider, Cover.nothing(), :charged_rides) catch _ {
+  if cover.is_empty() { return false }
+
+  withheld = quote_for(network, rides, Terms { rider, cover: Cover.nothing() }) catch _ {
     return false
   }
 
   // The same trip has just been priced, so this can only fail by being too large to add up.
-  shown = quote_for(network, rides, rider, cover, :charged_rides) catch _ { return true }
+  shown = quote_for(network, rides, Terms { rider, cover, pricing: :table_only }) catch _ {
+    return true
+  }
+
   shown.total > withheld.total
+}
+
+// One way of pricing a trip's rides.
+data Terms {
+  rider: Rider,
+  cover: Cover,
+  earners: Earners = :charged_rides,
+  pricing: Pricing = :with_specials,
 }
 
 // The rides that earn a discount for a transfer to or from them.
@@ -92,36 +107,32 @@ type Earners = charged_rides | all_rides
 
 fn Earners.include(self, base: BaseFare) -> Bool { self == :all_rides or base.is_charged() }
 
-fn quote_for(
-  network: Network,
-  rides: [Ride],
-  rider: Rider,
-  cover: Cover,
-  earners: Earners,
-) -> Quote {
+fn quote_for(network: Network, rides: [Ride], terms: Terms) -> Quote {
   claim if succeeds {
     result.charges.size == rides.size and every at, ride in rides {
-      BaseFare.new(network, ride, cover) returns _
-        and result.charges[at].base == BaseFare.new(network, ride, cover)
+      BaseFare.new(network, ride, terms.cover, terms.pricing) returns _
+        and result.charges[at].base == BaseFare.new(network, ride, terms.cover, terms.pricing)
     }
   }
 
   claim if succeeds {
-    earning = result.charges.map(priced => earners.include(priced.base))
-    every at, priced in result.charges { is_charge_at(network, rides, rider, earning, at, priced) }
+    earning = result.charges.map(priced => terms.earners.include(priced.base))
+    every at, priced in result.charges {
+      is_charge_at(network, rides, terms.rider, earning, at, priced)
+    }
   }
 
-  bases = rides.map(ride => BaseFare.new(network, ride, cover))
-  earning = bases.map(base => earners.include(base))
+  bases = rides.map(ride => BaseFare.new(network, ride, terms.cover, terms.pricing))
+  earning = bases.map(base => terms.earners.include(base))
   var charges = List<Charge>()
   for at, ride in rides {
     invariant every done in 0..at { charges[done].base == bases[done] }
     invariant every done in 0..at {
-      is_charge_at(network, rides, rider, earning, done, charges[done])
+      is_charge_at(network, rides, terms.rider, earning, done, charges[done])
     }
 
     offer = transfers.offer(network, rides, earning, at)
-    charges.push(Charge.new(network, ride, bases[at], offer, rider))
+    charges.push(Charge.new(network, ride, bases[at], offer, terms.rider))
   }
 
   Quote.new(charges)

@@ -250,3 +250,17 @@ test "the rider keeps the discounts if losing them would get the trip refused" {
   expect price(network, trip).total == most - 170
   expect split(for_child(trip), network).starts_with("Coast 80 + Metro 0")
 }
+
+// The pass covers Coast's ride, and leaves one stop of Metro's. At the table's 180 for that stop,
+// the pass would raise the fare from 170. At the special's 130 it wouldn't, but that's more than
+// the 60 that the rider pays where there's no special.
+test "a special doesn't cost the rider the discounts" {
+  generous = city_json.replace(`{"Coast": 20, "Metro": 10}`, `{"Coast": 60, "Metro": 120}`)
+  route = [leg("Shore", "Canal", "Westgate"), leg("Red", "Westgate", "Eastgate")]
+  trip =
+    trip_on(route, [pass_for("Shore", "Canal", "Westgate"), pass_for("Red", "Westgate", "Museum")])
+  without_special = Network.from_json(generous.replace(`"price": 130`, `"price": 180`))
+  expect split(trip_on(route), without_special) == "Coast 80 + Metro 90 = 170"
+  expect split(trip, without_special) == "Coast 0 + Metro 60 = 60"
+  expect split(trip, Network.from_json(generous)) == "Coast 0 + Metro 10 = 10"
+}

@@ -179,9 +179,12 @@ fn charges_of(city: Definition, trip: Trip, keeps_discounts: Bool = false) -> Li
 
 fn total_of(charges: [Charge]) -> Int { charges.sum(charge => charge.amount) }
 
+// With the pass at table prices, against no pass at the lowest.
 fn pass_would_hurt(city: Definition, trip: Trip) -> Bool {
   without_pass = charges_of(city, Trip { ..trip, passes: [] }) catch _ { return false }
-  total_of(charges_of(city, trip)) > total_of(without_pass)
+  var without_specials = copy city
+  for _, edit operator in without_specials.operators { operator.short_hops = [] }
+  total_of(charges_of(without_specials, trip)) > total_of(without_pass)
 }
 
 // Runs a check on several trips in one city.
@@ -210,8 +213,8 @@ test "the library agrees with the model" {
       priced += 1
       keeps_discounts =
         pass_would_hurt(city, trip) or pass_would_hurt(city, Trip { ..trip, rider: :adult })
-      if keeps_discounts { kept_discounts += 1 }
       charges = charges_of(city, trip, keeps_discounts)
+      if charges != charges_of(city, trip) { kept_discounts += 1 }
       var portions = Map<Text, Int>()
       for charge in charges { portions.get_or_insert(charge.operator, 0) += charge.amount }
 
@@ -250,4 +253,19 @@ test "changing trains at every station leaves the quote as it was" (seed: u64) {
     network = Network.new(city)
     expect outcome(network, Trip { ..trip, route }) == outcome(network, trip)
   })
+}
+
+test "no special makes a trip dearer" {
+  for seed in 0..100 {
+    for_each_trip(u64(seed), (city, trip) => {
+      :quoted(offered) = outcome(Network.new(city), trip) else return
+      for charge in offered.charges {
+        special = charge.base.short_hop else continue
+        var without = copy city
+        edit operator = without.operators.get(charge.operator) else panic("no such name")
+        operator.short_hops.retain(hop => hop.name != special)
+        expect offered.total <= fares.price(Network.new(without), trip).total
+      }
+    })
+  }
 }

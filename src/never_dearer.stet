@@ -10,14 +10,41 @@ pub proof fn a_pass_never_costs_more(network: Network, trip: Trip) {
     shown.total <= withheld.total
   }
 
-  if route.rides(network, trip.route) returns rides and Cover.new(network, trip) returns cover {
-    better_terms_cost_less(
-      network,
-      rides,
-      Terms { rider: trip.rider, cover, earners: :all_rides },
-      Terms { rider: trip.rider, cover: Cover.nothing(), earners: :charged_rides },
-    )
+  if route.rides(network, trip.route) returns rides
+      and Cover.new(network, trip) returns cover
+      and Cover.new(network, Trip { ..trip, passes: [] }) returns no_cover {
+    prove identical(no_cover, Cover.nothing())
+    cover_costs_less(network, rides, trip.rider, cover)
+    prove if price(network, trip) returns shown {
+      terms_for(network, rides, trip.rider, cover) returns _
+        and quote_for(network, rides, terms_for(network, rides, trip.rider, cover)) returns quoted
+        and quoted.total == shown.total
+    }
+
+    prove if price(network, Trip { ..trip, passes: [] }) returns withheld {
+      quote_for(network, rides, Terms { rider: trip.rider, cover: Cover.nothing() }) returns quoted
+        and quoted.total == withheld.total
+    }
   }
+}
+
+proof fn cover_costs_less(network: Network, rides: [Ride], rider: Rider, cover: Cover) {
+  spec plain = Terms { rider, cover: Cover.nothing() }
+
+  claim if terms_for(network, rides, rider, cover) returns terms
+      and quote_for(network, rides, terms) returns shown
+      and quote_for(network, rides, plain) returns withheld {
+    shown.total <= withheld.total
+  }
+
+  prove if cover.is_empty() { identical(cover, Cover.nothing()) }
+  better_terms_cost_less(network, rides, Terms { rider, cover, earners: :all_rides }, plain)
+  better_terms_cost_less(
+    network,
+    rides,
+    Terms { rider, cover },
+    Terms { rider, cover, pricing: :table_only },
+  )
 }
 
 pub proof fn a_child_never_pays_more(network: Network, trip: Trip) {
@@ -30,8 +57,12 @@ pub proof fn a_child_never_pays_more(network: Network, trip: Trip) {
       and Cover.new(network, Trip { ..trip, rider: :child }) returns cover {
     prove every mine: Earners, theirs: Earners {
       if (mine == :all_rides or mine == theirs)
-          and quote_for(network, rides, :child, cover, mine) returns less
-          and quote_for(network, rides, :adult, cover, theirs) returns more {
+          and quote_for(network, rides, Terms { rider: :child, cover, earners: mine }) returns less
+          and quote_for(network, rides, Terms {
+            rider: :adult,
+            cover,
+            earners: theirs,
+          }) returns more {
         less.total <= more.total
       }
     } by {
@@ -47,26 +78,30 @@ pub proof fn a_child_never_pays_more(network: Network, trip: Trip) {
   }
 }
 
-data Terms { rider: Rider, cover: Cover, earners: Earners }
-
 // Compares two quotes for the same rides, one charge at a time.
 proof fn better_terms_cost_less(network: Network, rides: [Ride], better: Terms, worse: Terms) {
   require better.rider == :child or worse.rider == :adult
+  require better.pricing == :with_specials or worse.pricing == :table_only
   require identical(worse.cover, better.cover) or identical(worse.cover, Cover.nothing())
   require better.earners == :all_rides
     or (better.earners == worse.earners and identical(worse.cover, better.cover))
 
-  claim if quote_for(network, rides, better.rider, better.cover, better.earners) returns less
-      and quote_for(network, rides, worse.rider, worse.cover, worse.earners) returns more {
+  claim if quote_for(network, rides, better) returns less
+      and quote_for(network, rides, worse) returns more {
     less.total <= more.total
   }
 
-  if quote_for(network, rides, better.rider, better.cover, better.earners) returns less
-      and quote_for(network, rides, worse.rider, worse.cover, worse.earners) returns more {
+  if quote_for(network, rides, better) returns less
+      and quote_for(network, rides, worse) returns more {
     many = less.charges.map(priced => better.earners.include(priced.base))
     few = more.charges.map(priced => worse.earners.include(priced.base))
     prove every at in 0..rides.size { less.charges[at].amount <= more.charges[at].amount } by {
-      base_fare.more_cover_costs_less(network, rides[at], better.cover, worse.cover)
+      base_fare.keeps_order(
+        network,
+        rides[at],
+        (better.cover, better.pricing),
+        (worse.cover, worse.pricing),
+      )
       charge.keeps_order(
         network,
         rides[at],

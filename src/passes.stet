@@ -21,6 +21,8 @@ pub fn Cover.new(network: Network, trip: Trip) -> Cover {
 
 pub fn Cover.nothing() -> Cover { Cover { stretches: [] } }
 
+pub fn Cover.is_empty(self) -> Bool { @stretches.is_empty() }
+
 pub fn Cover.has(self, section: Section) -> Bool {
   @stretches.any(stretch => stretch.includes(section.stretch))
 }
