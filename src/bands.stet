@@ -24,7 +24,21 @@ fn Band.reaches(self, km: Km) -> Bool {
 }
 
 // Returns none if the distance is beyond the last band.
-pub fn price(bands: Bands, km: Km) -> Money? { bands.first_where(band => band.reaches(km))?.price }
+pub fn price(bands: Bands, km: Km) -> Money? {
+  claim (result is none) == every band in bands { band.up_to_km is some(end) and end < km }
+  claim every at, band in bands {
+    if is_in_band(bands, at, km) { result == band.price }
+  }
+
+  bands.first_where(band => band.reaches(km))?.price
+}
+
+// A band starts where the ones before it end, and includes its own end.
+spec fn is_in_band(bands: [Band], at: Int, km: Km) -> Bool {
+  0 <= at < bands.size
+    and (every earlier in 0..at { bands[earlier].up_to_km is some(end) and end < km })
+    and if bands[at].up_to_km is some(end) { km <= end } else { true }
+}
 
 pub proof fn shorter_is_never_dearer(bands: Bands, shorter: Km, longer: Km) {
   require shorter <= longer

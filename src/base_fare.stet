@@ -19,7 +19,10 @@ pub type Pricing = with_specials | table_only
 
 pub fn BaseFare.new(network: Network, ride: Ride, cover: Cover, pricing: Pricing) -> BaseFare {
   spec ridden = ride.sections()
+  spec listed = table_price(network, ride, ridden.filter(section => not cover.has(section)))
 
+  claim succeeds == (listed is not none)
+  claim if succeeds { listed is some(most) and result.price <= most }
   claim if succeeds {
     result.charged_km == ridden.sum(section => if cover.has(section) { 0 } else { section.km() })
   }
@@ -30,8 +33,8 @@ pub fn BaseFare.new(network: Network, ride: Ride, cover: Cover, pricing: Pricing
 
   claim if succeeds and ridden.all(section => cover.has(section)) { result.price == 0 }
   claim if succeeds and result.charged_km > 0 {
-    bands.price(network.operator(ride.operator()).fares, result.charged_km) is some(listed)
-      and if result.short_hop is none { result.price == listed } else { result.price < listed }
+    bands.price(network.operator(ride.operator()).fares, result.charged_km) is some(usual)
+      and if result.short_hop is none { result.price == usual } else { result.price < usual }
   }
 
   sections = ride.sections()
@@ -51,6 +54,14 @@ pub fn BaseFare.new(network: Network, ride: Ride, cover: Cover, pricing: Pricing
   }
 
   BaseFare { covered_km, charged_km, price }
+}
+
+// What the operator's table asks for the `charged` sections of a ride. It's none if they go beyond
+// its last band, or the ride is too long to measure.
+pub spec fn table_price(network: Network, ride: Ride, charged: [Section]) -> Money? {
+  if track.checked_length(ride.sections()) is none { return none }
+  if charged.size == 0 { return 0 }
+  bands.price((try network.find_operator(ride.operator())).fares, try track.checked_length(charged))
 }
 
 pub fn BaseFare.is_charged(self) -> Bool { @charged_km > 0 }

@@ -26,6 +26,7 @@ pub fn Charge.new(
   offer: Offer,
   rider: Rider,
 ) -> Charge {
+  claim succeeds == can_be_charged(network, ride, base, offer)
   claim if succeeds { result.base == base and result.operator == ride.operator() }
   claim if succeeds { result.from == ride.from() and result.to == ride.to() }
   claim if succeeds { result.discount == min(offer.total(), base.price) }
@@ -59,6 +60,12 @@ pub fn Charge.new(
     child_reduction: adult - amount,
     amount,
   }
+}
+
+// Its expresses have prices, and the adult's price for the ride isn't too large to hold.
+pub spec fn can_be_charged(network: Network, ride: Ride, base: BaseFare, offer: Offer) -> Bool {
+  express.total(network, ride) is some(extra)
+    and max(base.price - offer.total(), 0) + extra <= Int.max_value()
 }
 
 fn price_for(rider: Rider, adult: Money, operator: Operator) -> Money {

@@ -106,12 +106,14 @@ pub fn Network.from_json(source: [u8]) -> Network {
 }
 
 pub fn Network.line(self, name: Str) -> read Line? {
-  claim if result is some(line) { @has_operator(line.operator) and line.has_stations_apart() }
+  claim if result is some(line) {
+    @find_operator(line.operator) is not none and line.has_stations_apart()
+  }
 
   @definition.lines.get(name)
 }
 
-pub spec fn Network.has_operator(self, name: Str) -> Bool { @definition.operators.has(name) }
+pub spec fn Network.find_operator(self, name: Str) -> Operator? { @definition.operators.get(name) }
 
 // `name` has to be the operator of one of this network's lines.
 pub fn Network.operator(self, name: Str) -> read Operator {

@@ -2,7 +2,6 @@
 part of fares
 
 import ./base_fare
-import ./charge
 
 pub proof fn a_pass_never_costs_more(network: Network, trip: Trip) {
   claim if price(network, trip) returns shown
@@ -13,30 +12,25 @@ pub proof fn a_pass_never_costs_more(network: Network, trip: Trip) {
   if route.rides(network, trip.route) returns rides
       and Cover.new(network, trip) returns cover
       and Cover.new(network, Trip { ..trip, passes: [] }) returns no_cover {
-    prove identical(no_cover, Cover.nothing())
-    cover_costs_less(network, rides, trip.rider, cover)
-    prove if price(network, trip) returns shown {
-      terms_for(network, rides, trip.rider, cover) returns _
-        and quote_for(network, rides, terms_for(network, rides, trip.rider, cover)) returns quoted
-        and quoted.total == shown.total
-    }
-
-    prove if price(network, Trip { ..trip, passes: [] }) returns withheld {
-      quote_for(network, rides, Terms { rider: trip.rider, cover: Cover.nothing() }) returns quoted
-        and quoted.total == withheld.total
-    }
+    cover_costs_less(network, rides, trip.rider, cover, no_cover)
   }
 }
 
-proof fn cover_costs_less(network: Network, rides: [Ride], rider: Rider, cover: Cover) {
-  spec plain = Terms { rider, cover: Cover.nothing() }
+proof fn cover_costs_less(
+  network: Network,
+  rides: [Ride],
+  rider: Rider,
+  cover: Cover,
+  no_cover: Cover,
+) {
+  require identical(no_cover, Cover.nothing())
 
-  claim if terms_for(network, rides, rider, cover) returns terms
-      and quote_for(network, rides, terms) returns shown
-      and quote_for(network, rides, plain) returns withheld {
+  claim if quote_for(network, rides, terms_for(network, rides, rider, cover)) returns shown
+      and quote_for(network, rides, terms_for(network, rides, rider, no_cover)) returns withheld {
     shown.total <= withheld.total
   }
 
+  plain = Terms { rider, cover: no_cover }
   prove if cover.is_empty() { identical(cover, Cover.nothing()) }
   better_terms_cost_less(network, rides, Terms { rider, cover, earners: :all_rides }, plain)
   better_terms_cost_less(
@@ -93,8 +87,8 @@ proof fn better_terms_cost_less(network: Network, rides: [Ride], better: Terms, 
 
   if quote_for(network, rides, better) returns less
       and quote_for(network, rides, worse) returns more {
-    many = less.charges.map(priced => better.earners.include(priced.base))
-    few = more.charges.map(priced => worse.earners.include(priced.base))
+    many = better.earning(rides)
+    few = worse.earning(rides)
     prove every at in 0..rides.size { less.charges[at].amount <= more.charges[at].amount } by {
       base_fare.keeps_order(
         network,

@@ -8,6 +8,7 @@ pub type Cover { stretches: List<Stretch> }
 
 // A pass that isn't valid that day isn't looked at, since its stations may have closed.
 pub fn Cover.new(network: Network, trip: Trip) -> Cover {
+  claim succeeds == has_usable_passes(network, trip)
   claim if succeeds {
     every section: Section {
       result.has(section) == is_on_valid_pass(network, trip, section)
@@ -27,7 +28,18 @@ pub fn Cover.has(self, section: Section) -> Bool {
   @stretches.any(stretch => stretch.includes(section.stretch))
 }
 
+// The passes that are valid on the day are for track that the network has.
+pub spec fn has_usable_passes(network: Network, trip: Trip) -> Bool {
+  opaque
+  every pass in trip.passes {
+    trip.date < pass.first_day or pass.last_day < trip.date or every leg in pass.route {
+      track.between(network, leg.line, leg.from, leg.to) is not none
+    }
+  }
+}
+
 pub spec fn is_on_valid_pass(network: Network, trip: Trip, section: Section) -> Bool {
+  opaque
   any pass in trip.passes {
     pass.first_day <= trip.date <= pass.last_day
       and any leg in pass.route { is_between_its_stations(network, leg, section.stretch) }

@@ -46,6 +46,7 @@ pub fn rides(network: Network, route: [Leg]) -> List<Ride> {
 
 // Each leg is on the network's track, and starts where the rider can change from the one before.
 pub spec fn can_be_followed(network: Network, route: [Leg]) -> Bool {
+  opaque
   route.size > 0
     and (every leg in route {
       track.between(network, leg.line, leg.from, leg.to) is not none
@@ -56,6 +57,7 @@ pub spec fn can_be_followed(network: Network, route: [Leg]) -> Bool {
 // The rides hold the route's legs, each once and in order, and break only where a new fare may
 // start.
 pub spec fn are_rides_of(network: Network, rides: [Ride], route: [Leg]) -> Bool {
+  opaque
   rides.flat_map(ride => ride.legs).map(traced => traced.leg) == route
     and (every ride in rides { is_one_ride(network, ride) })
     and every at in 1..rides.size {

@@ -115,7 +115,14 @@ pub fn sections(network: Network, stretch: Stretch) -> List<Section> {
   })
 }
 
+// It's none if the sum is too large to hold.
+pub spec fn checked_length(sections: [Section]) -> Km? {
+  total = sections.sum(section => section.km())
+  if total <= Km.units(Int.max_value()) { total } else { none }
+}
+
 pub fn length(sections: [Section]) -> Km {
+  claim succeeds == (checked_length(sections) is not none)
   claim if succeeds { result == sections.sum(section => section.km()) }
 
   var total: Km = 0
