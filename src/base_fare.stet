@@ -103,3 +103,22 @@ pub proof fn keeps_order(
     }
   }
 }
+
+pub proof fn more_cover_fits_the_table(
+  network: Network,
+  ride: Ride,
+  wider: Cover,
+  narrower: Cover,
+) {
+  require every section: Section { wider.has(section) or not narrower.has(section) }
+
+  spec few = ride.sections().filter(section => not wider.has(section))
+  spec many = ride.sections().filter(section => not narrower.has(section))
+
+  claim if table_price(network, ride, many) is not none {
+    table_price(network, ride, few) is not none
+  }
+
+  prove few.size <= many.size
+  prove few.sum(section => section.km()) <= many.sum(section => section.km())
+}
