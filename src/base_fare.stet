@@ -40,6 +40,7 @@ pub fn BaseFare.new(network: Network, ride: Ride, cover: Cover, pricing: Pricing
   sections = ride.sections()
   charged = sections.filter(section => not cover.has(section))
   charged_km = track.length(charged)
+  prove charged_km <= sections.sum(section => section.km())
   covered_km = track.length(sections) - charged_km
   if charged.is_empty() { return BaseFare { covered_km, charged_km, price: 0 } }
 

@@ -13,6 +13,9 @@ import ./transfers
 import ./trip { Refusal, Rider, Trip }
 
 pub fn price(network: Network, trip: Trip) -> Quote fails Refusal {
+  claim never panics
+  claim terminates
+
   // A trip gets a quote if it can be ridden and its undiscounted fare isn't too large to hold.
   claim if succeeds { can_be_ridden(network, trip) }
   claim if can_be_ridden(network, trip) and has_room_for_full_fare(network, trip) { succeeds }
@@ -36,6 +39,7 @@ pub fn price(network: Network, trip: Trip) -> Quote fails Refusal {
   }
 
   rides = route.rides(network, trip.route)
+  prove every ride in rides { network.find_operator(ride.operator()) is not none }
   cover = Cover.new(network, trip)
   proof base_fares_follow_the_track(network, trip, rides, cover)
   prove rides.sum(ride => full_fare_under(network, ride, cover) else 0)
