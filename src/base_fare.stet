@@ -121,5 +121,4 @@ pub proof fn more_cover_fits_the_table(
   }
 
   prove few.size <= many.size
-  prove few.sum(section => section.km()) <= many.sum(section => section.km())
 }

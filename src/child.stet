@@ -16,8 +16,6 @@ pub fn price(adult: Money, rounding: Rounding) -> Money {
     :down => adult - 2 * rounding.step < 2 * result <= adult
   }
 
-  prove if rounding.step >= adult.ceil_div(2) { adult.ceil_div(2).ceil_div(rounding.step) <= 1 }
-  prove adult.ceil_div(2).ceil_div(rounding.step) * rounding.step <= Int.max_value()
   match rounding.direction {
     // Rounding a very low price up would otherwise charge a child more than an adult.
     :up => min(adult.ceil_div(2).round_up(rounding.step), adult)

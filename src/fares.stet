@@ -215,6 +215,7 @@ fn charges_for(network: Network, rides: [Ride], terms: Terms) -> List<Charge> {
         and charges[done].amount <= most
     }
 
+    // Each charge so far is what its ride comes to.
     invariant every done in 0..at {
       is_charge_at(network, rides, terms.rider, earning, done, charges[done])
     }

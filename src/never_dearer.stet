@@ -59,7 +59,6 @@ proof fn cover_costs_less(
   }
 
   plain = Terms { rider, cover: no_cover }
-  prove if cover.is_empty() { identical(cover, Cover.nothing()) }
   better_terms_cost_less(network, rides, Terms { rider, cover, earners: :all_rides }, plain)
   better_terms_cost_less(
     network,
@@ -113,12 +112,7 @@ proof fn better_terms_cost_less(network: Network, rides: [Ride], better: Terms, 
       }
 
       prove less.sum(priced => priced.amount) <= more.sum(priced => priced.amount)
-      prove if quote_for(network, rides, worse) returns _ {
-        not (quote_for(network, rides, better) fails)
-      }
     }
-
-    prove not (charges_for(network, rides, better) fails)
   }
 }
 
@@ -144,5 +138,4 @@ proof fn better_terms_can_be_charged(
     (worse.cover, worse.pricing),
   )
   base_fare.more_cover_fits_the_table(network, rides[at], better.cover, worse.cover)
-  transfers.more_rides_earn_more(network, rides, better.earning(rides), worse.earning(rides), at)
 }

@@ -39,6 +39,10 @@ pub fn rides(network: Network, route: [Leg]) -> List<Ride> {
     }
 
     add_leg(edit joined, traced)
+
+    // Whether it continues a ride or starts one, the leg comes last, and each ride is still whole.
+    prove joined.flat_map(ride => ride.legs).map(each => each.leg) == route[..at + 1]
+    prove every ride in joined { is_one_ride(network, ride) }
   }
 
   joined

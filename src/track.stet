@@ -82,16 +82,11 @@ pub fn sections(network: Network, stretch: Stretch) -> List<Section> {
     stretch.start <= stop.0 <= stretch.end and stations.get(stop.1) == stop.0
   }
 
-  prove every _, km in stations {
-    if stretch.start <= km <= stretch.end {
-      any stop in passed { stop.0 == km }
-    }
-  }
-
   prove every i in 0..passed.size {
     every j in 0..i { passed[i].0 != passed[j].0 }
   }
 
+  // A line's stations may be listed in any order.
   stops = passed.sorted()
   prove every stop in stops {
     stretch.start <= stop.0 <= stretch.end and stations.get(stop.1) == stop.0
