@@ -1,0 +1,45 @@
+// What the claims on `price` mean.
+part of fares
+
+import ./express
+import ./track { Section }
+
+// The route and the valid passes are on the network's track, and each ride is within its tables.
+pub spec fn can_be_ridden(network: Network, trip: Trip) -> Bool {
+  opaque
+  route.can_be_followed(network, trip.route)
+    and passes.has_usable_passes(network, trip)
+    and if route.rides(network, trip.route) returns rides {
+      every ride in rides {
+        full_fare(network, ride, uncovered(network, trip, ride)) is not none
+      }
+    }
+}
+
+spec fn has_room_for_full_fare(network: Network, trip: Trip) -> Bool {
+  opaque
+  if route.rides(network, trip.route) returns rides {
+    rides.sum(ride => full_fare(network, ride, uncovered(network, trip, ride)) else 0)
+      <= Int.max_value()
+  }
+}
+
+// A ride's table price and supplements, before any special, discount or child's reduction.
+spec fn full_fare(network: Network, ride: Ride, charged: [Section]) -> Int? {
+  (try base_fare.table_price(network, ride, charged)) + (try express.total(network, ride))
+}
+
+spec fn uncovered(network: Network, trip: Trip, ride: Ride) -> [Section] {
+  ride.sections().filter(section => not passes.is_on_valid_pass(network, trip, section))
+}
+
+// Every meter between the stations of a ride's legs is either covered or charged, and no other is.
+spec fn accounts_for_distance(network: Network, ride: Ride, base: BaseFare) -> Bool {
+  base.covered_km + base.charged_km == ride.legs.sum(traced => route.distance(network, traced.leg))
+}
+
+spec fn spares_covered_sections(network: Network, trip: Trip, ride: Ride, base: BaseFare) -> Bool {
+  charged = uncovered(network, trip, ride)
+  base.charged_km == charged.sum(section => section.km())
+    and if charged.size == 0 { base.price == 0 }
+}
