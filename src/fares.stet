@@ -33,6 +33,13 @@ pub fn price(network: Network, trip: Trip) -> Quote fails Refusal {
         and result.charges[at].to == ride.last_leg().to
         and accounts_for_distance(network, ride, result.charges[at].base)
         and spares_covered_sections(network, trip, ride, result.charges[at].base)
+        and pays_one_base_fare(network, ride, result.charges[at].base)
+    }
+  }
+
+  claim if succeeds {
+    every at, ride in route.rides(network, trip.route) {
+      adds_up(network, ride, result.charges[at])
     }
   }
 
@@ -124,6 +131,10 @@ fn charges_for(network: Network, rides: [Ride], terms: Terms) -> List<Charge> {
     }
   }
 
+  claim if succeeds {
+    every at, ride in rides { adds_up(network, ride, result[at]) }
+  }
+
   bases = rides.map(ride => BaseFare.new(network, ride, terms.cover, terms.pricing))
   earning = bases.map(base => terms.earners.include(base))
   prove identical(earning, terms.earning(rides))
@@ -134,6 +145,8 @@ fn charges_for(network: Network, rides: [Ride], terms: Terms) -> List<Charge> {
       full_fare_under(network, rides[done], terms.cover) is some(most)
         and charges[done].amount <= most
     }
+
+    invariant every done in 0..at { adds_up(network, rides[done], charges[done]) }
 
     // Each charge so far is what its ride comes to.
     invariant every done in 0..at {

@@ -16,6 +16,7 @@ proof fn base_fares_follow_the_track(network: Network, trip: Trip, rides: [Ride]
     if BaseFare.new(network, ride, cover, :with_specials) returns base {
       accounts_for_distance(network, ride, base)
         and spares_covered_sections(network, trip, ride, base)
+        and pays_one_base_fare(network, ride, base)
     }
   } by {
     route.sections_add_up(network, ride)

@@ -1,6 +1,7 @@
 // What the claims on `price` mean.
 part of fares
 
+import ./bands
 import ./express
 import ./track { Section }
 
@@ -42,4 +43,21 @@ spec fn spares_covered_sections(network: Network, trip: Trip, ride: Ride, base: 
   charged = uncovered(network, trip, ride)
   base.charged_km == charged.sum(section => section.km())
     and if charged.size == 0 { base.price == 0 }
+}
+
+// The whole charged distance is priced once, by the operator's table or by a special that's lower.
+spec fn pays_one_base_fare(network: Network, ride: Ride, base: BaseFare) -> Bool {
+  if base.charged_km > 0 {
+    network.find_operator(ride.operator()) is some(operator)
+      and bands.price(operator.fares, base.charged_km) is some(listed)
+      and if base.short_hop is none { base.price == listed } else { base.price < listed }
+  }
+}
+
+// The steps that a charge shows come to its amount, and a discount stops at the base fare.
+spec fn adds_up(network: Network, ride: Ride, priced: Charge) -> Bool {
+  extra = priced.supplements.sum(supplement => supplement.price)
+  express.total(network, ride) == extra
+    and priced.discount <= priced.base.price
+    and priced.amount == priced.base.price - priced.discount + extra - priced.child_reduction
 }
