@@ -259,12 +259,13 @@ test "no special makes a trip dearer" {
   for seed in 0..100 {
     for_each_trip(u64(seed), (city, trip) => {
       :quoted(offered) = outcome(Network.new(city), trip) else return
-      for charge in offered.charges {
-        special = charge.base.short_hop else continue
-        var without = copy city
-        edit operator = without.operators.get(charge.operator) else panic("no such name")
-        operator.short_hops.retain(hop => hop.name != special)
-        expect offered.total <= fares.price(Network.new(without), trip).total
+      for name in offered.portions.keys() {
+        for at in 0..must_get(city.operators, name).short_hops.size {
+          var without = copy city
+          edit operator = without.operators.get(name) else panic("no such name")
+          _ = operator.short_hops.remove(at)
+          expect offered.total <= fares.price(Network.new(without), trip).total
+        }
       }
     })
   }
