@@ -164,6 +164,12 @@ test "each operator rounds a child's fare its own way" {
   expect split(for_child(trip_on(route))) == "Metro 110 + Hill 165 = 275"
 }
 
+test "a child's fare is rounded down to a whole unit, unless the operator says otherwise" {
+  network = city_with(`"price": 330`, `"price": 331`)
+  expect split(for_child(trip_on([leg("Ridge", "Eastgate", "College")])), network)
+    == "Hill 165 = 165"
+}
+
 test "a child's fare and supplement are rounded together" {
   expect split(for_child(trip_on([seagull("Harbor", "Canal")]))) == "Coast 280 = 280"
 }

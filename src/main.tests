@@ -70,6 +70,38 @@ test "a receipt shows each step that priced a ride" with scenarios {
   })
 }
 
+test "a receipt tells a covered ride from one whose fare is 0" with scenarios {
+  expected = """
+    Coast: Harbor to Westgate
+      pass covers 22 km            0
+
+    Metro: Westgate to Market
+      One Stop special for 2.1 km  0
+
+    Fare                           0
+      to Coast                     0
+      to Metro                     0
+
+    """
+  trip = """
+    \{
+      "date": "2027-01-07",
+      "route": [
+        \{"line": "Shore", "from": "Harbor", "to": "Westgate"},
+        \{"line": "Red", "from": "Westgate", "to": "Market"}
+      ],
+      "passes": [\{
+        "first_day": "2027-01-07", "last_day": "2027-01-07",
+        "route": [\{"line": "Shore", "from": "Harbor", "to": "Westgate"}]
+      }]
+    }
+    """
+  with_tool(() => {
+    scenarios.write_file("free", city_json.replace(`"price": 130`, `"price": 0`))
+    expect run_command("free -", input: trip) == CommandResult { stdout: expected }
+  })
+}
+
 test "a quote can be printed as JSON" with scenarios {
   with_tool(() => {
     quote = json.parse(run_command("--json city trip").stdout)

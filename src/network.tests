@@ -20,6 +20,20 @@ test "stations connect if they have one name or share an interchange" {
   expect not network.connects("Northgate", "Central")
 }
 
+test "stations in different interchanges don't connect, even through a third" {
+  network = city_with(
+    `[["Northgate", "North Square"]]`,
+    `[["Northgate", "North Square"], ["North Square", "Museum", "Library"]]`,
+  )
+  expect network.connects("Library", "North Square")
+  expect not network.connects("Northgate", "Museum")
+}
+
+test "a special for no stops, and rounding to no step, are refused" {
+  expect city_with(`"up_to_stops": 1`, `"up_to_stops": 0`) fails json.Error { .. }
+  expect city_with(`"step": 10`, `"step": 0`) fails json.Error { .. }
+}
+
 test "a name that refers to nothing is refused" {
   expect refusal(`"operator": "Hill"`, `"operator": "Dale"`)
     == "line Ridge: there's no operator named Dale"
