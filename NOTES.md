@@ -11,9 +11,12 @@ SPEC.md is a brief, so these were decided without the owner.
    showing the pass would raise the fare. On such a trip the rider keeps the discounts, and a child
    also keeps them whenever an adult would. The fare with the pass is weighed at table prices, since
    otherwise a special could lose the rider the discounts, and so raise the fare.
-3. **What is a short-hop special?** A flat fare for up to so many stops, either anywhere on an
+3. **May a second pass raise a fare?** Today it can, though never above the fare with no pass: if it
+   covers the rest of a ride, the discounts around that ride are lost. Letting covered rides always
+   earn their discounts would end that, and all the exceptions in question 2, at the operators' cost.
+4. **What is a short-hop special?** A flat fare for up to so many stops, either anywhere on an
    operator's lines or among some of its stations.
-4. **What does a child pay?** Half of each ride's adult price, after discounts and supplements,
+5. **What does a child pay?** Half of each ride's adult price, after discounts and supplements,
    rounded as that operator says.
 
 ## Rules that must always hold
@@ -25,13 +28,18 @@ A *ride* is consecutive travel with one operator, without leaving the gates.
 4. No discount takes a fare or a portion below zero.
 5. Showing a pass never makes my trip dearer than showing none.
 6. A child never pays more than an adult for the same trip, and a special never raises a fare.
+7. My rides are my route's legs, each once and in order, and I'm charged only for the track between
+   their stations.
+8. A trip that can be ridden gets a quote, unless it's too large to add up. Being a child never gets
+   it refused, and nor does showing a pass for track that exists.
 
 ## Other rules
 - Stations on different lines that share a name are one station. Names are compared exactly.
 - A band includes its end. A ride or an express that goes beyond its last band is refused.
 - The route is priced as it's given, so track that's ridden twice counts twice.
 - A pass is valid on its first and last days, in both directions, and only on the lines that it
-  names. One that isn't valid on the day is ignored.
+  names. One that isn't valid on the day is ignored. A valid one for track that doesn't exist gets
+  the trip refused.
 - A special counts every uncovered section as a stop, even on an express.
 - A transfer gets one discount: the one that fits with the largest sum of shares, or the first of
   equal ones. Leaving the gates between two operators doesn't lose it.

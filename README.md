@@ -83,7 +83,7 @@ three decimals. Fields marked ? may be left out, and an unknown field is refused
 | … `short_hops` | `name`, `up_to_stops`, `price` and `among`?, the stations that it's limited to |
 | … `expresses` | By name: its `lines`, and its `supplements` as bands |
 | … `child_rounding` | A `step`, and a `direction` of `up` or `down`. The default is down to a whole unit |
-| `lines` | By name: the `operator`, and its `stations`, each with its distance along the line |
+| `lines` | By name: the `operator`, and its `stations` in any order, each with its distance along the line |
 | `interchanges`? | Groups of stations with different names, between which a rider can change |
 | `transfer_discounts`? | `shares`, what each of two operators gives, and `at`?, the stations where |
 
@@ -98,16 +98,39 @@ A station appears once on a line, so write a loop or a branch as two lines. Chan
 costs nothing.
 
 ## What's proved, and what's tested
-These are proved for every network and every trip that gets a quote:
+These are proved of `fares.price`, for every network and every trip:
+- It always ends, with a quote or a refusal, and never panics. Running out of memory isn't covered.
+- A trip gets a quote if it can be ridden: it has legs, each is between two stations of its line and
+  connects with the one before, its valid passes are for track that exists, its expresses run on
+  their legs' lines, and no charged or express distance is beyond its table. No other trip gets one.
+  The proof leaves out a ride whose meters don't fit in 64 bits, which is refused, and a trip whose
+  table prices and supplements together don't, which may be.
+- A trip that's priced without passes is still priced with them, and costs no more, as long as the
+  valid ones are for track that exists. This compares with holding no pass, and not with fewer.
+- A trip that's priced for an adult is priced for a child, and costs no more.
+
+And of every quote:
+- The rides hold the route's legs, each once and in order. A new ride starts exactly where the rider
+  changes operator or leaves the gates, and each ride has one charge.
+- A leg's sections are all the track between its two stations, cut at each station on the way, in
+  whatever order the line lists them. A ride's covered and charged distances add up to its legs'.
 - The distance that's charged is exactly that of the ride's sections that no valid pass covers, and
   a ride that's covered in full has no base fare.
-- A trip starts one base fare, and one more for each time that the rider changes operator or leaves
-  the gates, however many trains they take.
+- That distance is priced once, by the band that it falls in or by a special that's lower.
+- A ride's supplements add up to the band's price for each run of legs on one express.
+- A charge's steps add up to its amount, and its discount never exceeds its base fare. A child pays
+  half, rounded as the operator says, and never more than the adult's price.
 - The portions add up to the fare, and each is the sum of that operator's own rides.
-- A special is only used if it beats the table, and a discount never exceeds the base fare.
-- A trip with passes never costs more than the same trip with none, and a child's never costs more
-  than an adult's.
 
-The rest is only tested, by examples and against a plain model on 6,000 made-up trips: finding the
-sections of each ride, and choosing the band, the special, the discount and the supplements. Only
-examples test which networks and trips are refused, reading JSON and printing a quote.
+The rest is only tested:
+- By examples, and against a plain model on 8,000 made-up trips: which special and which discount
+  apply, when a rider keeps the discounts around a covered ride, the name and distance shown for each
+  supplement, and the reason given when a table or an express refuses a trip. The model compares
+  every field of the quote. Its cities have unordered stations, interchanges and tables that end.
+- By an example, and on 2,000 made-up trips: that taking a special away never lowers a trip's fare.
+- By examples alone: which stations connect, which the proofs take from `Network.connects`, the other
+  reasons for refusing a trip, which networks are refused, reading JSON, printing a quote, and the
+  command's exit codes.
+
+The rules on single values, such as that bands rise and that no price is negative, are checked at run
+time as those values are read or built.
