@@ -13,7 +13,7 @@ SPEC.md is a brief, so these were decided without the owner.
    otherwise a special could lose the rider the discounts, and so raise the fare.
 3. **May a second pass raise a fare?** Today it can, though never above the fare with no pass: if it
    covers the rest of a ride, the discounts around that ride are lost. Letting covered rides always
-   earn their discounts would end that, and all the exceptions in question 2, at the operators' cost.
+   earn their discounts would end that, and the exceptions in question 2, at the operators' cost.
 4. **What is a short-hop special?** A flat fare for up to so many stops, either anywhere on an
    operator's lines or among some of its stations.
 5. **What does a child pay?** Half of each ride's adult price, after discounts and supplements,

@@ -124,13 +124,14 @@ And of every quote:
 
 The rest is only tested:
 - By examples, and against a plain model on 8,000 made-up trips: which special and which discount
-  apply, when a rider keeps the discounts around a covered ride, the name and distance shown for each
-  supplement, and the reason given when a table or an express refuses a trip. The model compares
-  every field of the quote. Its cities have unordered stations, interchanges and tables that end.
+  apply, when a rider keeps the discounts around a covered ride, the name and distance shown for
+  each supplement, and the reason given when a table or an express refuses a trip. The model
+  compares every field of the quote. Its cities have unordered stations, interchanges and tables
+  that end.
 - By an example, and on 2,000 made-up trips: that taking a special away never lowers a trip's fare.
-- By examples alone: which stations connect, which the proofs take from `Network.connects`, the other
-  reasons for refusing a trip, which networks are refused, reading JSON, printing a quote, and the
-  command's exit codes.
+- By examples alone: which stations connect, which the proofs take from `Network.connects`, the
+  other reasons for refusing a trip, which networks are refused, reading JSON, printing a quote, and
+  the command's exit codes.
 
-The rules on single values, such as that bands rise and that no price is negative, are checked at run
-time as those values are read or built.
+The rules on single values, such as that bands rise and that no price is negative, are checked at
+run time as those values are read or built.

@@ -40,6 +40,7 @@ pub fn price(network: Network, trip: Trip) -> Quote fails Refusal {
   claim if succeeds {
     every at, ride in route.rides(network, trip.route) {
       adds_up(network, ride, result.charges[at])
+        and is_riders_price(network, trip.rider, result.charges[at])
     }
   }
 
@@ -132,7 +133,9 @@ fn charges_for(network: Network, rides: [Ride], terms: Terms) -> List<Charge> {
   }
 
   claim if succeeds {
-    every at, ride in rides { adds_up(network, ride, result[at]) }
+    every at, ride in rides {
+      adds_up(network, ride, result[at]) and is_riders_price(network, terms.rider, result[at])
+    }
   }
 
   bases = rides.map(ride => BaseFare.new(network, ride, terms.cover, terms.pricing))
@@ -146,7 +149,10 @@ fn charges_for(network: Network, rides: [Ride], terms: Terms) -> List<Charge> {
         and charges[done].amount <= most
     }
 
-    invariant every done in 0..at { adds_up(network, rides[done], charges[done]) }
+    invariant every done in 0..at {
+      adds_up(network, rides[done], charges[done])
+        and is_riders_price(network, terms.rider, charges[done])
+    }
 
     // Each charge so far is what its ride comes to.
     invariant every done in 0..at {

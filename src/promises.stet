@@ -2,6 +2,7 @@
 part of fares
 
 import ./bands
+import ./child
 import ./express
 import ./track { Section }
 
@@ -60,4 +61,15 @@ spec fn adds_up(network: Network, ride: Ride, priced: Charge) -> Bool {
   express.total(network, ride) == extra
     and priced.discount <= priced.base.price
     and priced.amount == priced.base.price - priced.discount + extra - priced.child_reduction
+}
+
+// An adult pays in full, and a child pays half, rounded as the ride's operator says.
+spec fn is_riders_price(network: Network, rider: Rider, priced: Charge) -> Bool {
+  in_full = priced.amount + priced.child_reduction
+  match rider {
+    :adult => priced.child_reduction == 0
+    :child => network.find_operator(priced.operator) is some(operator)
+      and in_full <= Int.max_value()
+      and priced.amount == child.price(in_full, operator.child_rounding)
+  }
 }

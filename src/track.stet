@@ -102,6 +102,7 @@ pub fn sections(network: Network, stretch: Stretch) -> List<Section> {
     every j in 0..i { stops[j].0 < stops[i].0 }
   }
 
+  // So the stops run from one end of the stretch to the other.
   prove stops.size >= 2 and stops[0].0 == stretch.start and stops[stops.size - 1].0 == stretch.end
   List.filled_by(stops.size - 1, at => {
     (start, first) = stops[at]
