@@ -34,15 +34,14 @@ Add `--json` for the same as JSON, or give `-` as the trip to read it from stand
 command exits with 1 if the trip can't be priced, 2 for bad input and 3 if its output was lost.
 
 ## The library
-From another module in src/:
+In your own project, run `stet add DIR rail/fares`, where DIR is this folder. With a copy of
+examples/city.json beside your code:
 
 ```stet
+import rail/fares { Leg, Network, Trip }
 import time
-import ./fares
-import ./network { Network }
-import ./trip { Leg, Trip }
 
-const city: Str = embed "../examples/city.json"
+const city: Str = embed "city.json"
 
 fn main() {
   route: List<Leg> = [
@@ -56,7 +55,7 @@ fn main() {
 }
 ```
 
-`Network.new` takes a `Definition` that's built in code. `fares.price` fails with a `trip.Refusal`,
+`Network.new` takes a `Definition` that's built in code. `fares.price` fails with a `Refusal`,
 and `quote.charges` has the steps for each ride.
 
 ## How a fare is built

@@ -17,7 +17,7 @@ pub data BaseFare {
 // Whether a short-hop special may replace the price in the operator's table.
 pub type Pricing = with_specials | table_only
 
-pub fn BaseFare.new(network: Network, ride: Ride, cover: Cover, pricing: Pricing) -> BaseFare {
+pub fn new(network: Network, ride: Ride, cover: Cover, pricing: Pricing) -> BaseFare {
   spec ridden = ride.sections()
   spec listed = table_price(network, ride, ridden.filter(section => not cover.has(section)))
 
@@ -83,8 +83,8 @@ pub proof fn keeps_order(
   require every section: Section { better.0.has(section) or not worse.0.has(section) }
   require better.1 == :with_specials or worse.1 == :table_only
 
-  claim if BaseFare.new(network, ride, better.0, better.1) returns less
-      and BaseFare.new(network, ride, worse.0, worse.1) returns more {
+  claim if new(network, ride, better.0, better.1) returns less
+      and new(network, ride, worse.0, worse.1) returns more {
     less.price <= more.price
   }
 
@@ -95,8 +95,8 @@ pub proof fn keeps_order(
     if qualifies(many, hop) { qualifies(few, hop) }
   }
 
-  if BaseFare.new(network, ride, better.0, better.1) returns less
-      and BaseFare.new(network, ride, worse.0, worse.1) returns more {
+  if new(network, ride, better.0, better.1) returns less
+      and new(network, ride, worse.0, worse.1) returns more {
     prove less.charged_km <= more.charged_km
     if not few.is_empty() {
       listed = network.operator(ride.operator()).fares

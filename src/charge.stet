@@ -19,13 +19,7 @@ pub data Charge {
   amount: Money,  // What the rider pays for this ride.
 }
 
-pub fn Charge.new(
-  network: Network,
-  ride: Ride,
-  base: BaseFare,
-  offer: Offer,
-  rider: Rider,
-) -> Charge {
+pub fn new(network: Network, ride: Ride, base: BaseFare, offer: Offer, rider: Rider) -> Charge {
   claim succeeds == can_be_charged(network, ride, base, offer)
   claim if succeeds { result.base == base and result.operator == ride.operator() }
   claim if succeeds { result.from == ride.from() and result.to == ride.to() }
@@ -85,8 +79,8 @@ pub proof fn keeps_order(
   require better.0.price <= worse.0.price, better.1.total() >= worse.1.total()
   require better.2 == :child or worse.2 == :adult
 
-  claim if Charge.new(network, ride, better.0, better.1, better.2) returns less
-      and Charge.new(network, ride, worse.0, worse.1, worse.2) returns more {
+  claim if new(network, ride, better.0, better.1, better.2) returns less
+      and new(network, ride, worse.0, worse.1, worse.2) returns more {
     less.amount <= more.amount
   }
 

@@ -1,12 +1,10 @@
 // The command that drives the library: fares [--json] NETWORK TRIP
 import cli
+import fares { Network, Trip }
 import io
 import json
 import system
-import ./fares
-import ./network { Network }
 import ./receipt
-import ./trip { Trip }
 
 // Prices a rail trip, and shows each operator's portion of the fare.
 data Options {

@@ -6,7 +6,7 @@ import ./base_fare { BaseFare }
 import ./charge { Charge }
 import ./child { Rounding }
 import ./express { Supplement }
-import ./fares
+import ../fares
 import ./made_up
 import ./network { Definition, Line, Network }
 import ./quote { Quote }

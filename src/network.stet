@@ -74,7 +74,7 @@ pub spec fn Line.has_stations_apart(self) -> Bool {
   }
 }
 
-pub fn Network.new(take definition: Definition) -> Network {
+pub fn Network.new(take definition: Definition) -> Network fails NetworkError {
   for name, line in definition.lines {
     definition.check_line(line) catch flaw { fail NetworkError { place: "line {name}", flaw } }
   }
@@ -101,7 +101,7 @@ pub fn Network.new(take definition: Definition) -> Network {
 }
 
 // A misspelled field is refused, since skipping it would silently change fares.
-pub fn Network.from_json(source: [u8]) -> Network {
+pub fn Network.from_json(source: [u8]) -> Network fails NetworkError | json.Error {
   Network.new(json.decode_strict<Definition>(source))
 }
 
@@ -116,11 +116,13 @@ pub fn Network.line(self, name: Str) -> read Line? {
 pub spec fn Network.find_operator(self, name: Str) -> Operator? { @definition.operators.get(name) }
 
 // `name` has to be the operator of one of this network's lines.
-pub fn Network.operator(self, name: Str) -> read Operator {
+internal fn Network.operator(self, name: Str) -> read Operator {
   @definition.operators.get(name) else panic("Network.new has checked each line's operator")
 }
 
-pub fn Network.transfer_discounts(self) -> [TransferDiscount] { @definition.transfer_discounts }
+internal fn Network.transfer_discounts(self) -> [TransferDiscount] {
+  @definition.transfer_discounts
+}
 
 // Whether a rider who gets off at `arrival` can board the next train at `departure`.
 pub fn Network.connects(self, arrival: Str, departure: Str) -> Bool {

@@ -18,7 +18,7 @@ spec fn earned(charges: [Charge], operator: Text) -> Int {
   charges.sum(charge => if charge.operator == operator { charge.amount } else { 0 })
 }
 
-pub fn Quote.new(charges: [Charge]) -> Quote {
+pub fn new(charges: [Charge]) -> Quote {
   claim fails == (charges.sum(charge => charge.amount) > Int.max_value())
   claim if succeeds { result.charges == charges }
 

@@ -1,9 +1,8 @@
 // Shows a quote to a person or to another program.
+import fares { Charge, Money, Quote }
 import json { Json }
 import unicode
-import ./charge { Charge }
-import ./quote { Quote }
-import ./units { Money, km_text }
+import ./units { km_text }
 
 type Row = List<Text>
 

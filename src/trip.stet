@@ -13,7 +13,7 @@ pub data Trip is Json {
 pub type Rider = adult | child
 
 // A misspelled field is refused, since skipping it would silently change the fare.
-pub fn Trip.from_json(source: [u8]) -> Trip { json.decode_strict<Trip>(source) }
+pub fn Trip.from_json(source: [u8]) -> Trip fails json.Error { json.decode_strict<Trip>(source) }
 
 // Travel along one line. Any other journey is several legs, even if it's on one train.
 pub data Leg {

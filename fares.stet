@@ -1,14 +1,55 @@
-// Prices a trip. This is the library's entry point.
+// Prices a trip. This is the library's entry point, and the one module that other projects import.
+pub module
+
 part promises, pricing_proofs, never_dearer
 
-import ./base_fare { BaseFare, Pricing }
-import ./charge { Charge }
-import ./network { Network }
-import ./passes { Cover }
-import ./quote { Quote }
-import ./route { Ride }
-import ./transfers
-import ./trip { Refusal, Rider, Trip }
+import ./src/bands
+import ./src/base_fare { Pricing }
+import ./src/charge
+import ./src/child
+import ./src/express
+import ./src/network
+import ./src/passes { Cover }
+import ./src/quote
+import ./src/route { Ride }
+import ./src/transfers
+import ./src/trip
+import ./src/units
+
+pub type Money = units.Money
+pub type Km = units.Km
+
+// A network, and the parts of its definition.
+pub type Network = network.Network
+pub type Definition = network.Definition
+pub type Operator = network.Operator
+pub type Band = bands.Band
+pub type Bands = bands.Bands
+pub type ShortHop = network.ShortHop
+pub type Stops = network.Stops
+pub type Express = network.Express
+pub type Rounding = child.Rounding
+pub type Step = child.Step
+pub type Direction = child.Direction
+pub type Line = network.Line
+pub type TransferDiscount = network.TransferDiscount
+pub type Shares = network.Shares
+pub type NetworkError = network.NetworkError
+pub type Flaw = network.Flaw
+
+// What a rider asks to have priced.
+pub type Trip = trip.Trip
+pub type Rider = trip.Rider
+pub type Leg = trip.Leg
+pub type Pass = trip.Pass
+pub type PassLeg = trip.PassLeg
+
+// The answer.
+pub type Quote = quote.Quote
+pub type Charge = charge.Charge
+pub type BaseFare = base_fare.BaseFare
+pub type Supplement = express.Supplement
+pub type Refusal = trip.Refusal
 
 pub fn price(network: Network, trip: Trip) -> Quote fails Refusal {
   claim never panics
@@ -105,7 +146,7 @@ fn quote_for(network: Network, rides: [Ride], terms: Terms) -> Quote {
   charges = charges_for(network, rides, terms)
   prove charges.sum(priced => priced.amount)
     <= rides.sum(ride => full_fare_under(network, ride, terms.cover) else 0)
-  Quote.new(charges)
+  quote.new(charges)
 }
 
 fn charges_for(network: Network, rides: [Ride], terms: Terms) -> List<Charge> {
@@ -115,8 +156,8 @@ fn charges_for(network: Network, rides: [Ride], terms: Terms) -> List<Charge> {
 
   claim if succeeds {
     result.size == rides.size and every at, ride in rides {
-      BaseFare.new(network, ride, terms.cover, terms.pricing) returns _
-        and result[at].base == BaseFare.new(network, ride, terms.cover, terms.pricing)
+      base_fare.new(network, ride, terms.cover, terms.pricing) returns _
+        and result[at].base == base_fare.new(network, ride, terms.cover, terms.pricing)
     }
   }
 
@@ -138,7 +179,7 @@ fn charges_for(network: Network, rides: [Ride], terms: Terms) -> List<Charge> {
     }
   }
 
-  bases = rides.map(ride => BaseFare.new(network, ride, terms.cover, terms.pricing))
+  bases = rides.map(ride => base_fare.new(network, ride, terms.cover, terms.pricing))
   earning = bases.map(base => terms.earners.include(base))
   prove identical(earning, terms.earning(rides))
   var charges = List<Charge>()
@@ -160,7 +201,7 @@ fn charges_for(network: Network, rides: [Ride], terms: Terms) -> List<Charge> {
     }
 
     offer = transfers.offer(network, rides, earning, at)
-    charges.push(Charge.new(network, ride, bases[at], offer, terms.rider))
+    charges.push(charge.new(network, ride, bases[at], offer, terms.rider))
   }
 
   charges

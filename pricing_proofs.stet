@@ -13,7 +13,7 @@ proof fn base_fares_follow_the_track(network: Network, trip: Trip, rides: [Ride]
   }
 
   claim every ride in rides {
-    if BaseFare.new(network, ride, cover, :with_specials) returns base {
+    if base_fare.new(network, ride, cover, :with_specials) returns base {
       accounts_for_distance(network, ride, base)
         and spares_covered_sections(network, trip, ride, base)
         and pays_one_base_fare(network, ride, base)
@@ -51,7 +51,7 @@ spec fn Terms.earning(self, rides: [Ride]) -> [Bool] {
 spec fn can_be_charged_at(network: Network, rides: [Ride], terms: Terms, at: Int) -> Bool {
   0 <= at < rides.size
     and full_fare_under(network, rides[at], terms.cover) is not none
-    and if BaseFare.new(network, rides[at], terms.cover, terms.pricing) returns base
+    and if base_fare.new(network, rides[at], terms.cover, terms.pricing) returns base
         and transfers.offer(network, rides, terms.earning(rides), at) returns offer {
           charge.can_be_charged(network, rides[at], base, offer)
         }
@@ -71,7 +71,7 @@ spec fn is_charge_at(
   }
 
   offer = transfers.offer(network, rides, earning, at)
-  Charge.new(network, rides[at], priced.base, offer, rider) returns _
+  charge.new(network, rides[at], priced.base, offer, rider) returns _
     and priced
-      == (Charge.new(network, rides[at], priced.base, offer, rider) catch _ { return false })
+      == (charge.new(network, rides[at], priced.base, offer, rider) catch _ { return false })
 }

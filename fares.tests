@@ -1,7 +1,5 @@
 import json
-import ./helpers { across_town, city, city_json, city_with, january, leg, pass_for }
-import ./network { Definition }
-import ./trip { Leg, Pass }
+import ./src/helpers { across_town, city, city_json, city_with, january, leg, pass_for }
 
 fn trip_on(route: [Leg], passes: [Pass] = []) -> Trip { Trip { date: january(7), route, passes } }
 

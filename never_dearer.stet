@@ -2,8 +2,6 @@
 // refused.
 part of fares
 
-import ./base_fare
-
 pub proof fn a_pass_never_costs_more(network: Network, trip: Trip) {
   claim if price(network, trip) returns shown
       and price(network, Trip { ..trip, passes: [] }) returns withheld {
@@ -125,7 +123,7 @@ proof fn better_terms_can_be_charged(
   priced: Charge,
 ) {
   require better.are_as_good_as(worse), at < rides.size
-  require BaseFare.new(network, rides[at], worse.cover, worse.pricing) returns base
+  require base_fare.new(network, rides[at], worse.cover, worse.pricing) returns base
     and priced.base == base
   require is_charge_at(network, rides, worse.rider, worse.earning(rides), at, priced)
 

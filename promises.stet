@@ -1,10 +1,7 @@
 // What the claims on `price` mean.
 part of fares
 
-import ./bands
-import ./child
-import ./express
-import ./track { Section }
+import ./src/track { Section }
 
 // The route and the valid passes are on the network's track, and each ride is within its tables.
 pub spec fn can_be_ridden(network: Network, trip: Trip) -> Bool {
