@@ -115,13 +115,15 @@ And of every quote:
   whatever order the line lists them. A ride's covered and charged distances add up to its legs'.
 - The distance that's charged is exactly that of the ride's sections that no valid pass covers, and
   a ride that's covered in full has no base fare.
-- That distance is priced once, by the band that it falls in or by a special that's lower.
+- That distance is priced once, by the band that it falls in, or at the lower price of one of the
+  operator's own specials.
 - A ride's supplements add up to the band's price for each run of legs on one express.
 - A charge's steps add up to its amount, and its discount never exceeds its base fare. A child pays
   half, rounded as the operator says, and never more than the adult's price.
 - The portions add up to the fare, and each is the sum of that operator's own rides.
 
-The rest is only tested:
+The proofs don't say that a rider gets the special or the discount that they're due, or that they
+get no other. That and the rest are only tested:
 - By examples, and against a plain model on 8,000 made-up trips: which special and which discount
   apply, when a rider keeps the discounts around a covered ride, the name and distance shown for
   each supplement, and the reason given when a table or an express refuses a trip. The model

@@ -43,12 +43,17 @@ spec fn spares_covered_sections(network: Network, trip: Trip, ride: Ride, base: 
     and if charged.size == 0 { base.price == 0 }
 }
 
-// The whole charged distance is priced once, by the operator's table or by a special that's lower.
+// The whole charged distance is priced once, by the operator's table or a lower special of its own.
 spec fn pays_one_base_fare(network: Network, ride: Ride, base: BaseFare) -> Bool {
   if base.charged_km > 0 {
     network.find_operator(ride.operator()) is some(operator)
       and bands.price(operator.fares, base.charged_km) is some(listed)
-      and if base.short_hop is none { base.price == listed } else { base.price < listed }
+      and if base.short_hop is some(name) {
+        base.price < listed
+          and any hop in operator.short_hops { hop.name == name and hop.price == base.price }
+      } else {
+        base.price == listed
+      }
   }
 }
 

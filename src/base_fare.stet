@@ -37,6 +37,12 @@ pub fn new(network: Network, ride: Ride, cover: Cover, pricing: Pricing) -> Base
       and if result.short_hop is none { result.price == usual } else { result.price < usual }
   }
 
+  claim if succeeds and result.short_hop is some(name) {
+    any hop in network.operator(ride.operator()).short_hops {
+      hop.name == name and hop.price == result.price
+    }
+  }
+
   sections = ride.sections()
   charged = sections.filter(section => not cover.has(section))
   charged_km = track.length(charged)
