@@ -11,13 +11,27 @@ SPEC.md is a brief, so these were decided without the owner.
    showing the pass would raise the fare. On such a trip the rider keeps the discounts, and a child
    also keeps them whenever an adult would. The fare with the pass is weighed at table prices, since
    otherwise a special could lose the rider the discounts, and so raise the fare.
-3. **May a second pass raise a fare?** Today it can, though never above the fare with no pass: if it
-   covers the rest of a ride, the discounts around that ride are lost. Letting covered rides always
-   earn their discounts would end that, and the exceptions in question 2, at the operators' cost.
+3. **May a second or a longer pass raise a fare?** Today it can, though never above the fare with no
+   pass: if it covers the rest of a ride, the discounts around that ride are lost. Raise Coast's
+   share to 120 in the sample city, and examples/across-town.json costs 650 with no pass, 570 with
+   one from Westgate to Museum, and 640 with one to Eastgate. Letting covered rides always earn
+   their discounts would end that, and the exceptions in question 2, at the operators' cost: in the
+   sample city as it is, the holder of that longer pass would pay 580 in place of 640.
 4. **What is a short-hop special?** A flat fare for up to so many stops, either anywhere on an
    operator's lines or among some of its stations.
 5. **What does a child pay?** Half of each ride's adult price, after discounts and supplements,
    rounded as that operator says.
+6. **Are two rides with one operator joined if a pass covers another's ride between them?** No, each
+   pays its own minimum fare. Museum to Library by way of a covered Hill ride costs 260. SPEC.md
+   removes covered sections before it joins, which could mean one ride, at 180.
+7. **Does a pass cover another line between the same stations?** No, only the lines that it names,
+   even on shared track. So a fast and a stopping service have to be written as one line.
+8. **Does turning back on an express start a new supplement?** No. Harbor to Dunes and back on the
+   Seagull pays one, and Harbor to Canal and back is refused, as beyond the Seagull's table.
+9. **Should a discount that can never apply get its network refused?** Today it's accepted, so one
+   that's `at` a station where its two operators don't meet is silently never given.
+10. **Should a valid pass for track that no longer exists get a trip refused?** Today it does, even
+    if the trip goes nowhere near that track. The alternative is to ignore that leg of the pass.
 
 ## Rules that must always hold
 A *ride* is consecutive travel with one operator, without leaving the gates.
@@ -37,9 +51,8 @@ A *ride* is consecutive travel with one operator, without leaving the gates.
 - Stations on different lines that share a name are one station. Names are compared exactly.
 - A band includes its end. A ride or an express that goes beyond its last band is refused.
 - The route is priced as it's given, so track that's ridden twice counts twice.
-- A pass is valid on its first and last days, in both directions, and only on the lines that it
-  names. One that isn't valid on the day is ignored. A valid one for track that doesn't exist gets
-  the trip refused.
+- A pass is valid on its first and last days, and in both directions. One that isn't valid on the
+  day is ignored.
 - A special counts every uncovered section as a stop, even on an express.
 - A transfer gets one discount: the one that fits with the largest sum of shares, or the first of
   equal ones. Leaving the gates between two operators doesn't lose it.

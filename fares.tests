@@ -268,3 +268,23 @@ test "a special doesn't cost the rider the discounts" {
   expect split(trip, without_special) == "Coast 0 + Metro 60 = 60"
   expect split(trip, Network.from_json(generous)) == "Coast 0 + Metro 10 = 10"
 }
+
+// NOTES.md asks the owner whether this should stay.
+test "covering the rest of a ride can cost more in discounts than it saves" {
+  network = city_with(`"Coast": 20`, `"Coast": 120`)
+  short = pass_for("Red", "Westgate", "Museum")
+  rest = pass_for("Red", each("Museum", "Westgate"), "Eastgate")
+  expect price(network, trip_on(across_town())).total == 650
+  expect price(network, trip_on(across_town(), [short])).total == 570
+  expect price(network, trip_on(across_town(), [short, rest])).total == 640
+}
+
+test "another operator's ride parts two of one operator's, even if a pass covers it" {
+  route = [
+    leg("Red", "Museum", "Eastgate"),
+    leg("Ridge", "Eastgate", "North Square"),
+    leg("Blue", "Northgate", "Library"),
+  ]
+  expect split(trip_on(route, [pass_for("Ridge", "Eastgate", "North Square")]))
+    == "Metro 260 + Hill 0 = 260"
+}
