@@ -3,9 +3,6 @@
 ## Open questions
 SPEC.md is a brief, so these were decided without the owner.
 
-1. **What if a pass covers the middle of a ride with one operator?** SPEC.md removes covered sections
-   first and joins afterward, so the two ends are added up and priced as one distance, with one
-   minimum fare. Some railways charge each end separately.
 2. **Does a ride that a pass covers in full earn a transfer discount?** No, since the rider pays no
    second minimum fare there. But a short ride can cost less than the discounts around it, and then
    showing the pass would raise the fare. On such a trip the rider keeps the discounts, and a child
@@ -17,15 +14,6 @@ SPEC.md is a brief, so these were decided without the owner.
    one from Westgate to Museum, and 640 with one to Eastgate. Letting covered rides always earn
    their discounts would end that, and the exceptions in question 2, at the operators' cost: in the
    sample city as it is, the holder of that longer pass would pay 580 in place of 640.
-4. **What is a short-hop special?** A flat fare for up to so many stops, either anywhere on an
-   operator's lines or among some of its stations.
-5. **What does a child pay?** Half of each ride's adult price, after discounts and supplements,
-   rounded as that operator says.
-6. **Are two rides with one operator joined if a pass covers another's ride between them?** No, each
-   pays its own minimum fare. Museum to Library by way of a covered Hill ride costs 260. SPEC.md
-   removes covered sections before it joins, which could mean one ride, at 180.
-7. **Does a pass cover another line between the same stations?** No, only the lines that it names,
-   even on shared track. So a fast and a stopping service have to be written as one line.
 8. **Does turning back on an express start a new supplement?** No. Harbor to Dunes and back on the
    Seagull pays one, and Harbor to Canal and back is refused, as beyond the Seagull's table.
 9. **Should a discount that can never apply get its network refused?** Today it's accepted, so one
@@ -53,8 +41,12 @@ A *ride* is consecutive travel with one operator, without leaving the gates.
 - The route is priced as it's given, so track that's ridden twice counts twice.
 - A pass is valid on its first and last days, and in both directions. One that isn't valid on the
   day is ignored.
-- A special counts every uncovered section as a stop, even on an express.
+- If a pass covers the middle of a ride, the two ends are one distance, with one minimum fare.
+- Two rides with one operator aren't joined across another operator's ride, even a covered one.
+- A short-hop special is a flat fare for up to so many stops, either anywhere on an operator's lines
+  or among some of its stations. It counts every uncovered section as a stop, even on an express.
 - A transfer gets one discount: the one that fits with the largest sum of shares, or the first of
   equal ones. Leaving the gates between two operators doesn't lose it.
 - Consecutive legs of a ride on the same express pay one supplement, for their whole distance.
-- Rounding up never takes a child's price for a ride above the adult's.
+- A child pays half of each ride's adult price, after discounts and supplements, rounded as that
+  operator says. Rounding up never takes it above the adult's.

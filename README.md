@@ -96,6 +96,9 @@ three decimals. Fields marked ? may be left out, and an unknown field is refused
 A station appears once on a line, so write a loop or a branch as two lines. Changing between them
 costs nothing.
 
+A pass covers only the lines that it names, even where another runs between the same stations. So
+write a fast and a stopping service as one line if a pass should cover both.
+
 ## What's proved, and what's tested
 These are proved of `fares.price`, for every network and every trip:
 - It always ends, with a quote or a refusal, and never panics. Running out of memory isn't covered.
