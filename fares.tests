@@ -1,7 +1,5 @@
 import json
-import ./src/helpers { across_town, city, city_json, city_with, january, leg, pass_for }
-
-fn trip_on(route: [Leg], passes: [Pass] = []) -> Trip { Trip { date: january(7), route, passes } }
+import ./src/helpers { across_town, city, city_json, city_with, january, leg, pass_for, trip_on }
 
 // A quote in short, such as "Coast 310 + Metro 210 = 520".
 fn split(trip: Trip, network: Network = city()) -> Text {

@@ -1,7 +1,7 @@
 // What the tests of several modules share.
 import time { Date }
 import ./network { Network }
-import ./trip { Leg, Pass, PassLeg }
+import ./trip { Leg, Pass, PassLeg, Trip }
 
 pub const city_json: Str = embed "../examples/city.json"
 
@@ -25,6 +25,10 @@ pub fn across_town() -> List<Leg> {
 }
 
 pub fn january(day: time.Day) -> Date { Date { year: 2027, month: 1, day } }
+
+pub fn trip_on(route: [Leg], passes: [Pass] = []) -> Trip {
+  Trip { date: january(7), route, passes }
+}
 
 // A pass that's valid from the 5th to the 20th of January.
 pub fn pass_for(line: Str, from: Str, to: Str) -> Pass {

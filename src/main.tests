@@ -1,7 +1,7 @@
 // These tests run the real main on a simulated machine.
 import json
 import server/scenarios { CommandResult, run_command, start_command }
-import ./helpers { city_json }
+import ./helpers { city_json, pass_for, trip_on }
 
 const across_town: Str = embed "../examples/across-town.json"
 const commute: Str = embed "../examples/commute.json"
@@ -12,6 +12,13 @@ fn with_tool(scene: fn()) {
 
 fn failure(exit_code: u8, message: Str) -> CommandResult {
   CommandResult { exit_code, stderr: "fares: {message}\n" }
+}
+
+fn expect_answer(network: Str, trip: Trip, expected: CommandResult) {
+  with_tool(() => {
+    scenarios.write_file("network", network)
+    expect run_command("network -", input: json.encode(trip)) == expected
+  })
 }
 
 test "a receipt shows each ride, the fare and the portions" with scenarios {
@@ -100,6 +107,56 @@ test "a receipt tells a covered ride from one whose fare is 0" with scenarios {
     scenarios.write_file("free", city_json.replace(`"price": 130`, `"price": 0`))
     expect run_command("free -", input: trip) == CommandResult { stdout: expected }
   })
+}
+
+test "a pass for all of a ride leaves the discounts on the rides beside it" with scenarios {
+  expected = """
+    Coast: Harbor to Westgate
+      base fare for 22 km         310
+      transfer discount          -120
+
+    Metro: Westgate to Eastgate
+      pass covers 9 km              0
+
+    Hill: Eastgate to College
+      base fare for 9.9 km        330
+      transfer discount           -40
+
+    Fare                          480
+      to Coast                    190
+      to Metro                      0
+      to Hill                     290
+
+    """
+  generous = city_json.replace(`"Coast": 20`, `"Coast": 120`)
+  trip = trip_on(helpers.across_town(), [pass_for("Red", "Westgate", "Eastgate")])
+  expect_answer(generous, trip, CommandResult { stdout: expected })
+}
+
+test "a child gets the discounts beside a ride that two passes cover between them" with scenarios {
+  expected = """
+    Coast: Harbor to Westgate
+      base fare for 22 km         310
+      transfer discount           -20
+      child reduction            -150
+
+    Metro: Westgate to Eastgate
+      pass covers 9 km              0
+
+    Hill: Eastgate to College
+      base fare for 9.9 km        330
+      transfer discount           -40
+      child reduction            -145
+
+    Fare                          285
+      to Coast                    140
+      to Metro                      0
+      to Hill                     145
+
+    """
+  passes = [pass_for("Red", "Westgate", "Museum"), pass_for("Red", "Eastgate", "Museum")]
+  trip = Trip { ..trip_on(helpers.across_town(), passes), rider: :child }
+  expect_answer(city_json, trip, CommandResult { stdout: expected })
 }
 
 test "a quote can be printed as JSON" with scenarios {
