@@ -85,6 +85,12 @@ pub fn price(network: Network, trip: Trip) -> Quote fails Refusal {
     }
   }
 
+  claim if succeeds {
+    every at, priced in result.charges {
+      gets_its_discounts(network, route.rides(network, trip.route), at, priced)
+    }
+  }
+
   rides = route.rides(network, trip.route)
   prove every ride in rides { network.find_operator(ride.operator()) is not none }
   cover = Cover.new(network, trip)

@@ -2,6 +2,21 @@
 // refused.
 part of fares
 
+// The rider swaps their passes for `more`, which cover all that those did: longer ones, or further
+// ones.
+pub proof fn more_passes_never_cost_more(network: Network, trip: Trip, more: List<Pass>) {
+  require passes.has_usable_passes(network, Trip { ..trip, passes: more })
+  require every section: Section {
+    if passes.is_on_valid_pass(network, trip, section) {
+      passes.is_on_valid_pass(network, Trip { ..trip, passes: more }, section)
+    }
+  }
+
+  claim if price(network, trip) returns before {
+    price(network, Trip { ..trip, passes: more }) returns after and after.total <= before.total
+  }
+}
+
 pub proof fn a_pass_never_costs_more(network: Network, trip: Trip) {
   claim if price(network, trip) returns shown
       and price(network, Trip { ..trip, passes: [] }) returns withheld {

@@ -57,6 +57,22 @@ spec fn pays_one_base_fare(network: Network, ride: Ride, base: BaseFare) -> Bool
   }
 }
 
+// A ride gets its operator's share for the transfer at each end, up to its base fare, and no other
+// discount. Passes play no part in the shares.
+spec fn gets_its_discounts(network: Network, rides: [Ride], at: Int, priced: Charge) -> Bool {
+  ride = rides.get(at) else return false
+  var due = 0
+  if at > 0 {
+    due += transfers.share_due(network, ride.operator(), rides[at - 1], ride)
+  }
+
+  if at + 1 < rides.size {
+    due += transfers.share_due(network, ride.operator(), ride, rides[at + 1])
+  }
+
+  priced.discount == min(due, priced.base.price)
+}
+
 // The steps that a charge shows come to its amount, and a discount stops at the base fare.
 spec fn adds_up(network: Network, ride: Ride, priced: Charge) -> Bool {
   extra = priced.supplements.sum(supplement => supplement.price)

@@ -241,6 +241,25 @@ test "neither a pass nor being a child makes a trip dearer, or gets it refused" 
   })
 }
 
+test "neither one more pass nor a longer one makes a trip dearer, or gets it refused" (seed: u64) {
+  for_each_trip(seed, (city, trip) => {
+    network = Network.new(city)
+    for at in 0..trip.passes.size {
+      var fewer = copy trip, shorter = copy trip
+      _ = fewer.passes.remove(at)
+      for edit part in shorter.passes[at].route {
+        part.to = moves(must_get(city.lines, part.line), part.from, part.to)[0].1
+      }
+
+      for plainer in [fewer, shorter] {
+        if outcome(network, plainer) is :quoted(most) {
+          expect fares.price(network, trip).total <= most.total
+        }
+      }
+    }
+  })
+}
+
 test "changing trains at every station leaves the quote as it was" (seed: u64) {
   for_each_trip(seed, (city, trip) => {
     var route = List<Leg>()

@@ -50,6 +50,15 @@ fn fits(discount: TransferDiscount, before: Ride, after: Ride) -> Bool {
 
 pub spec fn Offer.total(self) -> Int { @boarding + @leaving }
 
+// An operator's share of the first discount that fits a transfer and that no other such one beats.
+pub spec fn share_due(network: Network, operator: Str, before: Ride, after: Ride) -> Money {
+  fitting = network.transfer_discounts().filter(discount => fits(discount, before, after))
+  best = fitting.first_where(discount => every other in fitting { worth(other) <= worth(discount) })
+  best?.shares.get(operator) else 0
+}
+
+spec fn worth(discount: TransferDiscount) -> Int { discount.shares.values().sum() }
+
 pub proof fn more_rides_earn_more(
   network: Network,
   rides: [Ride],
