@@ -3,17 +3,6 @@
 ## Open questions
 SPEC.md is a brief, so these were decided without the owner.
 
-2. **Does a ride that a pass covers in full earn a transfer discount?** No, since the rider pays no
-   second minimum fare there. But a short ride can cost less than the discounts around it, and then
-   showing the pass would raise the fare. On such a trip the rider keeps the discounts, and a child
-   also keeps them whenever an adult would. The fare with the pass is weighed at table prices, since
-   otherwise a special could lose the rider the discounts, and so raise the fare.
-3. **May a second or a longer pass raise a fare?** Today it can, though never above the fare with no
-   pass: if it covers the rest of a ride, the discounts around that ride are lost. Raise Coast's
-   share to 120 in the sample city, and examples/across-town.json costs 650 with no pass, 570 with
-   one from Westgate to Museum, and 640 with one to Eastgate. Letting covered rides always earn
-   their discounts would end that, and the exceptions in question 2, at the operators' cost: in the
-   sample city as it is, the holder of that longer pass would pay 580 in place of 640.
 8. **Does turning back on an express start a new supplement?** No. Harbor to Dunes and back on the
    Seagull pays one, and Harbor to Canal and back is refused, as beyond the Seagull's table.
 9. **Should a discount that can never apply get its network refused?** Today it's accepted, so one
@@ -28,12 +17,14 @@ A *ride* is consecutive travel with one operator, without leaving the gates.
 2. Changing trains within one operator, without leaving the gates, never starts a new minimum fare.
 3. The operators' portions add up exactly to what I pay, and each gets what its own rides cost.
 4. No discount takes a fare or a portion below zero.
-5. Showing a pass never makes my trip dearer than showing none.
+5. A longer pass, or one more, for track that exists, never makes my trip dearer or gets it refused.
 6. A child never pays more than an adult for the same trip, and a special never raises a fare.
 7. My rides are my route's legs, each once and in order, and I'm charged only for the track between
    their stations.
 8. A trip that can be ridden gets a quote, unless it's too large to add up. Being a child never gets
-   it refused, and nor does showing a pass for track that exists.
+   it refused.
+9. On each ride I get the operator's share of the best discount that fits each of its transfers, up
+   to the base fare, and no other discount, whatever passes I hold.
 
 ## Other rules
 - Stations on different lines that share a name are one station. Names are compared exactly.

@@ -65,9 +65,8 @@ the gates. Then, for each ride:
 1. Sections that a valid pass covers are removed. If none is left, there's no base fare.
 2. The remaining distances are added up and priced once, from the operator's bands.
 3. The cheapest short-hop special that fits those sections replaces that price, if it's lower.
-4. The operator's share of the discount for a transfer at either end comes off, down to zero. A ride
-   that a pass covers in full earns its neighbors none, unless the pass, at table prices, would then
-   raise the fare.
+4. The operator's share of the discount for a transfer at either end comes off, down to zero, whether
+   or not a pass covers the ride on either side. A share that isn't used goes to nobody.
 5. Express supplements are added. A pass doesn't cover them.
 6. A child pays half of the result, rounded as the operator says.
 
@@ -107,8 +106,8 @@ These are proved of `fares.price`, for every network and every trip:
   their legs' lines, and no charged or express distance is beyond its table. No other trip gets one.
   The proof leaves out a ride whose meters don't fit in 64 bits, which is refused, and a trip whose
   table prices and supplements together don't, which may be.
-- A trip that's priced without passes is still priced with them, and costs no more, as long as the
-  valid ones are for track that exists. This compares with holding no pass, and not with fewer.
+- A trip that's priced with some passes, or none, is still priced with passes that cover at least as
+  much, and costs no more, as long as the valid ones are for track that exists.
 - A trip that's priced for an adult is priced for a child, and costs no more.
 
 And of every quote:
@@ -120,18 +119,19 @@ And of every quote:
   a ride that's covered in full has no base fare.
 - That distance is priced once, by the band that it falls in, or at the lower price of one of the
   operator's own specials.
+- A ride's discount is exactly its operator's share of the best discount that fits the transfer at
+  each end, up to its base fare, whatever passes the rider holds. Which ones fit is only tested.
 - A ride's supplements add up to the band's price for each run of legs on one express.
-- A charge's steps add up to its amount, and its discount never exceeds its base fare. A child pays
-  half, rounded as the operator says, and never more than the adult's price.
+- A charge's steps add up to its amount. A child pays half, rounded as the operator says, and never
+  more than the adult's price.
 - The portions add up to the fare, and each is the sum of that operator's own rides.
 
-The proofs don't say that a rider gets the special or the discount that they're due, or that they
-get no other. That and the rest are only tested:
-- By examples, and against a plain model on 8,000 made-up trips: which special and which discount
-  apply, when a rider keeps the discounts around a covered ride, the name and distance shown for
-  each supplement, and the reason given when a table or an express refuses a trip. The model
-  compares every field of the quote. Its cities have unordered stations, interchanges and tables
-  that end.
+The proofs don't say that a rider gets the special that they're due, or that they get no other. That
+and the rest are only tested:
+- By examples, and against a plain model on 8,000 made-up trips: which special applies, which
+  discounts fit a transfer, the name and distance shown for each supplement, and the reason given
+  when a table or an express refuses a trip. The model compares every field of the quote. Its cities
+  have unordered stations, interchanges and tables that end.
 - By an example, and on 2,000 made-up trips: that taking a special away never lowers a trip's fare.
 - By examples alone: which stations connect, which the proofs take from `Network.connects`, the
   other reasons for refusing a trip, which networks are refused, reading JSON, printing a quote, and

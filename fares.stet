@@ -4,7 +4,7 @@ pub module
 part promises, pricing_proofs, never_dearer
 
 import ./src/bands
-import ./src/base_fare { Pricing }
+import ./src/base_fare
 import ./src/charge
 import ./src/child
 import ./src/express
@@ -97,117 +97,71 @@ pub fn price(network: Network, trip: Trip) -> Quote fails Refusal {
   proof base_fares_follow_the_track(network, trip, rides, cover)
   prove rides.sum(ride => full_fare_under(network, ride, cover) else 0)
     == rides.sum(ride => full_fare(network, ride, uncovered(network, trip, ride)) else 0)
-  quote_for(network, rides, terms_for(network, rides, trip.rider, cover))
+  quote_for(network, rides, trip.rider, cover)
 }
 
-// A ride that's covered in full earns no discounts, and those can be worth more than its fare.
-// Then the rider keeps them. A child keeps them whenever an adult would, or could pay more.
-fn terms_for(network: Network, rides: [Ride], rider: Rider, take cover: Cover) -> Terms {
-  keeps_discounts = is_dearer_with_pass(network, rides, :adult, cover)
-    or (rider == :child and is_dearer_with_pass(network, rides, :child, cover))
-  Terms { rider, cover, earners: if keeps_discounts { :all_rides } else { :charged_rides } }
-}
-
-// Whether losing the discounts around covered rides would make a pass dearer than none. The pass is
-// weighed at table prices, or a special could tip the balance and so cost the rider the discounts.
-// It's false if the trip is refused without the pass, as when a ride only fits its table with one.
-fn is_dearer_with_pass(network: Network, rides: [Ride], rider: Rider, cover: Cover) -> Bool {
-  if cover.is_empty() { return false }
-
-  withheld = quote_for(network, rides, Terms { rider, cover: Cover.nothing() }) catch _ {
-    return false
-  }
-
-  // The same trip has just been priced, so this can only fail by being too large to add up.
-  shown = quote_for(network, rides, Terms { rider, cover, pricing: :table_only }) catch _ {
-    return true
-  }
-
-  shown.total > withheld.total
-}
-
-// One way of pricing a trip's rides.
-data Terms {
-  rider: Rider,
-  cover: Cover,
-  earners: Earners = :charged_rides,
-  pricing: Pricing = :with_specials,
-}
-
-// The rides that earn a discount for a transfer to or from them.
-type Earners = charged_rides | all_rides
-
-fn Earners.include(self, base: BaseFare) -> Bool { self == :all_rides or base.is_charged() }
-
-fn quote_for(network: Network, rides: [Ride], terms: Terms) -> Quote {
-  spec has_prices = every ride in rides { full_fare_under(network, ride, terms.cover) is not none }
+fn quote_for(network: Network, rides: [Ride], rider: Rider, cover: Cover) -> Quote {
+  spec has_prices = every ride in rides { full_fare_under(network, ride, cover) is not none }
 
   claim if succeeds { has_prices }
   claim if has_prices
-      and rides.sum(ride => full_fare_under(network, ride, terms.cover) else 0) <= Int.max_value() {
+      and rides.sum(ride => full_fare_under(network, ride, cover) else 0) <= Int.max_value() {
     succeeds
   }
 
-  proof full_fares_can_be_charged(network, rides, terms)
-  charges = charges_for(network, rides, terms)
+  proof full_fares_can_be_charged(network, rides, cover)
+  charges = charges_for(network, rides, rider, cover)
   prove charges.sum(priced => priced.amount)
-    <= rides.sum(ride => full_fare_under(network, ride, terms.cover) else 0)
+    <= rides.sum(ride => full_fare_under(network, ride, cover) else 0)
   quote.new(charges)
 }
 
-fn charges_for(network: Network, rides: [Ride], terms: Terms) -> List<Charge> {
+fn charges_for(network: Network, rides: [Ride], rider: Rider, cover: Cover) -> List<Charge> {
   claim if fails {
-    any at in 0..rides.size { not can_be_charged_at(network, rides, terms, at) }
+    any at in 0..rides.size { not can_be_charged_at(network, rides, cover, at) }
   }
 
   claim if succeeds {
     result.size == rides.size and every at, ride in rides {
-      base_fare.new(network, ride, terms.cover, terms.pricing) returns _
-        and result[at].base == base_fare.new(network, ride, terms.cover, terms.pricing)
+      base_fare.new(network, ride, cover) returns _
+        and result[at].base == base_fare.new(network, ride, cover)
     }
   }
 
   claim if succeeds {
-    every at, priced in result {
-      is_charge_at(network, rides, terms.rider, terms.earning(rides), at, priced)
+    every at, priced in result { is_charge_at(network, rides, rider, at, priced) }
+  }
+
+  claim if succeeds {
+    every at, ride in rides {
+      full_fare_under(network, ride, cover) is some(most) and result[at].amount <= most
     }
   }
 
   claim if succeeds {
     every at, ride in rides {
-      full_fare_under(network, ride, terms.cover) is some(most) and result[at].amount <= most
+      adds_up(network, ride, result[at]) and is_riders_price(network, rider, result[at])
     }
   }
 
-  claim if succeeds {
-    every at, ride in rides {
-      adds_up(network, ride, result[at]) and is_riders_price(network, terms.rider, result[at])
-    }
-  }
-
-  bases = rides.map(ride => base_fare.new(network, ride, terms.cover, terms.pricing))
-  earning = bases.map(base => terms.earners.include(base))
-  prove identical(earning, terms.earning(rides))
+  bases = rides.map(ride => base_fare.new(network, ride, cover))
   var charges = List<Charge>()
   for at, ride in rides {
     invariant every done in 0..at { charges[done].base == bases[done] }
     invariant every done in 0..at {
-      full_fare_under(network, rides[done], terms.cover) is some(most)
-        and charges[done].amount <= most
+      full_fare_under(network, rides[done], cover) is some(most) and charges[done].amount <= most
     }
 
     invariant every done in 0..at {
       adds_up(network, rides[done], charges[done])
-        and is_riders_price(network, terms.rider, charges[done])
+        and is_riders_price(network, rider, charges[done])
     }
 
     // Each charge so far is what its ride comes to.
-    invariant every done in 0..at {
-      is_charge_at(network, rides, terms.rider, earning, done, charges[done])
-    }
+    invariant every done in 0..at { is_charge_at(network, rides, rider, done, charges[done]) }
 
-    offer = transfers.offer(network, rides, earning, at)
-    charges.push(charge.new(network, ride, bases[at], offer, terms.rider))
+    offer = transfers.offer(network, rides, at)
+    charges.push(charge.new(network, ride, bases[at], offer, rider))
   }
 
   charges

@@ -201,9 +201,9 @@ test "a discount stops at the base fare, and leaves a supplement alone" {
   expect split(trip_on(route), network) == "Coast 400 + Metro 0 + Hill 290 = 690"
 }
 
-test "a ride that a pass covers in full earns no discount, but one that's partly paid for does" {
+test "a transfer earns its discount whether a pass covers all of a ride or part of it" {
   expect split(trip_on(across_town(), [pass_for("Red", "Westgate", "Eastgate")]))
-    == "Coast 310 + Metro 0 + Hill 330 = 640"
+    == "Coast 290 + Metro 0 + Hill 290 = 580"
   expect split(trip_on(across_town(), [pass_for("Red", "Westgate", "Museum")]))
     == "Coast 290 + Metro 90 + Hill 290 = 670"
 }
@@ -212,11 +212,9 @@ test "a child's half is taken after the discount" {
   expect split(for_child(trip_on(across_town()))) == "Coast 140 + Metro 90 + Hill 145 = 375"
 }
 
-test "the rider keeps the discounts if losing them would make a pass dearer than none" {
+test "a pass lowers the fare even if its ride costs less than the discounts beside it" {
   network = city_with(`{"Coast": 20, "Metro": 10}`, `{"Coast": 150, "Metro": 10}`)
   expect split(trip_on(across_town()), network) == "Coast 160 + Metro 170 + Hill 290 = 620"
-
-  // Without the discounts, this would come to 640.
   expect split(trip_on(across_town(), [pass_for("Red", "Westgate", "Eastgate")]), network)
     == "Coast 160 + Metro 0 + Hill 290 = 450"
 }
@@ -226,8 +224,7 @@ test "a pass may cover a ride that's too long for its table" {
   expect split(trip_on(route, [pass_for("Shore", "Harbor", "Westgate")])) == "Coast 0 = 0"
 }
 
-// Rounding hides the loss from a child, who would pay 150 with the pass or without it.
-test "a child keeps the discounts whenever an adult does" {
+test "a child gets the discount beside a covered ride, as an adult does" {
   var definition = json.decode<Definition>(city_json)
   definition.transfer_discounts[0].shares = Map.of_pairs([("Coast", 300), ("Metro", 0)])
   edit metro = definition.operators.get("Metro") else panic("the sample has a Metro")
@@ -239,7 +236,7 @@ test "a child keeps the discounts whenever an adult does" {
 }
 
 // Without the discounts, the fare with the pass would be 20 more than an Int can hold.
-test "the rider keeps the discounts if losing them would get the trip refused" {
+test "a pass doesn't get the largest fare refused" {
   most = Int.max_value()
   network = Network.from_json(
     city_json
@@ -253,9 +250,6 @@ test "the rider keeps the discounts if losing them would get the trip refused" {
   expect split(for_child(trip), network).starts_with("Coast 80 + Metro 0")
 }
 
-// The pass covers Coast's ride, and leaves one stop of Metro's. At the table's 180 for that stop,
-// the pass would raise the fare from 170. At the special's 130 it wouldn't, but that's more than
-// the 60 that the rider pays where there's no special.
 test "a special doesn't cost the rider the discounts" {
   generous = city_json.replace(`{"Coast": 20, "Metro": 10}`, `{"Coast": 60, "Metro": 120}`)
   route = [leg("Shore", "Canal", "Westgate"), leg("Red", "Westgate", "Eastgate")]
@@ -267,14 +261,13 @@ test "a special doesn't cost the rider the discounts" {
   expect split(trip, Network.from_json(generous)) == "Coast 0 + Metro 10 = 10"
 }
 
-// NOTES.md asks the owner whether this should stay.
-test "covering the rest of a ride can cost more in discounts than it saves" {
+test "covering the rest of a ride lowers the fare" {
   network = city_with(`"Coast": 20`, `"Coast": 120`)
   short = pass_for("Red", "Westgate", "Museum")
   rest = pass_for("Red", each("Museum", "Westgate"), "Eastgate")
   expect price(network, trip_on(across_town())).total == 650
   expect price(network, trip_on(across_town(), [short])).total == 570
-  expect price(network, trip_on(across_town(), [short, rest])).total == 640
+  expect price(network, trip_on(across_town(), [short, rest])).total == 480
 }
 
 test "another operator's ride parts two of one operator's, even if a pass covers it" {
@@ -283,6 +276,8 @@ test "another operator's ride parts two of one operator's, even if a pass covers
     leg("Ridge", "Eastgate", "North Square"),
     leg("Blue", "Northgate", "Library"),
   ]
+
+  // Two One Stop specials, less Metro's 30 for the transfer at Eastgate.
   expect split(trip_on(route, [pass_for("Ridge", "Eastgate", "North Square")]))
-    == "Metro 260 + Hill 0 = 260"
+    == "Metro 230 + Hill 0 = 230"
 }

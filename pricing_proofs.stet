@@ -13,7 +13,7 @@ proof fn base_fares_follow_the_track(network: Network, trip: Trip, rides: [Ride]
   }
 
   claim every ride in rides {
-    if base_fare.new(network, ride, cover, :with_specials) returns base {
+    if base_fare.new(network, ride, cover) returns base {
       accounts_for_distance(network, ride, base)
         and spares_covered_sections(network, trip, ride, base)
         and pays_one_base_fare(network, ride, base)
@@ -23,16 +23,16 @@ proof fn base_fares_follow_the_track(network: Network, trip: Trip, rides: [Ride]
   }
 }
 
-proof fn full_fares_can_be_charged(network: Network, rides: [Ride], terms: Terms) {
-  claim if (every ride in rides { full_fare_under(network, ride, terms.cover) is not none })
-      and rides.sum(ride => full_fare_under(network, ride, terms.cover) else 0) <= Int.max_value() {
-    every at in 0..rides.size { can_be_charged_at(network, rides, terms, at) }
+proof fn full_fares_can_be_charged(network: Network, rides: [Ride], cover: Cover) {
+  claim if (every ride in rides { full_fare_under(network, ride, cover) is not none })
+      and rides.sum(ride => full_fare_under(network, ride, cover) else 0) <= Int.max_value() {
+    every at in 0..rides.size { can_be_charged_at(network, rides, cover, at) }
   }
 
-  prove every ride in rides { (full_fare_under(network, ride, terms.cover) else 0) >= 0 }
+  prove every ride in rides { (full_fare_under(network, ride, cover) else 0) >= 0 }
   prove every at in 0..rides.size {
-    (full_fare_under(network, rides[at], terms.cover) else 0)
-      <= rides.sum(ride => full_fare_under(network, ride, terms.cover) else 0)
+    (full_fare_under(network, rides[at], cover) else 0)
+      <= rides.sum(ride => full_fare_under(network, ride, cover) else 0)
   }
 }
 
@@ -40,19 +40,11 @@ spec fn full_fare_under(network: Network, ride: Ride, cover: Cover) -> Int? {
   full_fare(network, ride, ride.sections().filter(section => not cover.has(section)))
 }
 
-// Which rides earn their neighbors a discount.
-spec fn Terms.earning(self, rides: [Ride]) -> [Bool] {
-  rides.map(
-    ride => @earners == :all_rides
-      or ride.sections().sum(section => if @cover.has(section) { 0 } else { section.km() }) > 0
-  )
-}
-
-spec fn can_be_charged_at(network: Network, rides: [Ride], terms: Terms, at: Int) -> Bool {
+spec fn can_be_charged_at(network: Network, rides: [Ride], cover: Cover, at: Int) -> Bool {
   0 <= at < rides.size
-    and full_fare_under(network, rides[at], terms.cover) is not none
-    and if base_fare.new(network, rides[at], terms.cover, terms.pricing) returns base
-        and transfers.offer(network, rides, terms.earning(rides), at) returns offer {
+    and full_fare_under(network, rides[at], cover) is not none
+    and if base_fare.new(network, rides[at], cover) returns base
+        and transfers.offer(network, rides, at) returns offer {
           charge.can_be_charged(network, rides[at], base, offer)
         }
 }
@@ -62,15 +54,12 @@ spec fn is_charge_at(
   network: Network,
   rides: [Ride],
   rider: Rider,
-  earning: [Bool],
   at: Int,
   priced: Charge,
 ) -> Bool {
-  if not (0 <= at < rides.size and transfers.offer(network, rides, earning, at) returns _) {
-    return false
-  }
+  if not (0 <= at < rides.size and transfers.offer(network, rides, at) returns _) { return false }
 
-  offer = transfers.offer(network, rides, earning, at)
+  offer = transfers.offer(network, rides, at)
   charge.new(network, rides[at], priced.base, offer, rider) returns _
     and priced
       == (charge.new(network, rides[at], priced.base, offer, rider) catch _ { return false })

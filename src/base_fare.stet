@@ -14,10 +14,7 @@ pub data BaseFare {
   price: Money,
 }
 
-// Whether a short-hop special may replace the price in the operator's table.
-pub type Pricing = with_specials | table_only
-
-pub fn new(network: Network, ride: Ride, cover: Cover, pricing: Pricing) -> BaseFare {
+pub fn new(network: Network, ride: Ride, cover: Cover) -> BaseFare {
   spec ridden = ride.sections()
   spec listed = table_price(network, ride, ridden.filter(section => not cover.has(section)))
 
@@ -53,7 +50,6 @@ pub fn new(network: Network, ride: Ride, cover: Cover, pricing: Pricing) -> Base
   operator = network.operator(ride.operator())
   price = bands.price(operator.fares, charged_km)
     else fail Refusal.beyond_bands(ride.operator(), charged_km)
-  if pricing == :table_only { return BaseFare { covered_km, charged_km, price } }
 
   specials = operator.short_hops.filter(hop => qualifies(charged, hop))
   if specials.min_by(hop => hop.price) is some(hop) and hop.price < price {
@@ -79,30 +75,22 @@ fn qualifies(charged: [Section], hop: ShortHop) -> Bool {
   charged.all(section => area.has(section.stations.0) and area.has(section.stations.1))
 }
 
-// More cover and the use of specials can each only lower a base fare.
-pub proof fn keeps_order(
-  network: Network,
-  ride: Ride,
-  better: (Cover, Pricing),
-  worse: (Cover, Pricing),
-) {
-  require every section: Section { better.0.has(section) or not worse.0.has(section) }
-  require better.1 == :with_specials or worse.1 == :table_only
+// More cover can only lower a base fare.
+pub proof fn keeps_order(network: Network, ride: Ride, wider: Cover, narrower: Cover) {
+  require every section: Section { wider.has(section) or not narrower.has(section) }
 
-  claim if new(network, ride, better.0, better.1) returns less
-      and new(network, ride, worse.0, worse.1) returns more {
+  claim if new(network, ride, wider) returns less and new(network, ride, narrower) returns more {
     less.price <= more.price
   }
 
-  few = ride.sections().filter(section => not better.0.has(section))
-  many = ride.sections().filter(section => not worse.0.has(section))
+  few = ride.sections().filter(section => not wider.has(section))
+  many = ride.sections().filter(section => not narrower.has(section))
   prove few.size <= many.size
   prove every hop: ShortHop {
     if qualifies(many, hop) { qualifies(few, hop) }
   }
 
-  if new(network, ride, better.0, better.1) returns less
-      and new(network, ride, worse.0, worse.1) returns more {
+  if new(network, ride, wider) returns less and new(network, ride, narrower) returns more {
     prove less.charged_km <= more.charged_km
     if not few.is_empty() {
       listed = network.operator(ride.operator()).fares

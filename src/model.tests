@@ -144,13 +144,11 @@ fn child_price(adult: Int, rounding: Rounding) -> Int {
   min(half, adult)
 }
 
-fn charges_of(city: Definition, trip: Trip, keeps_discounts: Bool = false) -> List<Charge> {
+fn charges_of(city: Definition, trip: Trip) -> List<Charge> {
   rides = walk(city, trip)
   bases = rides.map(ride => base_of(city, ride))
   var offered = List.filled(rides.size, 0)
   for at in 1..rides.size {
-    both_pay = rides[at - 1..at + 1].all(ride => ride.any(step => not step.is_covered))
-    if not (both_pay or keeps_discounts) { continue }
     (first, second) = shares_at(city, rides[at - 1][rides[at - 1].size - 1], rides[at][0])
     offered[at - 1] += first
     offered[at] += second
@@ -179,14 +177,6 @@ fn charges_of(city: Definition, trip: Trip, keeps_discounts: Bool = false) -> Li
 
 fn total_of(charges: [Charge]) -> Int { charges.sum(charge => charge.amount) }
 
-// With the pass at table prices, against no pass at the lowest.
-fn pass_would_hurt(city: Definition, trip: Trip) -> Bool {
-  without_pass = charges_of(city, Trip { ..trip, passes: [] }) catch _ { return false }
-  var without_specials = copy city
-  for _, edit operator in without_specials.operators { operator.short_hops = [] }
-  total_of(charges_of(without_specials, trip)) > total_of(without_pass)
-}
-
 // Runs a check on several trips in one city.
 fn for_each_trip<E>(seed: u64, check_trip: fn(Definition, Trip) fails E) {
   var rng = random.new(seed)
@@ -201,20 +191,21 @@ fn outcome(network: Network, trip: Trip) -> Outcome {
 }
 
 test "the library agrees with the model" {
-  var priced = 0, too_far = 0, off_express = 0, kept_discounts = 0
+  var priced = 0, too_far = 0, off_express = 0, covered_and_discounted = 0
   for seed in 0..400 {
     for_each_trip(u64(seed), (city, trip) => {
-      _ = charges_of(city, trip) catch refusal {
+      charges = charges_of(city, trip) catch refusal {
         expect outcome(Network.new(city), trip) == :refused(refusal)
         if refusal is :beyond_bands(_, _) { too_far += 1 } else { off_express += 1 }
         return
       }
 
       priced += 1
-      keeps_discounts =
-        pass_would_hurt(city, trip) or pass_would_hurt(city, Trip { ..trip, rider: :adult })
-      charges = charges_of(city, trip, keeps_discounts)
-      if charges != charges_of(city, trip) { kept_discounts += 1 }
+      if charges.any(charge => charge.base.charged_km == 0)
+          and charges.any(charge => charge.discount > 0) {
+        covered_and_discounted += 1
+      }
+
       var portions = Map<Text, Int>()
       for charge in charges { portions.get_or_insert(charge.operator, 0) += charge.amount }
 
@@ -227,7 +218,7 @@ test "the library agrees with the model" {
   }
 
   expect priced >= 6000 and too_far >= 100 and off_express >= 100
-  expect kept_discounts >= 10  // The trips reach the rarest rule too.
+  expect covered_and_discounted >= 100
 }
 
 test "neither a pass nor being a child makes a trip dearer, or gets it refused" (seed: u64) {

@@ -20,10 +20,6 @@ pub fn Cover.new(network: Network, trip: Trip) -> Cover {
   Cover { stretches: legs.map(leg => track.find_stretch(network, leg.line, leg.from, leg.to)) }
 }
 
-pub fn Cover.nothing() -> Cover { Cover { stretches: [] } }
-
-pub fn Cover.is_empty(self) -> Bool { @stretches.is_empty() }
-
 pub fn Cover.has(self, section: Section) -> Bool {
   @stretches.any(stretch => stretch.includes(section.stretch))
 }

@@ -6,17 +6,16 @@ import ./units { Money }
 // What a ride's operator offers for the transfer onto that ride, and for the one off it.
 pub data Offer { boarding: Money, leaving: Money }
 
-// `earning` says of each ride whether the rides beside it get a discount for that transfer.
-pub fn offer(network: Network, rides: [Ride], earning: [Bool], at: Size) -> Offer {
-  require at < rides.size, earning.size == rides.size
+pub fn offer(network: Network, rides: [Ride], at: Size) -> Offer {
+  require at < rides.size
 
   ride = rides[at]
   var found = Offer { boarding: 0, leaving: 0 }
-  if at > 0 and earning[at - 1] {
+  if at > 0 {
     found.boarding = share(network, ride.operator(), rides[at - 1], ride)
   }
 
-  if at + 1 < rides.size and earning[at + 1] {
+  if at + 1 < rides.size {
     found.leaving = share(network, ride.operator(), ride, rides[at + 1])
   }
 
@@ -33,8 +32,20 @@ pub fn Offer.discount_on(self, base_fare: Money) -> Money {
 
 // One operator's share of the largest discount that fits a transfer.
 fn share(network: Network, operator: Str, before: Ride, after: Ride) -> Money {
+  claim result == share_due(network, operator, before, after)
+
   fitting = network.transfer_discounts().filter(discount => fits(discount, before, after))
+  prove every discount in fitting {
+    discount.shares.values().sum(part => i128(part)) == worth(discount)
+  }
+
   best = fitting.max_by(discount => discount.shares.values().sum(part => i128(part))) else return 0
+  prove every other in fitting { worth(other) <= worth(best) }
+  prove any first in 0..fitting.size {
+    identical(fitting[first], best)
+      and every earlier in 0..first { worth(fitting[earlier]) < worth(best) }
+  }
+
   best.shares.get(operator) else panic("a discount that fits names both operators")
 }
 
@@ -58,19 +69,3 @@ pub spec fn share_due(network: Network, operator: Str, before: Ride, after: Ride
 }
 
 spec fn worth(discount: TransferDiscount) -> Int { discount.shares.values().sum() }
-
-pub proof fn more_rides_earn_more(
-  network: Network,
-  rides: [Ride],
-  more: [Bool],
-  fewer: [Bool],
-  at: Size,
-) {
-  require at < rides.size, more.size == rides.size, fewer.size == rides.size
-  require every other in 0..rides.size { more[other] or not fewer[other] }
-
-  claim if offer(network, rides, more, at) returns larger
-      and offer(network, rides, fewer, at) returns smaller {
-    larger.total() >= smaller.total()
-  }
-}
