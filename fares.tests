@@ -87,6 +87,16 @@ test "a pass for track that doesn't exist is refused, but only while it's valid"
   expect split(Trip { ..trip, date: january(21) }) == "Coast 310 = 310"
 }
 
+test "a pass's leg on a line that isn't ridden is ignored, whatever its stations" {
+  pass = pass_for("Ridge", "Eastgate", each("Old Quarry", "Eastgate", "Harbor"))
+  expect split(trip_on([leg("Shore", "Harbor", "Westgate")], [pass])) == "Coast 310 = 310"
+}
+
+test "a valid pass's leg on an unknown line is refused, since it may be a misspelling" {
+  trip = trip_on([leg("Shore", "Harbor", "Canal")], [pass_for("Shor", "Harbor", "Canal")])
+  expect price(city(), trip) fails Refusal.unknown_line("Shor")
+}
+
 test "the cheapest special that fits a ride sets its fare" {
   expect split(trip_on([leg("Red", "Market", "Central")])) == "Metro 110 = 110"
   expect split(trip_on([leg("Red", "Westgate", "Market")])) == "Metro 130 = 130"

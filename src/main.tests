@@ -1,7 +1,7 @@
 // These tests run the real main on a simulated machine.
 import json
 import server/scenarios { CommandResult, run_command, start_command }
-import ./helpers { city_json, pass_for, trip_on }
+import ./helpers { city_json, leg, pass_for, trip_on }
 
 const across_town: Str = embed "../examples/across-town.json"
 const commute: Str = embed "../examples/commute.json"
@@ -156,6 +156,25 @@ test "a child gets the discounts beside a ride that two passes cover between the
     """
   passes = [pass_for("Red", "Westgate", "Museum"), pass_for("Red", "Eastgate", "Museum")]
   trip = Trip { ..trip_on(helpers.across_town(), passes), rider: :child }
+  expect_answer(city_json, trip, CommandResult { stdout: expected })
+}
+
+test "a closed station on a pass stops only the trips on its line" with scenarios {
+  expected = """
+    Coast: Harbor to Westgate
+      pass covers 13.6 km        0
+      base fare for 8.4 km     230
+
+    Fare                       230
+      to Coast                 230
+
+    """
+  var pass = pass_for("Ridge", "Eastgate", "Old Quarry")
+  refused = failure(1, "Old Quarry isn't on the line Ridge")
+  expect_answer(city_json, trip_on(helpers.across_town(), [pass]), refused)
+
+  pass.route += pass_for("Shore", "Dunes", "Westgate").route
+  trip = trip_on([leg("Shore", "Harbor", "Westgate")], [pass])
   expect_answer(city_json, trip, CommandResult { stdout: expected })
 }
 
