@@ -1,7 +1,7 @@
 // Prices a trip. This is the library's entry point, and the one module that other projects import.
 pub module
 
-part promises, pricing_proofs, never_dearer
+part promises, pricing_proofs, never_dearer, unridden_lines
 
 import ./src/bands
 import ./src/base_fare

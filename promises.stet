@@ -3,7 +3,7 @@ part of fares
 
 import ./src/track { Section }
 
-// The route and the valid passes are on the network's track, and each ride is within its tables.
+// The route is on the network's track, the passes are usable, and each ride is within its tables.
 pub spec fn can_be_ridden(network: Network, trip: Trip) -> Bool {
   opaque
   route.can_be_followed(network, trip.route)

@@ -10,7 +10,7 @@ import ../fares
 import ./made_up
 import ./network { Definition, Line, Network }
 import ./quote { Quote }
-import ./trip { Leg, Refusal, Trip }
+import ./trip { Leg, PassLeg, Refusal, Trip }
 import ./units { Km }
 
 // A move to the next station.
@@ -248,6 +248,25 @@ test "neither one more pass nor a longer one makes a trip dearer, or gets it ref
         }
       }
     }
+  })
+}
+
+test "a pass's leg on a line that isn't ridden changes nothing, whatever its stations" (seed: u64) {
+  stations = ["a", "b", "c", "closed"]
+  var rng = random.new(seed)
+  for_each_trip(seed, (city, trip) => {
+    unridden = city.lines.keys().filter(line => trip.route.all(leg => leg.line != line))
+    var padded = copy trip
+    for edit pass in padded.passes {
+      for line in unridden {
+        from = stations[rng.below(stations.size)]
+        to = stations[rng.below(stations.size)]
+        pass.route.insert(rng.below(pass.route.size + 1), PassLeg { line, from, to })
+      }
+    }
+
+    network = Network.new(city)
+    expect outcome(network, padded) == outcome(network, trip)
   })
 }
 

@@ -1,7 +1,7 @@
 // Works out which track a rider's passes have already paid for.
 import ./network { Network }
 import ./track { Section, Stretch }
-import ./trip { PassLeg, Trip }
+import ./trip { Leg, PassLeg, Trip }
 
 // All that a rider's passes cover on the day of a trip.
 pub type Cover { stretches: List<Stretch> }
@@ -24,12 +24,19 @@ pub fn Cover.has(self, section: Section) -> Bool {
   @stretches.any(stretch => stretch.includes(section.stretch))
 }
 
-// The passes that are valid on the day are for track that the network has.
+// The network has this line, and no leg of the route is on it.
+pub spec fn is_unridden(network: Network, route: [Leg], line: Str) -> Bool {
+  network.line(line) is not none and every leg in route { leg.line != line }
+}
+
+// The passes that are valid on the day are for track that the network has, except on unridden
+// lines.
 pub spec fn has_usable_passes(network: Network, trip: Trip) -> Bool {
   opaque
   every pass in trip.passes {
     trip.date < pass.first_day or pass.last_day < trip.date or every leg in pass.route {
-      track.between(network, leg.line, leg.from, leg.to) is not none
+      is_unridden(network, trip.route, leg.line)
+        or track.between(network, leg.line, leg.from, leg.to) is not none
     }
   }
 }
