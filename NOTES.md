@@ -7,8 +7,6 @@ SPEC.md is a brief, so these were decided without the owner.
    Seagull pays one, and Harbor to Canal and back is refused, as beyond the Seagull's table.
 9. **Should a discount that can never apply get its network refused?** Today it's accepted, so one
    that's `at` a station where its two operators don't meet is silently never given.
-10. **Should a valid pass for track that no longer exists get a trip refused?** Today it does, even
-    if the trip goes nowhere near that track. The alternative is to ignore that leg of the pass.
 
 ## Rules that must always hold
 A *ride* is consecutive travel with one operator, without leaving the gates.
@@ -25,6 +23,7 @@ A *ride* is consecutive travel with one operator, without leaving the gates.
    it refused.
 9. On each ride I get the operator's share of the best discount that fits each of its transfers, up
    to the base fare, and no other discount, whatever passes I hold.
+10. A pass's leg on one of the network's lines that I don't ride changes nothing about my trip.
 
 ## Other rules
 - Stations on different lines that share a name are one station. Names are compared exactly.

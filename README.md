@@ -98,16 +98,23 @@ costs nothing.
 A pass covers only the lines that it names, even where another runs between the same stations. So
 write a fast and a stopping service as one line if a pass should cover both.
 
+A pass's leg on one of the network's lines that the trip doesn't ride is ignored, whatever its
+stations. A valid pass's leg on an unknown line, or a faulty one on a line that's ridden, gets the
+trip refused, since it may be a misspelling.
+
 ## What's proved, and what's tested
 These are proved of `fares.price`, for every network and every trip:
 - It always ends, with a quote or a refusal, and never panics. Running out of memory isn't covered.
 - A trip gets a quote if it can be ridden: it has legs, each is between two stations of its line and
-  connects with the one before, its valid passes are for track that exists, its expresses run on
-  their legs' lines, and no charged or express distance is beyond its table. No other trip gets one.
+  connects with the one before, its expresses run on their legs' lines, no charged or express
+  distance is beyond its table, and each leg of its valid passes is for track that exists or is on
+  one of the network's lines that isn't ridden. No other trip gets one.
   The proof leaves out a ride whose meters don't fit in 64 bits, which is refused, and a trip whose
   table prices and supplements together don't, which may be.
 - A trip that's priced with some passes, or none, is still priced with passes that cover at least as
   much, and costs no more, as long as the valid ones are for track that exists.
+- A trip gets the same quote, or the same refusal, without its passes' legs on those of the
+  network's lines that it doesn't ride.
 - A trip that's priced for an adult is priced for a child, and costs no more.
 
 And of every quote:

@@ -94,6 +94,7 @@ pub fn price(network: Network, trip: Trip) -> Quote fails Refusal {
   rides = route.rides(network, trip.route)
   prove every ride in rides { network.find_operator(ride.operator()) is not none }
   cover = Cover.new(network, trip)
+  proof sections_are_on_ridden_lines(network, trip.route, rides)
   proof base_fares_follow_the_track(network, trip, rides, cover)
   prove rides.sum(ride => full_fare_under(network, ride, cover) else 0)
     == rides.sum(ride => full_fare(network, ride, uncovered(network, trip, ride)) else 0)

@@ -3,8 +3,10 @@ part of fares
 
 proof fn base_fares_follow_the_track(network: Network, trip: Trip, rides: [Ride], cover: Cover) {
   require every ride in rides { route.is_one_ride(network, ride) }
-  require every section: Section {
-    cover.has(section) == passes.is_on_valid_pass(network, trip, section)
+  require every ride in rides {
+    every section in ride.sections() {
+      cover.has(section) == passes.is_on_valid_pass(network, trip, section)
+    }
   }
 
   claim every ride in rides {
@@ -20,6 +22,24 @@ proof fn base_fares_follow_the_track(network: Network, trip: Trip, rides: [Ride]
     }
   } by {
     route.sections_add_up(network, ride)
+  }
+}
+
+proof fn sections_are_on_ridden_lines(network: Network, legs: [Leg], rides: [Ride]) {
+  require route.are_rides_of(network, rides, legs)
+
+  claim every ride in rides {
+    every section in ride.sections() { not passes.is_unridden(network, legs, section.stretch.line) }
+  }
+
+  prove every ride in rides {
+    every traced in ride.legs { legs.has(traced.leg) }
+  }
+
+  prove every ride in rides {
+    every traced in ride.legs {
+      every section in traced.sections { section.stretch.line == traced.leg.line }
+    }
   }
 }
 

@@ -18,4 +18,13 @@ pub proof fn unridden_lines_change_nothing(network: Network, trip: Trip, struck:
   }
 
   claim if price(network, trip) fails refusal { price(network, plainer) fails refusal }
+
+  prove every at, pass in trip.passes {
+    identical(
+      passes.counted_legs(network, trip, pass),
+      passes.counted_legs(network, plainer, struck[at]),
+    )
+  }
+
+  prove identical(passes.legs_that_count(network, trip), passes.legs_that_count(network, plainer))
 }

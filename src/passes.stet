@@ -1,27 +1,52 @@
 // Works out which track a rider's passes have already paid for.
 import ./network { Network }
 import ./track { Section, Stretch }
-import ./trip { Leg, PassLeg, Trip }
+import ./trip { Leg, Pass, PassLeg, Trip }
 
-// All that a rider's passes cover on the day of a trip.
+// All that a rider's passes cover on the day and the lines of a trip.
 pub type Cover { stretches: List<Stretch> }
 
-// A pass that isn't valid that day isn't looked at, since its stations may have closed.
 pub fn Cover.new(network: Network, trip: Trip) -> Cover {
   claim succeeds == has_usable_passes(network, trip)
   claim if succeeds {
     every section: Section {
-      result.has(section) == is_on_valid_pass(network, trip, section)
+      result.has(section)
+        == (is_on_valid_pass(network, trip, section)
+          and not is_unridden(network, trip.route, section.stretch.line))
     }
   }
 
-  valid = trip.passes.filter(pass => pass.first_day <= trip.date <= pass.last_day)
-  legs = valid.flat_map(pass => pass.route)
+  Cover.along(network, legs_that_count(network, trip))
+}
+
+fn Cover.along(network: Network, legs: [PassLeg]) -> Cover {
   Cover { stretches: legs.map(leg => track.find_stretch(network, leg.line, leg.from, leg.to)) }
+}
+
+// Leaves out the passes that aren't valid that day and the lines that aren't ridden, since their
+// stations may have closed. A leg on an unknown line stays, to be refused: it may be a misspelling,
+// and ignoring it could overcharge.
+pub fn legs_that_count(network: Network, trip: Trip) -> List<PassLeg> {
+  claim identical(result, trip.passes.flat_map(pass => counted_legs(network, trip, pass)))
+
+  ridden = Set.of(trip.route.map(leg => leg.line))
+  prove every line: Text {
+    ridden.has(line) == any leg in trip.route { leg.line == line }
+  }
+
+  trip.passes.flat_map(pass => {
+    if not (pass.first_day <= trip.date <= pass.last_day) { return List<PassLeg>() }
+    pass.route.filter(leg => ridden.has(leg.line) or network.line(leg.line) is none)
+  })
 }
 
 pub fn Cover.has(self, section: Section) -> Bool {
   @stretches.any(stretch => stretch.includes(section.stretch))
+}
+
+pub spec fn counted_legs(network: Network, trip: Trip, pass: Pass) -> [PassLeg] {
+  if trip.date < pass.first_day or pass.last_day < trip.date { return [] }
+  pass.route.filter(leg => not is_unridden(network, trip.route, leg.line))
 }
 
 // The network has this line, and no leg of the route is on it.
