@@ -1,5 +1,7 @@
 import json
-import ./src/helpers { across_town, city, city_json, city_with, january, leg, pass_for, trip_on }
+import ./src/helpers {
+  across_town, city, city_json, city_with, january, leg, pass_for, seagull, trip_on,
+}
 
 // A quote in short, such as "Coast 310 + Metro 210 = 520".
 fn split(trip: Trip, network: Network = city()) -> Text {
@@ -121,8 +123,6 @@ test "a special that saves nothing isn't used" {
   base = price(network, trip_on([leg("Red", "Westgate", "Market")])).charges[0].base
   expect base.price == 180 and base.short_hop is none
 }
-
-fn seagull(from: Str, to: Str) -> Leg { Leg { line: "Shore", from, to, express: "Seagull" } }
 
 test "a supplement is for the distance on the express" {
   expect split(trip_on([seagull("Harbor", "Westgate")])) == "Coast 710 = 710"

@@ -15,6 +15,8 @@ pub fn city_with(original: Str, replacement: Str) -> Network {
 
 pub fn leg(line: Str, from: Str, to: Str) -> Leg { Leg { line, from, to } }
 
+pub fn seagull(from: Str, to: Str) -> Leg { Leg { line: "Shore", from, to, express: "Seagull" } }
+
 // Crosses all three operators.
 pub fn across_town() -> List<Leg> {
   [

@@ -1,7 +1,7 @@
 // These tests run the real main on a simulated machine.
 import json
 import server/scenarios { CommandResult, run_command, start_command }
-import ./helpers { city_json, leg, pass_for, trip_on }
+import ./helpers { city_json, leg, pass_for, seagull, trip_on }
 
 const across_town: Str = embed "../examples/across-town.json"
 const commute: Str = embed "../examples/commute.json"
@@ -176,6 +176,36 @@ test "a closed station on a pass stops only the trips on its line" with scenario
   pass.route += pass_for("Shore", "Dunes", "Westgate").route
   trip = trip_on([leg("Shore", "Harbor", "Westgate")], [pass])
   expect_answer(city_json, trip, CommandResult { stdout: expected })
+}
+
+test "out and back on an express is one ride with two supplements" with scenarios {
+  expected = """
+    Coast: Harbor to Harbor
+      base fare for 16.8 km          310
+      Seagull supplement for 8.4 km  250
+      Seagull supplement for 8.4 km  250
+
+    Fare                             810
+      to Coast                       810
+
+    """
+  trip = trip_on([seagull("Harbor", "Dunes"), seagull("Dunes", "Harbor")])
+  expect_answer(city_json, trip, CommandResult { stdout: expected })
+}
+
+test "out and back on an express is priced if each way is within its table" with scenarios {
+  expected = """
+    Coast: Harbor to Harbor
+      base fare for 39.2 km           450
+      Seagull supplement for 19.6 km  250
+      Seagull supplement for 19.6 km  250
+
+    Fare                              950
+      to Coast                        950
+
+    """
+  route = [seagull("Harbor", "Dunes"), seagull("Dunes", "Canal"), seagull("Canal", "Harbor")]
+  expect_answer(city_json, trip_on(route), CommandResult { stdout: expected })
 }
 
 test "a quote can be printed as JSON" with scenarios {
