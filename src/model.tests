@@ -19,7 +19,7 @@ data Step {
   line: Text,
   from: Text,
   to: Text,
-  meters: Int,
+  meters: Int,  // It's negative toward the start of the line.
   express: Text?,
   is_covered: Bool,
 }
@@ -54,7 +54,7 @@ fn walk(city: Definition, trip: Trip) -> List<List<Step>> {
     if leg.left_gates_before or line.operator != previous_operator { rides.push([]) }
     previous_operator = line.operator
     for (from, to) in moves(line, leg.from, leg.to) {
-      meters = (must_get(line.stations, from).units - must_get(line.stations, to).units).abs()
+      meters = must_get(line.stations, to).units - must_get(line.stations, from).units
       is_covered = on_pass.has((from, to))
       rides[rides.size - 1].push(Step {
         operator: line.operator,
@@ -71,7 +71,7 @@ fn walk(city: Definition, trip: Trip) -> List<List<Step>> {
   rides
 }
 
-fn km_of(steps: [Step]) -> Km { Km.units(steps.sum(step => step.meters)) }
+fn km_of(steps: [Step]) -> Km { Km.units(steps.sum(step => step.meters.abs())) }
 
 fn look_up(table_name: Str, rows: [Band], km: Km) -> Int {
   passed = rows.count(band => band.up_to_km is some(end) and end < km)
@@ -102,6 +102,10 @@ fn base_of(city: Definition, ride: [Step]) -> BaseFare {
   base
 }
 
+fn turns_back(step: Step, next: Step) -> Bool {
+  step.line == next.line and step.meters * next.meters < 0
+}
+
 fn supplements_of(city: Definition, ride: [Step]) -> List<Supplement> {
   var found = List<Supplement>(), aboard = List<Step>()
   for at, step in ride {
@@ -109,7 +113,7 @@ fn supplements_of(city: Definition, ride: [Step]) -> List<Supplement> {
     service = must_get(must_get(city.operators, step.operator).expresses, name)
     if not service.lines.has(step.line) { fail Refusal.no_express(name, step.line) }
     aboard.push(step)
-    if at + 1 == ride.size or ride[at + 1].express != name {
+    if at + 1 == ride.size or ride[at + 1].express != name or turns_back(step, ride[at + 1]) {
       km = km_of(aboard)
       found.push(Supplement { express: name, km, price: look_up(name, service.supplements, km) })
       aboard.clear()
@@ -281,6 +285,30 @@ test "changing trains at every station leaves the quote as it was" (seed: u64) {
 
     network = Network.new(city)
     expect outcome(network, Trip { ..trip, route }) == outcome(network, trip)
+  })
+}
+
+fn supplements_on(network: Network, trip: Trip, route: [Leg]) -> List<Supplement> {
+  fares.price(network, Trip { ..trip, route }).charges.flat_map(charge => charge.supplements)
+}
+
+test "out and back pays the supplements of the way out, and then those of the way back" (
+  seed: u64,
+) {
+  for_each_trip(seed, (city, trip) => {
+    // The two ways share a base fare, so its table mustn't run out.
+    var endless = copy city
+    for _, edit operator in endless.operators { operator.fares = [Band { price: 100 }] }
+
+    network = Network.new(endless)
+    back = trip.route.reversed().map(leg => Leg { ..leg, from: leg.to, to: leg.from })
+    apart = (
+      supplements_on(network, trip, trip.route) + supplements_on(network, trip, back)
+    ) catch _ {
+      return
+    }
+
+    expect supplements_on(network, trip, trip.route + back) == apart
   })
 }
 
