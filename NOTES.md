@@ -3,8 +3,6 @@
 ## Open questions
 SPEC.md is a brief, so these were decided without the owner.
 
-8. **Does turning back on an express start a new supplement?** No. Harbor to Dunes and back on the
-   Seagull pays one, and Harbor to Canal and back is refused, as beyond the Seagull's table.
 9. **Should a discount that can never apply get its network refused?** Today it's accepted, so one
    that's `at` a station where its two operators don't meet is silently never given.
 
@@ -37,6 +35,7 @@ A *ride* is consecutive travel with one operator, without leaving the gates.
   or among some of its stations. It counts every uncovered section as a stop, even on an express.
 - A transfer gets one discount: the one that fits with the largest sum of shares, or the first of
   equal ones. Leaving the gates between two operators doesn't lose it.
-- Consecutive legs of a ride on the same express pay one supplement, for their whole distance.
+- Consecutive legs of a ride on the same express pay one supplement, for their whole distance, until
+  one turns back along the line of the leg just before it.
 - A child pays half of each ride's adult price, after discounts and supplements, rounded as that
   operator says. Rounding up never takes it above the adult's.

@@ -67,7 +67,9 @@ the gates. Then, for each ride:
 3. The cheapest short-hop special that fits those sections replaces that price, if it's lower.
 4. The operator's share of the discount for a transfer at either end comes off, down to zero, whether
    or not a pass covers the ride on either side. A share that isn't used goes to nobody.
-5. Express supplements are added. A pass doesn't cover them.
+5. A supplement is added for each run of legs on one express. A pass doesn't cover it. A leg starts
+   a new run if it's on the same line as the leg just before it, and goes the other way. A change of
+   line is never taken as turning back, even if the new line leads back to where the rider was.
 6. A child pays half of the result, rounded as the operator says.
 
 ## The input
@@ -128,7 +130,8 @@ And of every quote:
   operator's own specials.
 - A ride's discount is exactly its operator's share of the best discount that fits the transfer at
   each end, up to its base fare, whatever passes the rider holds. Which ones fit is only tested.
-- A ride's supplements add up to the band's price for each run of legs on one express.
+- A ride's supplements add up to the band's price for each run of legs on one express. A run ends
+  where the service changes or the rider turns back. Telling those places is only tested.
 - A charge's steps add up to its amount. A child pays half, rounded as the operator says, and never
   more than the adult's price.
 - The portions add up to the fare, and each is the sum of that operator's own rides.
@@ -136,9 +139,9 @@ And of every quote:
 The proofs don't say that a rider gets the special that they're due, or that they get no other. That
 and the rest are only tested:
 - By examples, and against a plain model on 8,000 made-up trips: which special applies, which
-  discounts fit a transfer, the name and distance shown for each supplement, and the reason given
-  when a table or an express refuses a trip. The model compares every field of the quote. Its cities
-  have unordered stations, interchanges and tables that end.
+  discounts fit a transfer, where a run on an express ends, the name and distance shown for each
+  supplement, and the reason given when a table or an express refuses a trip. The model compares
+  every field of the quote. Its cities have unordered stations, interchanges and tables that end.
 - By an example, and on 2,000 made-up trips: that taking a special away never lowers a trip's fare.
 - By examples alone: which stations connect, which the proofs take from `Network.connects`, the
   other reasons for refusing a trip, which networks are refused, reading JSON, printing a quote, and

@@ -156,10 +156,36 @@ test "an express is refused off its lines, or beyond its table" {
     "Spur",
   )
 
-  expect price(
-    city(),
-    trip_on([seagull("Harbor", "Westgate"), seagull("Westgate", "Dunes")]),
-  ) fails Refusal.beyond_bands("Seagull", 35.6)
+  longer = city_with(`"Westgate": 22.0`, `"Westgate": 35.6`)
+  route = [seagull("Harbor", "Canal"), seagull("Canal", "Westgate")]
+  expect price(longer, trip_on(route)) fails Refusal.beyond_bands("Seagull", 35.6)
+}
+
+fn supplements_on(route: [Leg], network: Network = city()) -> List<(Km, Money)> {
+  price(network, trip_on(route)).charges[0].supplements.map(extra => (extra.km, extra.price))
+}
+
+test "each turn on an express starts a supplement, and they're shown in order" {
+  route = [
+    seagull("Harbor", "Westgate"),
+    seagull("Westgate", "Saltworks"),
+    seagull("Saltworks", "Canal"),
+  ]
+  expect supplements_on(route) == [(22, 400), (6.9, 250), (4.5, 250)]
+}
+
+test "a change of line is never taken as turning back" {
+  stations = each(`{"Dunes": 0, "Harbor": 8.4}`, `{"Harbor": 0, "Dunes": 8.4}`)
+  network = Network.from_json(
+    city_json
+      .replace(
+        `"Shore": {`,
+        `"Relief": {"operator": "Coast", "stations": ` + stations + `}, "Shore": {`,
+      )
+      .replace(`["Shore"]`, `["Shore", "Relief"]`)
+  )
+  back = Leg { ..seagull("Dunes", "Harbor"), line: "Relief" }
+  expect supplements_on([seagull("Harbor", "Dunes"), back], network) == [(16.8, 250)]
 }
 
 fn for_child(trip: Trip) -> Trip { Trip { ..trip, rider: :child } }

@@ -8,13 +8,13 @@ import ./units { Km, Money }
 
 pub data Supplement { express: Text, km: Km, price: Money }
 
-// Consecutive legs on one express pay one supplement, since a train may run over several lines.
+// Each run of legs on an express pays one supplement.
 pub fn supplements(network: Network, ride: Ride) -> List<Supplement> {
   claim succeeds == (total(network, ride) is not none)
   claim if succeeds { total(network, ride) == result.sum(extra => extra.price) }
 
   operator = network.operator(ride.operator())
-  runs = ride.legs.chunks_by(traced => traced.leg.express)
+  runs = runs_of(ride)
   var found = List<Supplement>()
   for at, run in runs {
     invariant every done in 0..at { run_price(operator, runs[done]) is not none }
@@ -35,10 +35,50 @@ pub fn supplements(network: Network, ride: Ride) -> List<Supplement> {
   found
 }
 
+// Cuts a ride into runs, each of which could be on one train.
+fn runs_of(ride: Ride) -> List<List<TracedLeg>> {
+  claim never panics
+  claim are_runs_of(result, ride.legs)
+
+  var runs = List<List<TracedLeg>>()
+  for at, traced in ride.legs {
+    invariant are_runs_of(runs, ride.legs[..at])
+    invariant runs.size <= at
+    invariant if at > 0 { runs.last() is some(run) and run.last() == ride.legs[at - 1] }
+
+    if at > 0 and continues_run(ride.legs[at - 1], traced) {
+      runs[runs.size - 1].push(traced)
+    } else {
+      runs.push([traced])
+    }
+  }
+
+  runs
+}
+
+// A train may run over several lines. Each counts its distances from its own start, so a change of
+// line is never taken as turning back.
+fn continues_run(previous: TracedLeg, next: TracedLeg) -> Bool {
+  turns_back = next.leg.line == previous.leg.line and next.is_outbound != previous.is_outbound
+  next.leg.express == previous.leg.express and not turns_back
+}
+
+// The runs hold the legs, each once and in order, and break exactly where one can't continue.
+spec fn are_runs_of(runs: [List<TracedLeg>], legs: [TracedLeg]) -> Bool {
+  opaque
+  runs.flat_map(run => run) == legs
+    and (every run in runs {
+      run.size > 0 and every at in 1..run.size { continues_run(run[at - 1], run[at]) }
+    })
+    and every at in 1..runs.size {
+      runs[at - 1].last() is some(previous) and not continues_run(previous, runs[at][0])
+    }
+}
+
 // What a ride's expresses cost together. It's none if any of them has no price.
 pub spec fn total(network: Network, ride: Ride) -> Int? {
   operator = try network.find_operator(ride.operator())
-  runs = ride.legs.chunks_by(traced => traced.leg.express)
+  runs = runs_of(ride)
   if any run in runs { run_price(operator, run) is none } { return none }
   runs.sum(run => run_price(operator, run) else 0)
 }

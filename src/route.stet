@@ -5,7 +5,12 @@ import ./trip { Leg, Refusal }
 import ./units { Km }
 
 // A leg, with what the network says about it.
-pub data TracedLeg { leg: Leg, operator: Text, sections: List<Section> }
+pub data TracedLeg {
+  leg: Leg,
+  operator: Text,
+  sections: List<Section>,
+  is_outbound: Bool,  // It goes away from the start of its line.
+}
 
 // Consecutive travel with one operator, without leaving the gates. It pays one base fare.
 pub data Ride { legs: List<TracedLeg> } where legs.size > 0
@@ -78,12 +83,14 @@ pub spec fn is_one_ride(network: Network, ride: Ride) -> Bool {
   }
 }
 
-// A leg has its line's operator, and its sections are the track between its two stations.
+// A leg has its line's operator, and its sections and direction are those of the track from its
+// first station to its second.
 spec fn is_traced(network: Network, traced: TracedLeg) -> Bool {
   leg = traced.leg
   traced.operator == operator_of(network, leg)
     and track.between(network, leg.line, leg.from, leg.to) is some(stretch)
     and track.are_sections_of(network, traced.sections, stretch)
+    and traced.is_outbound == (network.line(leg.line)?.stations.get(leg.from) == stretch.start)
 }
 
 pub spec fn Ride.last_leg(self) -> Leg { @legs[@legs.size - 1].leg }
@@ -107,8 +114,13 @@ fn follow(network: Network, leg: Leg) -> TracedLeg {
   claim if succeeds { result.leg == leg and is_traced(network, result) }
 
   stretch = track.find_stretch(network, leg.line, leg.from, leg.to)
-  operator = track.find_line(network, leg.line).operator
-  TracedLeg { leg, operator, sections: track.sections(network, stretch) }
+  line = track.find_line(network, leg.line)
+  TracedLeg {
+    leg,
+    operator: line.operator,
+    sections: track.sections(network, stretch),
+    is_outbound: line.stations.get(leg.from) == stretch.start,
+  }
 }
 
 fn add_leg(edit joined: List<Ride>, take next: TracedLeg) {
