@@ -208,6 +208,33 @@ test "out and back on an express is priced if each way is within its table" with
   expect_answer(city_json, trip_on(route), CommandResult { stdout: expected })
 }
 
+test "a discount may be at an interchange, but not where its operators don't meet" with scenarios {
+  expected = """
+    Hill: College to North Square
+      base fare for 7.3 km         250
+      transfer discount            -40
+
+    Metro: Northgate to Stadium
+      base fare for 7.4 km         210
+      transfer discount            -30
+
+    Fare                           390
+      to Hill                      210
+      to Metro                     180
+
+    """
+  expect_answer(
+    city_json.replace(`["Eastgate"]`, `["Northgate"]`),
+    trip_on([leg("Ridge", "College", "North Square"), leg("Blue", "Northgate", "Stadium")]),
+    CommandResult { stdout: expected },
+  )
+  expect_answer(
+    city_json.replace(`["Eastgate"]`, `["Eastgate", "Museum"]`),
+    trip_on(helpers.across_town()),
+    failure(2, "can't read the network: transfer discount 2: Metro and Hill don't meet at Museum"),
+  )
+}
+
 test "a quote can be printed as JSON" with scenarios {
   with_tool(() => {
     quote = json.parse(run_command("--json city trip").stdout)

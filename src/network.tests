@@ -74,3 +74,19 @@ test "a discount names two operators and stations that exist" {
     == "transfer discount 2: there's no station named Nowhere"
   expect refusal(`{"Coast": 20,`, `{`).ends_with("must name two operators")
 }
+
+test "a discount is refused for the first of its stations that's wrong" {
+  (stations, reason) = each(
+    (`["Museum"]`, "Metro and Hill don't meet at Museum"),
+    (`["North Square", "College", "Museum"]`, "Metro and Hill don't meet at College"),
+    (`["Westgate"]`, "Metro and Hill don't meet at Westgate"),
+    (`["Harbor", "Nowhere"]`, "Metro and Hill don't meet at Harbor"),
+    (`["Nowhere", "Harbor"]`, "there's no station named Nowhere"),
+    (`[]`, "`at` names no station"),
+  )
+  expect refusal(`["Eastgate"]`, stations) == "transfer discount 2: {reason}"
+}
+
+test "a discount with no `at` is accepted, even if its operators never meet" {
+  expect refusal(`"Metro": 10`, `"Hill": 10`) == "accepted"
+}
