@@ -62,6 +62,7 @@ pub NetworkError is Shown {
 // A definition that has been checked, so that every name in it refers to something.
 pub type Network { definition: Definition }
   claim every _, line in @definition.lines { @definition.is_sound(line) }
+  claim every discount in @definition.transfer_discounts { @definition.is_well_placed(discount) }
 
 // A line has an operator, and its stations have an order.
 spec fn Definition.is_sound(self, line: Line) -> Bool {
@@ -72,6 +73,25 @@ pub spec fn Line.has_stations_apart(self) -> Bool {
   every one, here in @stations {
     every other, there in @stations { one == other or here != there }
   }
+}
+
+// A discount that's limited to stations has some, and a rider can earn it at each of them.
+spec fn Definition.is_well_placed(self, discount: TransferDiscount) -> Bool {
+  opaque
+  stations = discount.at else return true
+  stations.size > 0 and every station in stations {
+    any one, _ in discount.shares {
+      any other, _ in discount.shares { one != other and @has_way_across(station, one, other) }
+    }
+  }
+}
+
+// A rider can get off one of `from`'s lines at this station, and board one of `to`'s.
+spec fn Definition.has_way_across(self, station: Str, from: Str, to: Str) -> Bool {
+  (any _, line in @lines { line.operator == from and line.stations.has(station) })
+    and any _, line in @lines {
+      line.operator == to and any next, _ in line.stations { @connects(station, next) }
+    }
 }
 
 pub fn Network.new(take definition: Definition) -> Network fails NetworkError {
@@ -126,8 +146,11 @@ internal fn Network.transfer_discounts(self) -> [TransferDiscount] {
 
 // Whether a rider who gets off at `arrival` can board the next train at `departure`.
 pub fn Network.connects(self, arrival: Str, departure: Str) -> Bool {
-  arrival == departure
-    or @definition.interchanges.any(group => group.has(arrival) and group.has(departure))
+  @definition.connects(arrival, departure)
+}
+
+fn Definition.connects(self, arrival: Str, departure: Str) -> Bool {
+  arrival == departure or @interchanges.any(group => group.has(arrival) and group.has(departure))
 }
 
 fn Definition.check_line(self, line: Line) {
