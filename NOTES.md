@@ -1,10 +1,9 @@
 # Notes
 
 ## Open questions
-SPEC.md is a brief, so these were decided without the owner.
-
-9. **Should a discount that can never apply get its network refused?** Today it's accepted, so one
-   that's `at` a station where its two operators don't meet is silently never given.
+1. **Should a special or an express that can never apply get its network refused,** as a discount at
+   the wrong station does? Today they're accepted. So a special whose `among` has no two neighboring
+   stations is silently never given, and an express with no `lines` can't be ridden.
 
 ## Rules that must always hold
 A *ride* is consecutive travel with one operator, without leaving the gates.

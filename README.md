@@ -97,6 +97,10 @@ three decimals. Fields marked ? may be left out, and an unknown field is refused
 A station appears once on a line, so write a loop or a branch as two lines. Changing between them
 costs nothing.
 
+Each station in a discount's `at` must be on a line of one of its two operators, and either be on a
+line of the other or share an interchange with a station that is. Otherwise the network is refused,
+with the discount and its first wrong station. So is one with an empty `at`.
+
 A pass covers only the lines that it names, even where another runs between the same stations. So
 write a fast and a stopping service as one line if a pass should cover both.
 
@@ -136,6 +140,9 @@ And of every quote:
   more than the adult's price.
 - The portions add up to the fare, and each is the sum of that operator's own rides.
 
+And of every network that's accepted: no discount has an empty `at`, or a station there at which its
+two operators don't meet. The check of a discount refuses no other whose operators exist.
+
 The proofs don't say that a rider gets the special that they're due, or that they get no other. That
 and the rest are only tested:
 - By examples, and against a plain model on 8,000 made-up trips: which special applies, which
@@ -144,8 +151,8 @@ and the rest are only tested:
   every field of the quote. Its cities have unordered stations, interchanges and tables that end.
 - By an example, and on 2,000 made-up trips: that taking a special away never lowers a trip's fare.
 - By examples alone: which stations connect, which the proofs take from `Network.connects`, the
-  other reasons for refusing a trip, which networks are refused, reading JSON, printing a quote, and
-  the command's exit codes.
+  other reasons for refusing a trip, which other networks are refused and the reason given for any,
+  reading JSON, printing a quote, and the command's exit codes.
 
 The rules on single values, such as that bands rise and that no price is negative, are checked at
 run time as those values are read or built.

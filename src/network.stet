@@ -46,6 +46,8 @@ pub type Flaw =
   | not_served(station: Text, operator: Text)
   | not_operated(line: Text, operator: Text)
   | same_position(Text, Text)
+  | no_stations
+  | no_transfer(station: Text, one: Text, other: Text)
 
 pub NetworkError is Shown {
   fn text(self) -> Text {
@@ -55,6 +57,8 @@ pub NetworkError is Shown {
       :not_served(station, operator) => "{@place}: {operator} has no station named {station}"
       :not_operated(line, operator) => "{@place}: {operator} has no line named {line}"
       :same_position(one, other) => "{@place}: {one} and {other} are at the same distance"
+      :no_stations => "{@place}: `at` names no station"
+      :no_transfer(station, one, other) => "{@place}: {one} and {other} don't meet at {station}"
     }
   }
 }
@@ -180,25 +184,47 @@ fn Definition.check_operator(self, name: Str, operator: Operator) {
 }
 
 fn Definition.check_discount(self, discount: TransferDiscount) {
+  claim succeeds
+    == ((every name, _ in discount.shares { @operators.has(name) }) and @is_well_placed(discount))
+
   for name, _ in discount.shares {
     if not @operators.has(name) { fail Flaw.unknown_operator(name) }
   }
 
-  if discount.at is some(stations) { @check_stations(stations) }
+  stations = discount.at else return
+  if stations.is_empty() { fail Flaw.no_stations }
+
+  [one, other] = discount.shares.keys() else panic("a discount names two operators")
+  for station in stations {
+    @check_station(station)
+    if not (@can_change(station, one, other) or @can_change(station, other, one)) {
+      fail Flaw.no_transfer(station, one, other)
+    }
+  }
+}
+
+fn Definition.can_change(self, station: Str, from: Str, to: Str) -> Bool {
+  claim result == @has_way_across(station, from, to)
+
+  if not @serves(from, station) { return false }
+  @serves(to, station)
+    or @interchanges.any(group => group.has(station) and group.any(next => @serves(to, next)))
 }
 
 fn Definition.check_stations(self, stations: [Text]) {
-  for station in stations {
-    if not @lines.any((_, line) => line.stations.has(station)) {
-      fail Flaw.unknown_station(station)
-    }
-  }
+  for station in stations { @check_station(station) }
+}
+
+fn Definition.check_station(self, station: Str) {
+  if not @lines.any((_, line) => line.stations.has(station)) { fail Flaw.unknown_station(station) }
 }
 
 fn Definition.check_served(self, operator: Str, stations: [Text]) {
   for station in stations {
-    if not @lines.any((_, line) => line.operator == operator and line.stations.has(station)) {
-      fail Flaw.not_served(station, operator)
-    }
+    if not @serves(operator, station) { fail Flaw.not_served(station, operator) }
   }
+}
+
+fn Definition.serves(self, operator: Str, station: Str) -> Bool {
+  @lines.any((_, line) => line.operator == operator and line.stations.has(station))
 }
