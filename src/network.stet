@@ -115,8 +115,9 @@ pub fn Network.new(take definition: Definition) -> Network fails NetworkError {
     }
   }
 
+  walks = definition.walks()
   for at, discount in definition.transfer_discounts {
-    definition.check_discount(discount) catch flaw {
+    definition.check_discount(discount, walks) catch flaw {
       fail NetworkError { place: "transfer discount {at + 1}", flaw }
     }
   }
@@ -183,7 +184,9 @@ fn Definition.check_operator(self, name: Str, operator: Operator) {
   }
 }
 
-fn Definition.check_discount(self, discount: TransferDiscount) {
+fn Definition.check_discount(self, discount: TransferDiscount, walks: Walks) {
+  proved require @has_walks(walks)
+
   claim succeeds
     == ((every name, _ in discount.shares { @operators.has(name) }) and @is_well_placed(discount))
 
@@ -197,18 +200,79 @@ fn Definition.check_discount(self, discount: TransferDiscount) {
   [one, other] = discount.shares.keys() else panic("a discount names two operators")
   for station in stations {
     @check_station(station)
-    if not (@can_change(station, one, other) or @can_change(station, other, one)) {
+    if not (@can_change(walks, station, one, other) or @can_change(walks, station, other, one)) {
       fail Flaw.no_transfer(station, one, other)
     }
   }
 }
 
-fn Definition.can_change(self, station: Str, from: Str, to: Str) -> Bool {
+fn Definition.can_change(self, walks: Walks, station: Str, from: Str, to: Str) -> Bool {
+  proved require @has_walks(walks)
+
   claim result == @has_way_across(station, from, to)
 
-  if not @serves(from, station) { return false }
-  @serves(to, station)
-    or @interchanges.any(group => group.has(station) and group.any(next => @serves(to, next)))
+  prove every group in @interchanges {
+    if @is_walk(group, station, to) { walks.has((station, to)) }
+  }
+
+  prove every _, line in @lines {
+    every next, _ in line.stations { @serves(line.operator, next) }
+  }
+
+  @serves(from, station) and (walks.has((station, to)) or @serves(to, station))
+}
+
+// Pairs each station of an interchange with each operator that a rider can walk to from there.
+type Walks = Set<(Text, Text)>
+
+// These are found once, since searching the interchanges for each station of each discount is slow.
+fn Definition.walks(self) -> Walks {
+  claim @has_walks(result)
+
+  Set.of(@interchanges.flat_map(group => @walks_within(group)))
+}
+
+fn Definition.walks_within(self, group: [Text]) -> List<(Text, Text)> {
+  claim every station: Text, operator: Text {
+    result.has((station, operator)) == @is_walk(group, station, operator)
+  }
+
+  operators = @operators_at(group).keys()
+  prove every operator: Text {
+    operators.has(operator) == any next in group { @serves(operator, next) }
+  }
+
+  found = operators.flat_map(operator => group.map(station => (station, operator)))
+  prove every operator in operators {
+    every at in 0..group.size { found.has(group.map(station => (station, operator))[at]) }
+  }
+
+  prove every operator in operators {
+    every station in group { found.has((station, operator)) }
+  }
+
+  found
+}
+
+fn Definition.operators_at(self, group: [Text]) -> Set<Text> {
+  claim every operator: Text {
+    result.has(operator) == any next in group { @serves(operator, next) }
+  }
+
+  Set.of(@lines.filter_map((_, line) => {
+    if group.any(station => line.stations.has(station)) { line.operator } else { none }
+  }))
+}
+
+spec fn Definition.has_walks(self, walks: Walks) -> Bool {
+  every station: Text, operator: Text {
+    walks.has((station, operator))
+      == any group in @interchanges { @is_walk(group, station, operator) }
+  }
+}
+
+spec fn Definition.is_walk(self, group: [Text], station: Str, operator: Str) -> Bool {
+  group.has(station) and any next in group { @serves(operator, next) }
 }
 
 fn Definition.check_stations(self, stations: [Text]) {

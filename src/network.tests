@@ -1,4 +1,4 @@
-import ./helpers { city, city_with }
+import ./helpers { city, city_json, city_with }
 
 fn refusal(original: Str, replacement: Str) -> Text {
   _ = city_with(original, replacement) catch e { return "{e}" }
@@ -89,4 +89,15 @@ test "a discount is refused for the first of its stations that's wrong" {
 
 test "a discount with no `at` is accepted, even if its operators never meet" {
   expect refusal(`"Metro": 10`, `"Hill": 10`) == "accepted"
+}
+
+test "a discount's station has to be one walk from the other operator, and on a line of either" {
+  listed = `["Northgate", "North Square"]`
+  (station, group) =
+    each(("Museum", `["Museum", "Northgate"]`), ("Harbor", `["Harbor", "Museum", "College"]`))
+  source = city_json.replace(listed, "{listed}, {group}").replace(`["Eastgate"]`, "[\"{station}\"]")
+  expect Network.from_json(source) fails NetworkError {
+    place: "transfer discount 2",
+    flaw: :no_transfer(station, "Metro", "Hill"),
+  }
 }
