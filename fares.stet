@@ -149,14 +149,6 @@ fn charges_for(network: Network, rides: [Ride], rider: Rider, cover: Cover) -> L
   var charges = List<Charge>()
   for at, ride in rides {
     invariant every done in 0..at { charges[done].base == bases[done] }
-    invariant every done in 0..at {
-      full_fare_under(network, rides[done], cover) is some(most) and charges[done].amount <= most
-    }
-
-    invariant every done in 0..at {
-      adds_up(network, rides[done], charges[done])
-        and is_riders_price(network, rider, charges[done])
-    }
 
     // Each charge so far is what its ride comes to.
     invariant every done in 0..at { is_charge_at(network, rides, rider, done, charges[done]) }
