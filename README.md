@@ -65,8 +65,8 @@ the gates. Then, for each ride:
 1. Sections that a valid pass covers are removed. If none is left, there's no base fare.
 2. The remaining distances are added up and priced once, from the operator's bands.
 3. The cheapest short-hop special that fits those sections replaces that price, if it's lower.
-4. The operator's share of the discount for a transfer at either end comes off, down to zero, whether
-   or not a pass covers the ride on either side. A share that isn't used goes to nobody.
+4. The operator's share of the discount for a transfer at either end comes off, down to zero,
+   whether or not a pass covers the ride on either side. A share that isn't used goes to nobody.
 5. A supplement is added for each run of legs on one express. A pass doesn't cover it. A leg starts
    a new run if it's on the same line as the leg just before it, and goes the other way. A change of
    line is never taken as turning back, even if the new line leads back to where the rider was.
@@ -140,8 +140,8 @@ And of every quote:
   more than the adult's price.
 - The portions add up to the fare, and each is the sum of that operator's own rides.
 
-And of every network that's accepted: no discount has an empty `at`, or a station there at which its
-two operators don't meet. The check of a discount refuses no other whose operators exist.
+And of every network: a discount is refused exactly when it names an unknown operator, or its `at`
+is empty or has a station where its two operators don't meet.
 
 The proofs don't say that a rider gets the special that they're due, or that they get no other. That
 and the rest are only tested:

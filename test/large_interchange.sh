@@ -1,6 +1,6 @@
 #!/bin/sh
-# Runs the built program on 4,000 lines, with a discount at each of 2,000 stations of one interchange.
-# It takes well under a second, and over a minute if the interchange is searched for each station.
+# Runs the built program on 4,000 lines, with a discount at 2,000 stations of one interchange. It
+# takes well under a second, and over a minute if the interchange is searched for each station.
 set -eu
 
 awk 'function stations() { for (l = 0; l < 2000; l++) printf "%s\"s%d\"", l ? "," : "", l }
