@@ -98,7 +98,20 @@ pub fn price(network: Network, trip: Trip) -> Quote fails Refusal {
   proof base_fares_follow_the_track(network, trip, rides, cover)
   prove rides.sum(ride => full_fare_under(network, ride, cover) else 0)
     == rides.sum(ride => full_fare(network, ride, uncovered(network, trip, ride)) else 0)
-  quote_for(network, rides, trip.rider, cover)
+  quoted = quote_for(network, rides, trip.rider, cover)
+
+  // The quote has the base fares that the lemma above is about.
+  prove every at, ride in rides {
+    base_fare.new(network, ride, cover) returns base and quoted.charges[at].base == base
+  }
+
+  prove every at, ride in rides {
+    quoted.charges[at].operator == ride.operator()
+      and quoted.charges[at].from == ride.legs[0].leg.from
+      and quoted.charges[at].to == ride.last_leg().to
+  }
+
+  quoted
 }
 
 fn quote_for(network: Network, rides: [Ride], rider: Rider, cover: Cover) -> Quote {
