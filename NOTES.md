@@ -1,12 +1,11 @@
 # Notes
 
 ## Open questions
-1. **Should a special or an express that can never apply get its network refused,** as a discount at
-   the wrong station does? Today they're accepted. So a special whose `among` has no two neighboring
-   stations is silently never given, and an express with no `lines` can't be ridden.
+None.
 
 ## Rules that must always hold
-A *ride* is consecutive travel with one operator, without leaving the gates.
+A *ride* is consecutive travel with one operator, without leaving the gates. A *trip* gives its
+route, and a *journey* gives two stations and asks for the cheapest route between them.
 
 1. I pay no base fare for a section that my valid pass covers.
 2. Changing trains within one operator, without leaving the gates, never starts a new minimum fare.
@@ -21,6 +20,11 @@ A *ride* is consecutive travel with one operator, without leaving the gates.
 9. On each ride I get the operator's share of the best discount that fits each of its transfers, up
    to the base fare, and no other discount, whatever passes I hold.
 10. A pass's leg on one of the network's lines that I don't ride changes nothing about my trip.
+11. The route that I'm given for a journey is allowed, and no allowed route costs me less. I'm never
+    told "no route" when an allowed one can be priced.
+12. A journey's quote is exactly what I get by giving its route as a trip.
+13. A longer pass or one more, for track that exists, or being a child, never makes my journey
+    dearer or gets it refused.
 
 ## Other rules
 - Stations on different lines that share a name are one station. Names are compared exactly.
@@ -38,3 +42,12 @@ A *ride* is consecutive travel with one operator, without leaving the gates.
   one turns back along the line of the leg just before it.
 - A child pays half of each ride's adult price, after discounts and supplements, rounded as that
   operator says. Rounding up never takes it above the adult's.
+- A special or an express that can never apply is accepted.
+- A route is allowed for a journey if it starts and ends at its stations or one walk from them, has
+  at most `max_changes` + 1 legs, comes to no station twice, takes no express and never leaves the
+  gates. The lowest fare wins, then the fewest legs, the shortest distance and the earliest names.
+- The stations of an interchange are different stations, so a route may come to each of them once.
+  It may pass one that's a walk from `to` and ride on, but it may not pass `to` and walk back.
+- Two walks in a row aren't a connection, at either end of a journey or between its legs.
+- A journey is refused for a valid pass's faulty leg on a line that any allowed route rides, even
+  one that would lose or can't be priced. Rule 10 is only about trips.
