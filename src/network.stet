@@ -145,6 +145,10 @@ internal fn Network.operator(self, name: Str) -> read Operator {
   @definition.operators.get(name) else panic("Network.new has checked each line's operator")
 }
 
+internal fn Network.lines(self) -> read Map<Text, Line> { @definition.lines }
+
+internal fn Network.interchanges(self) -> [List<Text>] { @definition.interchanges }
+
 internal fn Network.transfer_discounts(self) -> [TransferDiscount] {
   @definition.transfer_discounts
 }
