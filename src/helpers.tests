@@ -1,5 +1,6 @@
 // What the tests of several modules share.
 import time { Date }
+import ./journey { Journey }
 import ./network { Network }
 import ./trip { Leg, Pass, PassLeg, Trip }
 
@@ -30,6 +31,10 @@ pub fn january(day: time.Day) -> Date { Date { year: 2027, month: 1, day } }
 
 pub fn trip_on(route: [Leg], passes: [Pass] = []) -> Trip {
   Trip { date: january(7), route, passes }
+}
+
+pub fn journey_between(from: Str, to: Str, passes: [Pass] = []) -> Journey {
+  Journey { date: january(7), from, to, passes }
 }
 
 // A pass that's valid from the 5th to the 20th of January.
