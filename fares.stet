@@ -1,13 +1,15 @@
-// Prices a trip. This is the library's entry point, and the one module that other projects import.
+// Prices a trip, or finds a journey's cheapest route. This is the library's entry point, and the
+// one module that other projects import.
 pub module
 
-part promises, pricing_proofs, never_dearer, unridden_lines
+part cheapest, promises, pricing_proofs, never_dearer, unridden_lines
 
 import ./src/bands
 import ./src/base_fare
 import ./src/charge
 import ./src/child
 import ./src/express
+import ./src/journey
 import ./src/network
 import ./src/passes { Cover }
 import ./src/quote
@@ -50,6 +52,11 @@ pub type Charge = charge.Charge
 pub type BaseFare = base_fare.BaseFare
 pub type Supplement = express.Supplement
 pub type Refusal = trip.Refusal
+
+// What `cheapest` takes, and why it may find nothing.
+pub type Journey = journey.Journey
+pub type Changes = journey.Changes
+pub type JourneyRefusal = journey.JourneyRefusal
 
 pub fn price(network: Network, trip: Trip) -> Quote fails Refusal {
   claim never panics
