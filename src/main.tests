@@ -1,10 +1,11 @@
 // These tests run the real main on a simulated machine.
 import json
 import server/scenarios { CommandResult, run_command, start_command }
-import ./helpers { city_json, leg, pass_for, seagull, trip_on }
+import ./helpers { city_json, journey_between, leg, pass_for, seagull, trip_on }
 
 const across_town: Str = embed "../examples/across-town.json"
 const commute: Str = embed "../examples/commute.json"
+const to_college: Str = embed "../examples/journey.json"
 
 fn with_tool(scene: fn()) {
   scenarios.run(main, autostart: false, files: [("city", city_json), ("trip", across_town)], scene)
@@ -326,5 +327,81 @@ test "output that's lost exits with 3" with scenarios {
     command.close_input()
     expect command.wait_for_exit(1s) == 3
     expect command.stderr() == "fares: the output was lost: \"standard output\": it's closed\n"
+  })
+}
+
+test "a journey's legs come before its receipt" with scenarios {
+  expected = """
+    Take Shore from Harbor to Westgate
+    Take Red from Westgate to Central
+    Take Blue from Central to Northgate
+    Take Ridge from North Square to College
+
+    Coast: Harbor to Westgate
+      base fare for 22 km          310
+      transfer discount            -20
+
+    Metro: Westgate to Northgate
+      base fare for 8.7 km         210
+      transfer discount            -10
+
+    Hill: North Square to College
+      base fare for 7.3 km         250
+
+    Fare                           740
+      to Coast                     290
+      to Metro                     200
+      to Hill                      250
+
+    """
+  with_tool(() => {
+    expect run_command("--cheapest city -", input: to_college) == CommandResult { stdout: expected }
+  })
+}
+
+test "a line break in a name doesn't split a leg's line" with scenarios {
+  with_tool(() => {
+    scenarios.write_file("odd", city_json.replace("Shore", `Sh\nore`))
+    printed = run_command("--cheapest odd -", input: to_college).stdout
+    expect printed.lines()[0] == "Take Sh\u{fffd}ore from Harbor to Westgate"
+  })
+}
+
+test "a journey's JSON is its trip's, with the route first" with scenarios {
+  route = `[{"line": "Shore", "from": "Harbor", "to": "Westgate"},`
+    + `{"line": "Red", "from": "Westgate", "to": "Eastgate"},`
+    + `{"line": "Ridge", "from": "Eastgate", "to": "College"}]`
+  journey = json.encode(Journey { ..journey_between("Harbor", "College"), max_changes: 2 })
+  with_tool(() => {
+    quote = run_command("--json city -", input: `{"date": "2027-01-07", "route": ` + route + "}")
+    expected = json.pretty(`{"route": ` + route + "," + quote.stdout.trim_prefix(`{`)) + "\n"
+    expect run_command("--cheapest --json city -", input: journey)
+      == CommandResult { stdout: expected }
+  })
+}
+
+test "a journey that's refused exits with 1" with scenarios {
+  (journey, reason) = each(
+    (
+      journey_between("Central", "Summit", [pass_for("Blue", "Central", "Nortgate")]),
+      "Nortgate isn't on the line Blue",
+    ),
+    (
+      Journey { ..journey_between("Harbor", "College"), max_changes: 1 },
+      "no route from Harbor to College with at most 1 change",
+    ),
+  )
+  with_tool(() => {
+    expect run_command("--cheapest city -", input: json.encode(journey)) == failure(1, reason)
+  })
+}
+
+test "a trip isn't read as a journey, nor a journey as a trip" with scenarios {
+  with_tool(() => {
+    expect run_command("--cheapest city trip") == failure(
+      2,
+      `can't read the journey: "route": line 3: the name at column 3 isn't allowed here`,
+    )
+    expect run_command("city -", input: to_college).exit_code == 2
   })
 }

@@ -1,5 +1,6 @@
 // Shows a quote to a person or to another program.
-import fares { Charge, Money, Quote }
+import fares { Charge, Money, PricedRoute, Quote }
+import format
 import json { Json }
 import unicode
 import ./units { km_text }
@@ -12,6 +13,13 @@ pub fn text(quote: Quote) -> Text {
   rows.push(["Fare", "{quote.total}"])
   for operator, amount in quote.portions { rows.push(["  to {operator}", "{amount}"]) }
   unicode.format_table(rows, [:left, :right])
+}
+
+// Lists the legs to take, and then gives their receipt.
+pub fn route_text(found: PricedRoute) -> Text {
+  // As in the receipt, a table keeps a line break or an escape in a name from reaching the screen.
+  rows: List<Row> = found.route.map(leg => ["Take {leg.line} from {leg.from} to {leg.to}"])
+  unicode.format_table(rows, [:left]) + "\n" + text(found.quote)
 }
 
 fn charge_rows(charge: Charge) -> List<Row> {
@@ -39,7 +47,17 @@ fn charge_rows(charge: Charge) -> List<Row> {
 // Quote itself isn't Json, or one could be read in whose portions don't match its charges.
 data QuoteJson is Json { total: Money, portions: Map<Text, Money>, charges: List<Charge> }
 
-pub fn json_text(quote: Quote) -> Text {
-  fields = QuoteJson { total: quote.total, portions: quote.portions, charges: quote.charges }
+fn QuoteJson.new(quote: Quote) -> QuoteJson {
+  QuoteJson { total: quote.total, portions: quote.portions, charges: quote.charges }
+}
+
+pub fn json_text(quote: Quote) -> Text { json.pretty(json.encode(QuoteJson.new(quote))) + "\n" }
+
+data RouteJson is Json { route: List<LegJson>, quote: format.Flat<QuoteJson> }
+data LegJson { line: Text, from: Text, to: Text }
+
+pub fn route_json_text(found: PricedRoute) -> Text {
+  route = found.route.map(leg => LegJson { line: leg.line, from: leg.from, to: leg.to })
+  fields = RouteJson { route, quote: format.Flat(QuoteJson.new(found.quote)) }
   json.pretty(json.encode(fields)) + "\n"
 }
