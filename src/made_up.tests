@@ -5,6 +5,7 @@ import random { Rng }
 import ./bands { Band, Bands }
 import ./child { Rounding }
 import ./helpers { january }
+import ./journey { Changes, Journey }
 import ./network { Definition, Express, Line, Operator, ShortHop, TransferDiscount }
 import ./trip { Leg, Pass, PassLeg, Trip }
 import ./units { Km, Money }
@@ -114,4 +115,62 @@ pub fn trip_in(edit rng: Rng, definition: Definition) -> Trip {
 
 fn stops_of(definition: Definition, line: Str) -> List<Text> {
   (definition.lines.get(line) else panic("the city has this line")).stations.keys()
+}
+
+// A city of nine stations and short lines, so that a journey may need many changes, or have no
+// route.
+pub fn sparse_city(edit rng: Rng) -> Definition {
+  var made = city(edit rng)
+  names = station_names + ["g", "h", "i"]
+  for _, edit line in made.lines {
+    var stops = List<(Text, Km)>()
+    for at, name in rng.sample(names, rng.between(2, 4)) { stops.push((name, Km.units(1500 * at))) }
+    rng.shuffle(edit stops)
+    line.stations = Map.of_pairs(stops)
+  }
+
+  lines = made.lines.values()
+  served = Set.of(lines.flat_map(line => line.stations.keys())).keys()
+  made.interchanges = List.filled_by(rng.below(3), _ => rng.sample(served, rng.between(2, 3)))
+
+  // A special or a discount can only name stations that its operators still serve.
+  for name, edit operator in made.operators {
+    for edit hop in operator.short_hops {
+      if edit hop.among is some(area) { area.retain(station => serves(lines, name, station)) }
+    }
+  }
+
+  for edit discount in made.transfer_discounts {
+    both = discount.shares.keys()
+    if edit discount.at is some(places) {
+      places = served.filter(station => both.all(name => serves(lines, name, station)))
+      places.truncate(1)
+    }
+  }
+
+  made.transfer_discounts.retain(discount => discount.at?.size != 0)
+  made
+}
+
+fn serves(lines: [Line], operator: Str, station: Str) -> Bool {
+  lines.any(line => line.operator == operator and line.stations.has(station))
+}
+
+// Its passes are for track that exists. In a sparse city, its own stations may be on no line.
+pub fn journey_in(edit rng: Rng, definition: Definition, most_changes: Changes = 5) -> Journey {
+  passes = List.filled_by(rng.below(5), _ => {
+    line = pick(edit rng, definition.lines.keys())
+    ends = rng.sample(stops_of(definition, line), 2)
+    route: List<PassLeg> = [PassLeg { line, from: ends[0], to: ends[1] }]
+    Pass { first_day: january(5), last_day: january(rng.between(6, 10)), route }
+  })
+
+  Journey {
+    date: january(7),
+    rider: if rng.chance(0.4) { :child } else { :adult },
+    from: pick(edit rng, station_names),
+    to: pick(edit rng, station_names),
+    max_changes: rng.between(0, most_changes),
+    passes,
+  }
 }

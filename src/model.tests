@@ -24,12 +24,12 @@ data Step {
   is_covered: Bool,
 }
 
-fn must_get<T: Copy + Owned>(map: Map<Text, T>, key: Str) -> T {
+pub fn must_get<T: Copy + Owned>(map: Map<Text, T>, key: Str) -> T {
   map.get(key) else panic("no such name")
 }
 
 // The pairs of neighbors that are passed between two stations, in the order of travel.
-fn moves(line: Line, from: Text, to: Text) -> List<(Text, Text)> {
+pub fn moves(line: Line, from: Text, to: Text) -> List<(Text, Text)> {
   stops = line.stations.keys().sorted_by(name => must_get(line.stations, name))
   var at = stops.find(from) else panic("no such station"), found = List<(Text, Text)>()
   end = stops.find(to) else panic("no such station")
@@ -148,7 +148,7 @@ fn child_price(adult: Int, rounding: Rounding) -> Int {
   min(half, adult)
 }
 
-fn charges_of(city: Definition, trip: Trip) -> List<Charge> {
+pub fn charges_of(city: Definition, trip: Trip) -> List<Charge> {
   rides = walk(city, trip)
   bases = rides.map(ride => base_of(city, ride))
   var offered = List.filled(rides.size, 0)
