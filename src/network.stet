@@ -138,6 +138,10 @@ pub fn Network.line(self, name: Str) -> read Line? {
   @definition.lines.get(name)
 }
 
+internal spec fn Network.stops_at(self, line: Str, station: Str) -> Bool {
+  @line(line) is some(found) and found.stations.has(station)
+}
+
 pub spec fn Network.find_operator(self, name: Str) -> Operator? { @definition.operators.get(name) }
 
 // `name` has to be the operator of one of this network's lines.
