@@ -32,9 +32,16 @@ type Search {
 
 // Considers each route that adds one or more legs to `start`.
 fn Search.explore(edit self, planner: Planner, start: [Leg]) {
+  proved require planner.begins(start)
+  decreases max(planner.journey.max_changes + 1 - start.size, 0)
+
+  claim terminates
+
   for leg in planner.next_legs(start) {
     legs = start + [leg]
     if planner.arrives(leg) { @consider(planner.atlas.network, planner.journey, legs) }
+
+    // allow(deep-input): a route has at most six legs.
     @explore(planner, legs)
   }
 }

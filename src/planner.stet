@@ -1,5 +1,10 @@
 // Builds a journey's allowed routes, a leg at a time. It knows nothing of fares.
-import ./atlas { Atlas }
+part planner_proofs
+
+import ./allowed {
+  comes_to, has_visited, is_allowed, is_plain, may_follow, never_reboards, place_after, reboards,
+}
+import ./atlas { Atlas, has_one_leg_from }
 import ./journey { Journey }
 import ./network { Line, Network }
 import ./trip { Leg }
@@ -11,6 +16,13 @@ pub type Planner {
   // `near[n]` has each station where a rider can get off, and still finish in n more legs or fewer.
   near: List<Set<Text>>,
 }
+  claim @near.size == @journey.max_changes + 1
+  claim every station: Text {
+    @near[0].has(station) == @atlas.network.connects(station, @journey.to)
+  }
+  claim every legs in 1..@near.size {
+    has_one_leg_from(@atlas.network, @near[legs], @near[legs - 1])
+  }
 
 pub fn Planner.new(atlas: Atlas, journey: Journey) -> Planner {
   var near: List<Set<Text>> = [atlas.connections(journey.to)]
@@ -24,17 +36,47 @@ pub fn Planner.arrives(self, leg: Leg) -> Bool { @near[0].has(leg.to) }
 // The legs that can follow the start of a route. One that only gets back on the same line is left
 // out, since staying aboard costs the same and saves a leg.
 pub fn Planner.next_legs(self, route: [Leg]) -> List<Leg> {
+  proved require every leg in route { is_plain(@atlas.network, leg) }
+
+  claim every leg: Leg { result.has(leg) == @offers(route, leg) }
+
   here = route.last()?.to else @journey.from
   if route.size > @journey.max_changes or here == @journey.to { return [] }
 
   var visited: List<Str> = [@journey.from]
-  for leg in route { visited.append(stations_along(@atlas.network, leg)) }
+  for at, leg in route {
+    invariant every station: Text {
+      visited.has(station) == has_visited(@atlas.network, @journey, route[..at], station)
+    }
+
+    visited.append(stations_along(@atlas.network, leg))
+  }
 
   var found = List<Leg>()
-  for from in @atlas.connections(here) {
+  boardings = @atlas.connections(here)
+  for from in boardings {
+    invariant every leg: Leg {
+      found.has(leg) == (@offers(route, leg) and not _rest.has(leg.from))
+    }
+
+    spec earlier = found
+
     // Boarding where the rider already is isn't a second visit.
     barred = visited.filter(station => station != here or from != here)
-    for line in @atlas.lines_at(from) {
+    prove every station: Text {
+      barred.has(station)
+        == (has_visited(@atlas.network, @journey, route, station)
+          and (station != here or from != here))
+    }
+
+    lines = @atlas.lines_at(from)
+    for at, line in lines {
+      invariant every leg: Leg {
+        found.has(leg)
+          == (earlier.has(leg)
+            or (@offers(route, leg) and leg.from == from and lines[..at].has(leg.line)))
+      }
+
       if from == here and route.last()?.line == line { continue }
       found.append(@legs_from(from, line, barred, @near[@journey.max_changes - route.size]))
     }
@@ -46,6 +88,18 @@ pub fn Planner.next_legs(self, route: [Leg]) -> List<Leg> {
 // The legs along one line that end at one of `wanted`, come to none of `barred`, and don't go
 // through the journey's end.
 fn Planner.legs_from(self, from: Str, line: Str, barred: [Str], wanted: Set<Text>) -> List<Leg> {
+  proved require @atlas.network.stops_at(line, from)
+
+  claim every leg: Leg {
+    result.has(leg)
+      == (leg.line == line
+        and leg.from == from
+        and wanted.has(leg.to)
+        and is_plain(@atlas.network, leg)
+        and (every station in barred { not comes_to(@atlas.network, leg, station) })
+        and (leg.to == @journey.to or not comes_to(@atlas.network, leg, @journey.to)))
+  }
+
   track = line_named(@atlas.network, line)
   start = position(track, from)
   obstacles = barred.filter_map(station => track.stations.get(station))
@@ -59,6 +113,10 @@ fn Planner.legs_from(self, from: Str, line: Str, barred: [Str], wanted: Set<Text
 
 // A leg's two stations and those that it passes through, in no order.
 fn stations_along(network: Network, leg: Leg) -> List<Str> {
+  proved require is_plain(network, leg)
+
+  claim every station: Text { result.has(station) == comes_to(network, leg, station) }
+
   track = line_named(network, leg.line)
   start = position(track, leg.from)
   end = position(track, leg.to)

@@ -1,0 +1,84 @@
+// Proves that a planner builds exactly the allowed routes that never get back on the same line.
+part of planner
+
+// `next_legs` has this leg after `start`.
+pub spec fn Planner.offers(self, start: [Leg], leg: Leg) -> Bool {
+  start.size <= @journey.max_changes
+    and place_after(@journey, start) != @journey.to
+    and may_follow(@atlas.network, @journey, start, leg)
+    and not reboards(start, leg)
+    and (leg.to == @journey.to or not comes_to(@atlas.network, leg, @journey.to))
+    and @near[@journey.max_changes - start.size].has(leg.to)
+}
+
+pub spec fn Planner.begins(self, route: [Leg]) -> Bool {
+  every at, leg in route { @offers(route[..at], leg) }
+}
+
+pub spec fn Planner.builds(self, route: [Leg]) -> Bool {
+  route.size > 0 and @begins(route) and @arrives(route[route.size - 1])
+}
+
+pub proof fn builds_the_allowed_routes(planner: Planner, route: [Leg]) {
+  spec network = planner.atlas.network
+  spec journey = planner.journey
+
+  require journey.from != journey.to
+
+  claim if planner.builds(route) {
+    is_allowed(network, journey, route) and never_reboards(route)
+  } by {
+    prove every at, leg in route { planner.offers(route[..at], leg) }
+    prove every at in 0..route.size - 1 { not comes_to(network, route[at], journey.to) } by {
+      prove planner.offers(route[..at + 1], route[at + 1])
+    }
+  }
+
+  claim if is_allowed(network, journey, route) and never_reboards(route) {
+    planner.builds(route)
+  } by {
+    prove every at in 0..route.size { planner.offers(route[..at], route[at]) } by {
+      stays_near(planner, route, at, journey.max_changes - at)
+      only_ends_at_the_goal(network, journey, route, at)
+      if at > 0 { only_ends_at_the_goal(network, journey, route, at - 1) }
+    }
+
+    stays_near(planner, route, route.size - 1, 0)
+  }
+}
+
+proof fn only_ends_at_the_goal(network: Network, journey: Journey, route: [Leg], at: Int) {
+  require is_allowed(network, journey, route), 0 <= at < route.size
+
+  claim if route[at].to == journey.to or comes_to(network, route[at], journey.to) {
+    at == route.size - 1 and route[at].to == journey.to
+  }
+
+  last = route[route.size - 1]
+  prove may_follow(network, journey, route[..at], route[at])
+  prove may_follow(network, journey, route[..route.size - 1], last)
+  prove comes_to(network, route[at], route[at].to) and comes_to(network, last, last.to)
+  prove if at < route.size - 1 and comes_to(network, route[at], journey.to) {
+    has_visited(network, journey, route[..route.size - 1], journey.to)
+  }
+}
+
+proof fn stays_near(planner: Planner, route: [Leg], at: Int, legs_left: Int) {
+  require is_allowed(planner.atlas.network, planner.journey, route), 0 <= at < route.size
+  require route.size - 1 - at <= legs_left <= planner.journey.max_changes
+  decreases legs_left
+
+  claim planner.near[legs_left].has(route[at].to)
+
+  if legs_left > 0 {
+    network = planner.atlas.network
+    next = min(at + 1, route.size - 1)
+    stays_near(planner, route, next, legs_left - 1)
+    prove may_follow(network, planner.journey, route[..next], route[next])
+    from = if next > at { route[next].from } else { route[at].to }
+    prove network.connects(route[at].to, from)
+    prove network.stops_at(route[next].line, from)
+    prove network.stops_at(route[next].line, route[next].to)
+    prove has_one_leg_from(network, planner.near[legs_left], planner.near[legs_left - 1])
+  }
+}
