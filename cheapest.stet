@@ -3,18 +3,49 @@
 part of fares
 
 import ./src/atlas { Atlas }
-import ./src/planner { Planner }
+import ./src/planner { Planner, begins_with_one_more, builds_the_allowed_routes }
 
 pub data PricedRoute { route: List<Leg>, quote: Quote }
 
 pub fn cheapest(network: Network, journey: Journey) -> PricedRoute fails JourneyRefusal {
+  claim never panics except ["deep recursion"]
+  claim terminates
+
+  claim if succeeds {
+    is_allowed(network, journey, result.route) and has_its_trips_quote(network, journey, result)
+  }
+
+  claim if succeeds {
+    every legs: List<Leg> {
+      if is_allowed(network, journey, legs)
+          and never_reboards(legs)
+          and fare_by(network, journey, legs) is some(fare) {
+        result.quote.total <= fare
+      }
+    }
+  }
+
+  claim if fails :no_route(_, _, _) {
+    every legs: List<Leg> {
+      if is_allowed(network, journey, legs) and never_reboards(legs) {
+        fare_by(network, journey, legs) is none
+      }
+    }
+  }
+
+  claim (succeeds or fails :no_route(_, _, _))
+    == (needs_a_train(network, journey) and has_usable_passes(network, journey))
+
   atlas = Atlas.new(network)
   if atlas.lines_at(journey.from).is_empty() { fail :unknown_station(journey.from) }
   if atlas.lines_at(journey.to).is_empty() { fail :unknown_station(journey.to) }
   if network.connects(journey.from, journey.to) { fail :no_train_needed(journey.from, journey.to) }
 
-  var search = Search {}
-  search.explore(Planner.new(atlas, journey), [])
+  prove network.stops_at(atlas.lines_at(journey.from)[0], journey.from)
+  prove network.stops_at(atlas.lines_at(journey.to)[0], journey.to)
+  search = Search.through(Planner.new(atlas, journey))
+  prove every line: Text { search.ridden.has(line) == may_ride(network, journey, line) }
+  proof one_trip_checks_the_passes(network, journey, search.ridden)
 
   // The passes have to be as sound as for one trip on all the lines that the rider could take.
   _ = Cover.new(network, journey.by_way_of(search.ridden.values())) catch reason {
@@ -30,15 +61,64 @@ type Search {
   ridden: Map<Text, Leg> = Map(),  // One of their legs on each line that any of them rides.
 }
 
+fn Search.through(planner: Planner) -> Search {
+  spec network = planner.atlas.network
+  spec journey = planner.journey
+
+  proved require journey.from != journey.to
+
+  claim result.is_sound(network, journey)
+  claim every legs: List<Leg> {
+    if is_allowed(network, journey, legs) and never_reboards(legs) {
+      result.has_seen(network, journey, legs)
+    }
+  } by {
+    builds_the_allowed_routes(planner, legs)
+  }
+
+  var search = Search {}
+  search.explore(planner, [])
+  search
+}
+
 // Considers each route that adds one or more legs to `start`.
 fn Search.explore(edit self, planner: Planner, start: [Leg]) {
-  proved require planner.begins(start)
+  spec network = planner.atlas.network
+  spec journey = planner.journey
+
+  proved require journey.from != journey.to, planner.begins(start)
   decreases max(planner.journey.max_changes + 1 - start.size, 0)
 
   claim terminates
+  claim @builds_on(network, journey, old self)
+  claim every legs: List<Leg> {
+    if planner.builds(legs) and legs.size > start.size and legs[..start.size] == start {
+      @has_seen(network, journey, legs)
+    }
+  }
 
-  for leg in planner.next_legs(start) {
+  next = planner.next_legs(start)
+  for at, leg in next {
+    invariant @builds_on(network, journey, old self)
+    invariant every whole: List<Leg> {
+      if planner.builds(whole)
+          and whole.size > start.size
+          and whole[..start.size] == start
+          and next[..at].has(whole[start.size]) {
+        @has_seen(network, journey, whole)
+      }
+    }
+
     legs = start + [leg]
+    prove planner.offers(start, leg)
+    proof begins_with_one_more(planner, start, leg)
+    proof builds_the_allowed_routes(planner, legs)
+    prove every whole: List<Leg> {
+      if whole.size > start.size and whole[..start.size] == start and whole[start.size] == leg {
+        whole[..legs.size] == legs and (whole.size > legs.size or whole == legs)
+      }
+    }
+
     if planner.arrives(leg) { @consider(planner.atlas.network, planner.journey, legs) }
 
     // allow(deep-input): a route has at most six legs.
@@ -47,6 +127,11 @@ fn Search.explore(edit self, planner: Planner, start: [Leg]) {
 }
 
 fn Search.consider(edit self, network: Network, journey: Journey, legs: [Leg]) {
+  proved require is_allowed(network, journey, legs), never_reboards(legs)
+
+  claim @builds_on(network, journey, old self) and @has_seen(network, journey, legs)
+
+  prove every leg in legs { may_ride(network, journey, leg.line) }
   for leg in legs { @ridden[leg.line] = leg }
 
   // A route that has no price is passed over. If that's for a faulty pass, `cheapest` refuses it.
@@ -65,7 +150,7 @@ fn PricedRoute.beats(self, other: PricedRoute) -> Bool {
 
 // Each ride's distance fits in a Km, but their sum may not.
 fn PricedRoute.meters(self) -> i128 {
-  @quote.charges.sum(priced => i128((priced.base.covered_km + priced.base.charged_km).units))
+  @quote.charges.sum(priced => i128(priced.base.covered_km.units) + priced.base.charged_km.units)
 }
 
 fn PricedRoute.names(self) -> List<(Text, Text, Text)> {

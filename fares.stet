@@ -2,7 +2,8 @@
 // one module that other projects import.
 pub module
 
-part cheapest, promises, pricing_proofs, never_dearer, unridden_lines
+part promises, pricing_proofs, never_dearer, unridden_lines
+part cheapest, journey_promises, search_proofs
 
 import ./src/bands
 import ./src/base_fare

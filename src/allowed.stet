@@ -5,6 +5,7 @@ import ./track
 import ./trip { Leg }
 
 pub spec fn is_allowed(network: Network, journey: Journey, route: [Leg]) -> Bool {
+  opaque
   end = place_after(journey, route)
   1 <= route.size <= journey.max_changes + 1
     and may_begin(network, journey, route)

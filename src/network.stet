@@ -138,7 +138,7 @@ pub fn Network.line(self, name: Str) -> read Line? {
   @definition.lines.get(name)
 }
 
-internal spec fn Network.stops_at(self, line: Str, station: Str) -> Bool {
+pub spec fn Network.stops_at(self, line: Str, station: Str) -> Bool {
   @line(line) is some(found) and found.stations.has(station)
 }
 

@@ -19,6 +19,14 @@ pub spec fn Planner.builds(self, route: [Leg]) -> Bool {
   route.size > 0 and @begins(route) and @arrives(route[route.size - 1])
 }
 
+pub proof fn begins_with_one_more(planner: Planner, start: [Leg], leg: Leg) {
+  require planner.begins(start), planner.offers(start, leg)
+
+  claim planner.begins(start + [leg])
+
+  prove every at in 0..=start.size { (start + [leg])[..at] == start[..at] }
+}
+
 pub proof fn builds_the_allowed_routes(planner: Planner, route: [Leg]) {
   spec network = planner.atlas.network
   spec journey = planner.journey

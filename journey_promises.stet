@@ -1,0 +1,41 @@
+// What the claims on `cheapest` mean.
+part of fares
+
+import ./src/allowed { is_allowed, never_reboards }
+
+// What a route costs when it's given as a trip, or none if that's refused.
+spec fn fare_by(network: Network, journey: Journey, legs: [Leg]) -> Int? {
+  opaque
+  if price(network, journey.by_way_of(legs)) returns quoted { quoted.total } else { none }
+}
+
+spec fn has_its_trips_quote(network: Network, journey: Journey, found: PricedRoute) -> Bool {
+  opaque
+  price(network, journey.by_way_of(found.route)) returns quoted and identical(quoted, found.quote)
+}
+
+spec fn needs_a_train(network: Network, journey: Journey) -> Bool {
+  (any line: Text { network.stops_at(line, journey.from) })
+    and (any line: Text { network.stops_at(line, journey.to) })
+    and not network.connects(journey.from, journey.to)
+}
+
+// No valid pass has a leg on an unknown line, or a faulty one on a line of an allowed route.
+pub spec fn has_usable_passes(network: Network, journey: Journey) -> Bool {
+  opaque
+  every pass in journey.passes {
+    journey.date < pass.first_day or pass.last_day < journey.date or every leg in pass.route {
+      track.between(network, leg.line, leg.from, leg.to) is not none
+        or (network.line(leg.line) is not none and not may_ride(network, journey, leg.line))
+    }
+  }
+}
+
+spec fn may_ride(network: Network, journey: Journey, line: Text) -> Bool {
+  opaque
+  any legs: List<Leg> {
+    is_allowed(network, journey, legs)
+      and never_reboards(legs)
+      and any leg in legs { leg.line == line }
+  }
+}
