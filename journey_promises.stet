@@ -34,8 +34,10 @@ pub spec fn has_usable_passes(network: Network, journey: Journey) -> Bool {
 spec fn may_ride(network: Network, journey: Journey, line: Text) -> Bool {
   opaque
   any legs: List<Leg> {
-    is_allowed(network, journey, legs)
-      and never_reboards(legs)
-      and any leg in legs { leg.line == line }
+    is_allowed(network, journey, legs) and never_reboards(legs) and rides_line(legs, line)
   }
+}
+
+spec fn rides_line(legs: [Leg], line: Text) -> Bool {
+  any leg in legs { leg.line == line }
 }

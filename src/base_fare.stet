@@ -40,6 +40,10 @@ pub fn new(network: Network, ride: Ride, cover: Cover) -> BaseFare {
     }
   }
 
+  claim if succeeds and network.find_operator(ride.operator()) is some(operator) {
+    is_lowest(operator.short_hops, ridden.filter(section => not cover.has(section)), result)
+  }
+
   sections = ride.sections()
   charged = sections.filter(section => not cover.has(section))
   charged_km = track.length(charged)
@@ -65,6 +69,15 @@ pub spec fn table_price(network: Network, ride: Ride, charged: [Section]) -> Mon
   if track.checked_length(ride.sections()) is none { return none }
   if charged.size == 0 { return 0 }
   bands.price((try network.find_operator(ride.operator())).fares, try track.checked_length(charged))
+}
+
+// No special that fits is cheaper than the base fare, and any that set it does fit.
+spec fn is_lowest(hops: [ShortHop], charged: [Section], base: BaseFare) -> Bool {
+  (every hop in hops {
+    if qualifies(charged, hop) { base.price <= hop.price }
+  })
+    and (base.short_hop is none
+      or any hop in hops { qualifies(charged, hop) and hop.price == base.price })
 }
 
 pub fn BaseFare.is_charged(self) -> Bool { @charged_km > 0 }
@@ -115,4 +128,35 @@ pub proof fn more_cover_fits_the_table(
   }
 
   prove few.size <= many.size
+}
+
+// A base fare doesn't depend on the order of the ride's sections.
+pub proof fn ignores_order(network: Network, one: Ride, other: Ride, cover: Cover) {
+  require one.operator() == other.operator(), is_permutation(one.sections(), other.sections())
+
+  spec these = one.sections().filter(section => not cover.has(section))
+  spec those = other.sections().filter(section => not cover.has(section))
+
+  claim table_price(network, one, these) == table_price(network, other, those)
+  claim if new(network, one, cover) returns first and new(network, other, cover) returns second {
+    first.price == second.price
+  }
+
+  permutation_filter(one.sections(), other.sections(), section => not cover.has(section))
+  prove these.size == those.size
+  prove one.sections().sum(section => section.km()) == other.sections().sum(section => section.km())
+  prove these.sum(section => section.km()) == those.sum(section => section.km())
+  prove every hop: ShortHop { qualifies(these, hop) == qualifies(those, hop) }
+  if new(network, one, cover) returns first and new(network, other, cover) returns second {
+    prove first.charged_km == these.sum(section => section.km())
+    prove second.charged_km == those.sum(section => section.km())
+    hops = network.operator(one.operator()).short_hops
+    prove if these.size > 0 {
+      is_lowest(hops, these, first) and is_lowest(hops, those, second)
+    }
+
+    prove if these.size == 0 { first.price == 0 and second.price == 0 }
+    prove if first.short_hop is none { first.price == table_price(network, one, these) }
+    prove if second.short_hop is none { second.price == table_price(network, other, those) }
+  }
 }

@@ -94,3 +94,12 @@ spec fn run_price(operator: Operator, run: [TracedLeg]) -> Money? {
     try track.checked_length(run.flat_map(traced => traced.sections)),
   )
 }
+
+pub proof fn is_free_without_one(network: Network, ride: Ride) {
+  require network.find_operator(ride.operator()) is not none
+  require every traced in ride.legs { traced.leg.express is none }
+
+  claim total(network, ride) == 0
+
+  prove every run in runs_of(ride) { run.size > 0 and ride.legs.has(run[0]) }
+}

@@ -1,4 +1,6 @@
 // Follows a route over the network, and joins its legs into rides.
+part outline
+
 import ./network { Network }
 import ./track { Section }
 import ./trip { Leg, Refusal }

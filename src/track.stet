@@ -138,3 +138,34 @@ pub proof fn sections_add_up(network: Network, pieces: [Section], stretch: Stret
     pieces[..count].sum(piece => piece.km()) == pieces[count - 1].stretch.end - stretch.start
   }
 }
+
+pub spec fn is_section_of(network: Network, section: Section, stretch: Stretch) -> Bool {
+  stretch.includes(section.stretch) and joins_neighbors(network, section)
+}
+
+pub proof fn sections_come_once(
+  network: Network,
+  pieces: [Section],
+  stretch: Stretch,
+  section: Section,
+) {
+  require are_sections_of(network, pieces, stretch)
+  decreases pieces.size
+
+  claim pieces.count_of(section) == if is_section_of(network, section, stretch) { 1 } else { 0 }
+
+  last = pieces[pieces.size - 1]
+  prove (last == section) == is_section_of(network, section, last.stretch)
+  if pieces.size > 1 {
+    prove every count in 1..=pieces.size {
+      every at in 0..count { pieces[at].stretch.end <= pieces[count - 1].stretch.end }
+    }
+
+    sections_come_once(
+      network,
+      pieces[..pieces.size - 1],
+      Stretch { ..stretch, end: last.stretch.start },
+      section,
+    )
+  }
+}
