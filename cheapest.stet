@@ -18,18 +18,15 @@ pub fn cheapest(network: Network, journey: Journey) -> PricedRoute fails Journey
   claim if succeeds {
     every legs: List<Leg> {
       if is_allowed(network, journey, legs)
-          and never_reboards(legs)
-          and fare_by(network, journey, legs) is some(fare) {
-        result.quote.total <= fare
+          and price(network, journey.by_way_of(legs)) returns other {
+        result.quote.total <= other.total
       }
     }
   }
 
   claim if fails :no_route(_, _, _) {
     every legs: List<Leg> {
-      if is_allowed(network, journey, legs) and never_reboards(legs) {
-        fare_by(network, journey, legs) is none
-      }
+      not (is_allowed(network, journey, legs) and price(network, journey.by_way_of(legs)) returns _)
     }
   }
 
@@ -69,11 +66,9 @@ fn Search.through(planner: Planner) -> Search {
 
   claim result.is_sound(network, journey)
   claim every legs: List<Leg> {
-    if is_allowed(network, journey, legs) and never_reboards(legs) {
-      result.has_seen(network, journey, legs)
-    }
+    if is_allowed(network, journey, legs) { result.covers(network, journey, legs) }
   } by {
-    builds_the_allowed_routes(planner, legs)
+    built_routes_stand_for_all(result, planner, legs)
   }
 
   var search = Search {}
@@ -127,18 +122,22 @@ fn Search.explore(edit self, planner: Planner, start: [Leg]) {
 }
 
 fn Search.consider(edit self, network: Network, journey: Journey, legs: [Leg]) {
-  proved require is_allowed(network, journey, legs), never_reboards(legs)
+  proved require is_allowed(network, journey, legs)
 
   claim @builds_on(network, journey, old self) and @has_seen(network, journey, legs)
 
   prove every leg in legs { may_ride(network, journey, leg.line) }
   for leg in legs { @ridden[leg.line] = leg }
 
-  // A route that has no price is passed over. If that's for a faulty pass, `cheapest` refuses it.
-  quoted = price(network, journey.by_way_of(legs)) catch _ { return }
+  quoted = quote_by(network, journey, legs) else return
   found = PricedRoute { route: legs, quote: quoted }
   if @best is some(best) and not found.beats(best) { return }
   @best = found
+}
+
+// A route that has no price is passed over. If that's for a faulty pass, `cheapest` refuses it.
+fn quote_by(network: Network, journey: Journey, legs: [Leg]) -> Quote? {
+  price(network, journey.by_way_of(legs)) catch _ { none }
 }
 
 fn PricedRoute.beats(self, other: PricedRoute) -> Bool {

@@ -3,12 +3,6 @@ part of fares
 
 import ./src/allowed { is_allowed, never_reboards }
 
-// What a route costs when it's given as a trip, or none if that's refused.
-spec fn fare_by(network: Network, journey: Journey, legs: [Leg]) -> Int? {
-  opaque
-  if price(network, journey.by_way_of(legs)) returns quoted { quoted.total } else { none }
-}
-
 spec fn has_its_trips_quote(network: Network, journey: Journey, found: PricedRoute) -> Bool {
   opaque
   price(network, journey.by_way_of(found.route)) returns quoted and identical(quoted, found.quote)
@@ -34,7 +28,7 @@ pub spec fn has_usable_passes(network: Network, journey: Journey) -> Bool {
 spec fn may_ride(network: Network, journey: Journey, line: Text) -> Bool {
   opaque
   any legs: List<Leg> {
-    is_allowed(network, journey, legs) and never_reboards(legs) and rides_line(legs, line)
+    is_allowed(network, journey, legs) and rides_line(legs, line)
   }
 }
 

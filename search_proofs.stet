@@ -9,10 +9,35 @@ spec fn Search.is_sound(self, network: Network, journey: Journey) -> Bool {
     }
 }
 
+// The search has priced the route, so a proof needn't allow for that running out of memory.
 spec fn Search.has_seen(self, network: Network, journey: Journey, legs: [Leg]) -> Bool {
+  quote_by(network, journey, legs) returns _ and @covers(network, journey, legs)
+}
+
+// A route that reboards counts as seen once the one that stays aboard has been.
+proof fn built_routes_stand_for_all(search: Search, planner: Planner, legs: [Leg]) {
+  spec network = planner.atlas.network
+  spec journey = planner.journey
+
+  require journey.from != journey.to, is_allowed(network, journey, legs)
+  require every built: List<Leg> {
+    if planner.builds(built) { search.has_seen(network, journey, built) }
+  }
+
+  claim search.covers(network, journey, legs)
+
+  direct = stayed_aboard(legs)
+  staying_aboard_is_allowed(network, journey, legs)
+  builds_the_allowed_routes(planner, direct)
+  prove search.has_seen(network, journey, direct)
+  prove every leg in legs { rides_line(legs, leg.line) and rides_line(direct, leg.line) }
+  alike_routes_cost_the_same(network, journey, legs, direct)
+}
+
+spec fn Search.covers(self, network: Network, journey: Journey, legs: [Leg]) -> Bool {
   (every leg in legs { @ridden.has(leg.line) })
-    and if fare_by(network, journey, legs) is some(fare) {
-      @best is some(best) and best.quote.total <= fare
+    and if price(network, journey.by_way_of(legs)) returns quoted {
+      @best is some(best) and best.quote.total <= quoted.total
     }
 }
 
