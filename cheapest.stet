@@ -33,6 +33,12 @@ pub fn cheapest(network: Network, journey: Journey) -> PricedRoute fails Journey
   claim (succeeds or fails :no_route(_, _, _))
     == (needs_a_train(network, journey) and has_usable_passes(network, journey))
 
+  // These two are for the proofs that compare two journeys.
+  claim if succeeds { never_reboards(result.route) }
+  claim if needs_a_train(network, journey) {
+    every legs: List<Leg> { has_tried(network, journey, legs) }
+  }
+
   atlas = Atlas.new(network)
   if atlas.lines_at(journey.from).is_empty() { fail :unknown_station(journey.from) }
   if atlas.lines_at(journey.to).is_empty() { fail :unknown_station(journey.to) }
@@ -69,6 +75,10 @@ fn Search.through(planner: Planner) -> Search {
     if is_allowed(network, journey, legs) { result.covers(network, journey, legs) }
   } by {
     built_routes_stand_for_all(result, planner, legs)
+  }
+
+  claim every legs: List<Leg> { has_tried(network, journey, legs) } by {
+    builds_the_allowed_routes(planner, legs)
   }
 
   var search = Search {}
@@ -122,7 +132,7 @@ fn Search.explore(edit self, planner: Planner, start: [Leg]) {
 }
 
 fn Search.consider(edit self, network: Network, journey: Journey, legs: [Leg]) {
-  proved require is_allowed(network, journey, legs)
+  proved require is_allowed(network, journey, legs), never_reboards(legs)
 
   claim @builds_on(network, journey, old self) and @has_seen(network, journey, legs)
 

@@ -1,5 +1,5 @@
-// Proves that neither holding more passes nor being a child raises the fare for a trip, or gets it
-// refused.
+// Proves that neither holding more passes nor being a child raises the fare for a trip or a
+// journey, or gets it refused.
 part of fares
 
 // The rider swaps their passes for `more`, which cover all that those did: longer ones, or further
@@ -123,4 +123,77 @@ proof fn better_terms_can_be_charged(
 
   base_fare.keeps_order(network, rides[at], better.cover, worse.cover)
   base_fare.more_cover_fits_the_table(network, rides[at], better.cover, worse.cover)
+}
+
+pub proof fn more_passes_never_make_a_journey_dearer(
+  network: Network,
+  journey: Journey,
+  more: List<Pass>,
+) {
+  spec better = Journey { ..journey, passes: more }
+
+  require has_usable_passes(network, better)
+  require every section: Section {
+    if passes.is_on_valid_pass(network, journey.by_way_of([]), section) {
+      passes.is_on_valid_pass(network, better.by_way_of([]), section)
+    }
+  }
+
+  claim if cheapest(network, journey) returns _ { not (cheapest(network, better) fails) }
+  claim if cheapest(network, journey) returns before and cheapest(network, better) returns after {
+    after.quote.total <= before.quote.total
+  }
+
+  if cheapest(network, journey) returns before {
+    the_same_routes_are_allowed(network, journey, better)
+    prove every leg in before.route { may_ride(network, better, leg.line) }
+    more_passes_never_cost_more(network, journey.by_way_of(before.route), more)
+    one_route_bounds_the_answer(network, better, before.route, before.quote.total)
+  }
+}
+
+pub proof fn a_childs_journey_is_never_dearer(network: Network, journey: Journey) {
+  require journey.rider == :adult
+
+  spec better = Journey { ..journey, rider: :child }
+
+  claim if cheapest(network, journey) returns _ { not (cheapest(network, better) fails) }
+  claim if cheapest(network, journey) returns adult and cheapest(network, better) returns child {
+    child.quote.total <= adult.quote.total
+  }
+
+  if cheapest(network, journey) returns adult {
+    the_same_routes_are_allowed(network, journey, better)
+    prove has_usable_passes(network, better)
+    a_child_never_pays_more(network, journey.by_way_of(adult.route))
+    one_route_bounds_the_answer(network, better, adult.route, adult.quote.total)
+  }
+}
+
+proof fn one_route_bounds_the_answer(
+  network: Network,
+  journey: Journey,
+  legs: List<Leg>,
+  most: Int,
+) {
+  require needs_a_train(network, journey), has_usable_passes(network, journey)
+  require is_allowed(network, journey, legs), never_reboards(legs)
+  require if quote_by(network, journey, legs) returns outcome {
+    outcome is some(quoted) and quoted.total <= most
+  }
+
+  claim not (cheapest(network, journey) fails)
+  claim if cheapest(network, journey) returns found { found.quote.total <= most }
+}
+
+proof fn the_same_routes_are_allowed(network: Network, one: Journey, other: Journey) {
+  require one.from == other.from, one.to == other.to, one.max_changes == other.max_changes
+
+  claim every legs: List<Leg> {
+    is_allowed(network, one, legs) == is_allowed(network, other, legs)
+  }
+
+  claim every line: Text {
+    may_ride(network, one, line) == may_ride(network, other, line)
+  }
 }

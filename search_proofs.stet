@@ -5,13 +5,22 @@ part of fares
 spec fn Search.is_sound(self, network: Network, journey: Journey) -> Bool {
   (every line, leg in @ridden { leg.line == line and may_ride(network, journey, line) })
     and if @best is some(best) {
-      is_allowed(network, journey, best.route) and has_its_trips_quote(network, journey, best)
+      is_allowed(network, journey, best.route)
+        and never_reboards(best.route)
+        and has_its_trips_quote(network, journey, best)
     }
 }
 
-// The search has priced the route, so a proof needn't allow for that running out of memory.
+// The search has priced the route if it builds it, so a proof needn't allow for that call running
+// out of memory.
+spec fn has_tried(network: Network, journey: Journey, legs: [Leg]) -> Bool {
+  if is_allowed(network, journey, legs) and never_reboards(legs) {
+    quote_by(network, journey, legs) returns _
+  }
+}
+
 spec fn Search.has_seen(self, network: Network, journey: Journey, legs: [Leg]) -> Bool {
-  quote_by(network, journey, legs) returns _ and @covers(network, journey, legs)
+  has_tried(network, journey, legs) and @covers(network, journey, legs)
 }
 
 // A route that reboards counts as seen once the one that stays aboard has been.
