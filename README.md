@@ -1,7 +1,8 @@
 # Through fares
 
 A library that builds a rail fare across several operators, and a small command that drives it. Give
-it a network and a trip, and it shows the fare, how it came about, and each operator's portion.
+it a network and a trip, and it shows the fare, how it came about, and each operator's portion. Or
+give it two stations, and it finds the cheapest route between them.
 
     stet build
     tmp/main examples/city.json examples/commute.json
@@ -33,6 +34,68 @@ Fare                             535
 Add `--json` for the same as JSON, or give `-` as the trip to read it from standard input. The
 command exits with 1 if the trip can't be priced, 2 for bad input and 3 if its output was lost.
 
+## Finding the cheapest route
+With `--cheapest`, the second input is a *journey*, such as examples/journey.json:
+
+```json
+{"date": "2027-01-08", "from": "Harbor", "to": "College"}
+```
+
+    tmp/main --cheapest examples/city.json examples/journey.json
+
+```text
+Take Shore from Harbor to Westgate
+Take Red from Westgate to Central
+Take Blue from Central to Northgate
+Take Ridge from North Square to College
+
+Coast: Harbor to Westgate
+  base fare for 22 km          310
+  transfer discount            -20
+
+Metro: Westgate to Northgate
+  base fare for 8.7 km         210
+  transfer discount            -10
+
+Hill: North Square to College
+  base fare for 7.3 km         250
+
+Fare                           740
+  to Coast                     290
+  to Metro                     200
+  to Hill                      250
+```
+
+With `--json`, the quote has a first field, `route`, which can be pasted into a trip.
+
+**The search knows nothing of timetables.** The cheapest route may be slow, or have no train when
+you want one.
+
+A route is *allowed* if:
+- It starts at `from`, or a station that shares an interchange with it, and ends likewise at `to`.
+  Its legs connect as a trip's do.
+- It has at most `max_changes` + 1 legs. Walking through an interchange isn't a leg.
+- It comes to no station twice, counting `from`, `to` and those passed through. Changing trains at a
+  station is one visit.
+- It takes no express, and never leaves the gates.
+
+Each is priced as a trip, for this rider, date and passes. One that's beyond a fare table or too
+large to add up is passed over. The lowest fare wins, then the fewest legs, and then the shortest
+distance, covered or not. After that, the first leg that differs decides: the earlier line name,
+then `from`, then `to`, by Unicode code points.
+
+A journey is refused, with exit code 1, for the first of these that applies:
+1. `from`, or else `to`, is on no line.
+2. They're the same station or share an interchange, so no train is needed.
+3. A valid pass has a leg on an unknown line, or a faulty one on a line that any allowed route
+   rides, even one that wouldn't win. A misspelling there could hide the cheapest route.
+4. No route is allowed, or all are passed over.
+
+In a city of about 600 stations, where 15 lines cross 15 others, a search takes about 0.01 s at
+three changes and one or two seconds at five. A script holds those to one second and ten. The time
+grows with the number of allowed routes, so a denser network takes longer, as does one whose lines
+share long runs of stations.
+
 ## The library
 In your own project, run `stet add DIR rail/fares`, where DIR is this folder. With a copy of
 examples/city.json beside your code:
@@ -57,6 +120,9 @@ fn main() {
 
 `Network.new` takes a `Definition` that's built in code. `fares.price` fails with a `Refusal`,
 and `quote.charges` has the steps for each ride.
+
+`fares.cheapest(network, Journey { date, from: "Harbor", to: "College" })` returns a `PricedRoute`,
+which has the `route` and its `quote`, or fails with a `JourneyRefusal`.
 
 ## How a fare is built
 The route is joined into *rides*. A ride is consecutive travel with one operator, without leaving
@@ -93,6 +159,15 @@ three decimals. Fields marked ? may be left out, and an unknown field is refused
 | `rider`? | `adult`, the default, or `child` |
 | `route` | Legs of `line`, `from`, `to`, `express`? and `left_gates_before`? |
 | `passes`? | `first_day`, `last_day`, and a `route` of `line`, `from` and `to` |
+
+| A journey (examples/journey.json) | Has |
+|-|-|
+| `date`, `rider`? and `passes`? | As in a trip |
+| `from` and `to` | Two stations |
+| `max_changes`? | A whole number from 0 to 5. The default is 3 |
+
+A special's `among` must list the stations that are passed through too, and not only those where a
+rider gets on and off. A special or an express that can never apply is accepted.
 
 A station appears once on a line, so write a loop or a branch as two lines. Changing between them
 costs nothing.
@@ -143,16 +218,29 @@ And of every quote:
 And of every network: a discount is refused exactly when it names an unknown operator, or its `at`
 is empty or has a station where its two operators don't meet.
 
+And of `fares.cheapest`, for every network and every journey:
+- It always ends, and never panics. Running out of memory or stack isn't covered.
+- The route that it gives is allowed, and no allowed route costs less. It never says "no route" when
+  an allowed one can be priced. That includes the routes that get off a line and straight back on,
+  which it doesn't try.
+- The quote is exactly what `fares.price` gives for that route.
+- It gives a route or says "no route" exactly when none of the first three refusals applies.
+- A journey that gets a route for an adult gets one for a child, and costs no more. So does one
+  with passes that cover at least as much, as long as they have no leg that refusal 3 names.
+
 The proofs don't say that a rider gets the special that they're due, or that they get no other. That
 and the rest are only tested:
 - By examples, and against a plain model on 8,000 made-up trips: which special applies, which
   discounts fit a transfer, where a run on an express ends, the name and distance shown for each
   supplement, and the reason given when a table or an express refuses a trip. The model compares
   every field of the quote. Its cities have unordered stations, interchanges and tables that end.
+- By examples, and on 4,000 made-up journeys against a plain model that lists every allowed route:
+  which of two equally cheap routes wins, and which of the first three refusals is given, with what
+  station or reason.
 - By an example, and on 2,000 made-up trips: that taking a special away never lowers a trip's fare.
 - By examples alone: which stations connect, which the proofs take from `Network.connects`, the
   other reasons for refusing a trip, which other networks are refused and the reason given for any,
-  reading JSON, printing a quote, and the command's exit codes.
+  reading JSON, printing a quote or a route, and the command's exit codes.
 
 The rules on single values, such as that bands rise and that no price is negative, are checked at
 run time as those values are read or built.
