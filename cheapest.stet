@@ -47,7 +47,6 @@ pub fn cheapest(network: Network, journey: Journey) -> PricedRoute fails Journey
   prove network.stops_at(atlas.lines_at(journey.from)[0], journey.from)
   prove network.stops_at(atlas.lines_at(journey.to)[0], journey.to)
   search = Search.through(Planner.new(atlas, journey))
-  prove every line: Text { search.ridden.has(line) == may_ride(network, journey, line) }
   proof one_trip_checks_the_passes(network, journey, search.ridden)
 
   // The passes have to be as sound as for one trip on all the lines that the rider could take.
@@ -136,7 +135,6 @@ fn Search.consider(edit self, network: Network, journey: Journey, legs: [Leg]) {
 
   claim @builds_on(network, journey, old self) and @has_seen(network, journey, legs)
 
-  prove every leg in legs { may_ride(network, journey, leg.line) }
   for leg in legs { @ridden[leg.line] = leg }
 
   quoted = quote_by(network, journey, legs) else return

@@ -148,7 +148,6 @@ pub proof fn more_passes_never_make_a_journey_dearer(
     the_same_routes_are_allowed(network, journey, better)
     prove every leg in before.route { may_ride(network, better, leg.line) }
     more_passes_never_cost_more(network, journey.by_way_of(before.route), more)
-    one_route_bounds_the_answer(network, better, before.route, before.quote.total)
   }
 }
 
@@ -164,26 +163,8 @@ pub proof fn a_childs_journey_is_never_dearer(network: Network, journey: Journey
 
   if cheapest(network, journey) returns adult {
     the_same_routes_are_allowed(network, journey, better)
-    prove has_usable_passes(network, better)
     a_child_never_pays_more(network, journey.by_way_of(adult.route))
-    one_route_bounds_the_answer(network, better, adult.route, adult.quote.total)
   }
-}
-
-proof fn one_route_bounds_the_answer(
-  network: Network,
-  journey: Journey,
-  legs: List<Leg>,
-  most: Int,
-) {
-  require needs_a_train(network, journey), has_usable_passes(network, journey)
-  require is_allowed(network, journey, legs), never_reboards(legs)
-  require if quote_by(network, journey, legs) returns outcome {
-    outcome is some(quoted) and quoted.total <= most
-  }
-
-  claim not (cheapest(network, journey) fails)
-  claim if cheapest(network, journey) returns found { found.quote.total <= most }
 }
 
 proof fn the_same_routes_are_allowed(network: Network, one: Journey, other: Journey) {

@@ -30,8 +30,6 @@ pub proof fn alike_routes_cost_the_same(
 
   prove every line: Text {
     passes.is_unridden(network, one, line) == passes.is_unridden(network, other, line)
-  } by {
-    prove rides_line(one, line) == rides_line(other, line)
   }
 
   prove every pass in journey.passes {
@@ -81,6 +79,8 @@ proof fn alike_routes_have_alike_rides(
     these.map(ride => ride.outline(section)) == those.map(ride => ride.outline(section))
   } by {
     route.rides_match_the_outline(network, these, one, section)
+
+    // The other route has the same outline.
     route.rides_match_the_outline(network, those, other, section)
   }
 
@@ -92,7 +92,6 @@ proof fn alike_routes_have_alike_rides(
 
   prove these.map(ride => ride.outline(some_section))
     == those.map(ride => ride.outline(some_section))
-  prove these.size == those.size
   prove every ride in these {
     every traced in ride.legs { one.has(traced.leg) }
   }
@@ -102,12 +101,8 @@ proof fn alike_routes_have_alike_rides(
   }
 
   prove every at in 0..these.size { are_alike_rides(network, these[at], those[at]) } by {
-    prove every section: Section { these[at].outline(section) == those[at].outline(section) } by {
-      prove these.map(ride => ride.outline(section))[at]
-        == those.map(ride => ride.outline(section))[at]
-    }
+    prove every section: Section { these[at].outline(section) == those[at].outline(section) }
 
-    prove these[at].outline(some_section) == those[at].outline(some_section)
     express.is_free_without_one(network, these[at])
     express.is_free_without_one(network, those[at])
   }

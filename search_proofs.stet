@@ -38,7 +38,6 @@ proof fn built_routes_stand_for_all(search: Search, planner: Planner, legs: [Leg
   direct = stayed_aboard(legs)
   staying_aboard_is_allowed(network, journey, legs)
   builds_the_allowed_routes(planner, direct)
-  prove search.has_seen(network, journey, direct)
   prove every leg in legs { rides_line(legs, leg.line) and rides_line(direct, leg.line) }
   alike_routes_cost_the_same(network, journey, legs, direct)
 }
@@ -62,8 +61,4 @@ proof fn one_trip_checks_the_passes(network: Network, journey: Journey, ridden: 
 
   claim passes.has_usable_passes(network, journey.by_way_of(ridden.values()))
     == has_usable_passes(network, journey)
-
-  prove every line: Text {
-    ridden.has(line) == any leg in ridden.values() { leg.line == line }
-  }
 }

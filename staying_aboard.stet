@@ -24,7 +24,6 @@ proof fn staying_aboard_is_allowed(network: Network, journey: Journey, legs: [Le
 
   staying_aboard_keeps_pace(network, journey, legs)
   allowed_routes_can_be_followed(network, journey, legs)
-  allowed_routes_can_be_followed(network, journey, direct)
 }
 
 proof fn allowed_routes_can_be_followed(network: Network, journey: Journey, legs: [Leg]) {
@@ -92,13 +91,11 @@ proof fn joining_legs_keeps_pace(
   adding_a_leg(network, journey, before, first)
 
   // Turning back would come to one of these two stations again.
-  prove comes_to(network, first, first.from) and comes_to(network, second, second.to)
-  prove not comes_to(network, second, first.from) and not comes_to(network, first, second.to)
+  prove comes_to(network, first, first.from)
+    and comes_to(network, second, second.to)
+    and not comes_to(network, second, first.from)
+    and not comes_to(network, first, second.to)
   prove route.goes_straight_on(network, first, second)
-  prove every station: Text {
-    comes_to(network, joined, station)
-      == (comes_to(network, first, station) or comes_to(network, second, station))
-  }
 
   prove may_follow(network, journey, before, joined)
   prove every section: Section {
@@ -108,7 +105,6 @@ proof fn joining_legs_keeps_pace(
     route.joining_legs_keeps_the_outline(network, before, first, second, section)
   }
 
-  adding_a_leg(network, journey, before + [first], second)
   adding_a_leg(network, journey, before, joined)
 }
 
@@ -130,10 +126,5 @@ proof fn adding_a_leg(network: Network, journey: Journey, before: [Leg], leg: Le
   claim every section: Section {
     route.outline(network, legs, section)
       == route.with_leg(network, route.outline(network, before, section), leg, section)
-  } by {
-    route.one_more_leg(network, before, leg, section)
   }
-
-  prove every at in 0..before.size { legs[..at] == before[..at] and legs[at] == before[at] }
-  prove legs[..before.size] == before and legs[before.size] == leg
 }

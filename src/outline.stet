@@ -54,7 +54,6 @@ pub proof fn rides_match_the_outline(
   if rides.last() is some(ride) {
     earlier = rides[..rides.size - 1]
     before = earlier.flat_map(each => each.legs).map(traced => traced.leg)
-    prove rides == earlier + [ride]
     prove route == before + ride.legs.map(traced => traced.leg)
     rides_match_the_outline(network, earlier, before, section)
     one_more_ride(network, before, ride, section)
@@ -74,7 +73,6 @@ proof fn one_more_ride(network: Network, before: [Leg], ride: Ride, section: Sec
 
   last = ride.legs[ride.legs.size - 1]
   earlier = ride.legs[..ride.legs.size - 1]
-  prove ride.legs == earlier + [last]
   one_more_leg(network, before + earlier.map(traced => traced.leg), last.leg, section)
   prove before + ride.legs.map(traced => traced.leg)
     == before + earlier.map(traced => traced.leg) + [last.leg]
@@ -91,8 +89,6 @@ proof fn one_more_ride(network: Network, before: [Leg], ride: Ride, section: Sec
 pub proof fn one_more_leg(network: Network, before: [Leg], leg: Leg, section: Section) {
   claim outline(network, before + [leg], section)
     == with_leg(network, outline(network, before, section), leg, section)
-
-  prove (before + [leg])[..before.size] == before
 }
 
 // The second leg goes on along the first one's line, from where that ends and in the same
@@ -125,6 +121,4 @@ pub proof fn joining_legs_keeps_the_outline(
   prove times_over(network, joined, section)
     == times_over(network, first, section) + times_over(network, second, section)
   one_more_leg(network, before, first, section)
-  one_more_leg(network, before + [first], second, section)
-  one_more_leg(network, before, joined, section)
 }

@@ -23,8 +23,6 @@ pub proof fn begins_with_one_more(planner: Planner, start: [Leg], leg: Leg) {
   require planner.begins(start), planner.offers(start, leg)
 
   claim planner.begins(start + [leg])
-
-  prove every at in 0..=start.size { (start + [leg])[..at] == start[..at] }
 }
 
 pub proof fn builds_the_allowed_routes(planner: Planner, route: [Leg]) {
@@ -36,7 +34,6 @@ pub proof fn builds_the_allowed_routes(planner: Planner, route: [Leg]) {
   claim if planner.builds(route) {
     is_allowed(network, journey, route) and never_reboards(route)
   } by {
-    prove every at, leg in route { planner.offers(route[..at], leg) }
     prove every at in 0..route.size - 1 { not comes_to(network, route[at], journey.to) } by {
       prove planner.offers(route[..at + 1], route[at + 1])
     }
@@ -47,11 +44,8 @@ pub proof fn builds_the_allowed_routes(planner: Planner, route: [Leg]) {
   } by {
     prove every at in 0..route.size { planner.offers(route[..at], route[at]) } by {
       stays_near(planner, route, at, journey.max_changes - at)
-      only_ends_at_the_goal(network, journey, route, at)
       if at > 0 { only_ends_at_the_goal(network, journey, route, at - 1) }
     }
-
-    stays_near(planner, route, route.size - 1, 0)
   }
 }
 
@@ -60,14 +54,6 @@ proof fn only_ends_at_the_goal(network: Network, journey: Journey, route: [Leg],
 
   claim if route[at].to == journey.to or comes_to(network, route[at], journey.to) {
     at == route.size - 1 and route[at].to == journey.to
-  }
-
-  last = route[route.size - 1]
-  prove may_follow(network, journey, route[..at], route[at])
-  prove may_follow(network, journey, route[..route.size - 1], last)
-  prove comes_to(network, route[at], route[at].to) and comes_to(network, last, last.to)
-  prove if at < route.size - 1 and comes_to(network, route[at], journey.to) {
-    has_visited(network, journey, route[..route.size - 1], journey.to)
   }
 }
 
@@ -83,10 +69,5 @@ proof fn stays_near(planner: Planner, route: [Leg], at: Int, legs_left: Int) {
     next = min(at + 1, route.size - 1)
     stays_near(planner, route, next, legs_left - 1)
     prove may_follow(network, planner.journey, route[..next], route[next])
-    from = if next > at { route[next].from } else { route[at].to }
-    prove network.connects(route[at].to, from)
-    prove network.stops_at(route[next].line, from)
-    prove network.stops_at(route[next].line, route[next].to)
-    prove has_one_leg_from(network, planner.near[legs_left], planner.near[legs_left - 1])
   }
 }

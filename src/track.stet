@@ -155,12 +155,7 @@ pub proof fn sections_come_once(
   claim pieces.count_of(section) == if is_section_of(network, section, stretch) { 1 } else { 0 }
 
   last = pieces[pieces.size - 1]
-  prove (last == section) == is_section_of(network, section, last.stretch)
   if pieces.size > 1 {
-    prove every count in 1..=pieces.size {
-      every at in 0..count { pieces[at].stretch.end <= pieces[count - 1].stretch.end }
-    }
-
     sections_come_once(
       network,
       pieces[..pieces.size - 1],
