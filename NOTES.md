@@ -1,7 +1,12 @@
 # Notes
 
 ## Open questions
-None.
+The ticket for `child_flat_fare` says that a child pays it on each ride. In two cases that would
+break a rule below that the ticket doesn't name, so the rule is kept. Is that what the owner wants?
+- A ride that passes cover in full has no flat fare (rule 1), only the half of its supplements.
+- Where the flat fare and that half come to more than the adult's price for the ride, the child pays
+  the adult's price (rule 6). So a special, a discount or a pass can lower a child's fare after all,
+  but only that far. The limit is on each ride, since a child reduction can't be negative.
 
 ## Rules that must always hold
 A *ride* is consecutive travel with one operator, without leaving the gates. A *trip* gives its
@@ -18,13 +23,16 @@ route, and a *journey* gives two stations and asks for the cheapest route betwee
 8. A trip that can be ridden gets a quote, unless it's too large to add up. Being a child never gets
    it refused.
 9. On each ride I get the operator's share of the best discount that fits each of its transfers, up
-   to the base fare, and no other discount, whatever passes I hold.
+   to the base fare, and no other discount, whatever passes I hold. It comes off the adult's price,
+   and not off a child's flat fare.
 10. A pass's leg on one of the network's lines that I don't ride changes nothing about my trip.
 11. The route that I'm given for a journey is allowed, and no allowed route costs me less. I'm never
     told "no route" when an allowed one can be priced.
 12. A journey's quote is exactly what I get by giving its route as a trip.
 13. A longer pass or one more, for track that exists, or being a child, never makes my journey
     dearer or gets it refused.
+14. A flat fare for children changes nothing for an adult, and nothing on another operator's rides.
+15. Changing an operator's trains without leaving the gates never costs my child a second flat fare.
 
 ## Other rules
 - Stations on different lines that share a name are one station. Names are compared exactly.
@@ -41,7 +49,10 @@ route, and a *journey* gives two stations and asks for the cheapest route betwee
 - Consecutive legs of a ride on the same express pay one supplement, for their whole distance, until
   one turns back along the line of the leg just before it.
 - A child pays half of each ride's adult price, after discounts and supplements, rounded as that
-  operator says. Rounding up never takes it above the adult's.
+  operator says, unless it has a flat fare. Rounding up never takes it above the adult's.
+- A flat fare isn't rounded, and is paid even where half fare would be less, or a pass covers part of
+  the ride. Half of the sum of the ride's supplements is added, rounded as the operator says.
+  Rounding up never takes that half above the sum.
 - A special or an express that can never apply is accepted.
 - A route is allowed for a journey if it starts and ends at its stations or one walk from them, has
   at most `max_changes` + 1 legs, comes to no station twice, takes no express and never leaves the
