@@ -1,6 +1,7 @@
 import json
 import ./src/helpers {
-  across_town, city, city_json, city_with, january, leg, pass_for, seagull, trip_on,
+  across_town, city, city_json, city_with, flat_fare_city, flat_fares_json, january, leg, pass_for,
+  seagull, trip_on,
 }
 
 // A quote in short, such as "Coast 310 + Metro 210 = 520".
@@ -316,4 +317,49 @@ test "another operator's ride parts two of one operator's, even if a pass covers
   // Two One Stop specials, less Metro's 30 for the transfer at Eastgate.
   expect split(trip_on(route, [pass_for("Ridge", "Eastgate", "North Square")]))
     == "Metro 230 + Hill 0 = 230"
+}
+
+test "a child pays a flat fare as it stands, even where half fare would be less" {
+  trip = for_child(trip_on(across_town()))
+  expect split(trip, flat_fare_city("Metro", 155)) == "Coast 140 + Metro 155 + Hill 145 = 440"
+  expect split(trip, flat_fare_city("Metro", 0)) == "Coast 140 + Metro 0 + Hill 145 = 285"
+}
+
+test "a ride's supplements are added up, halved and rounded apart from the flat fare" {
+  network = flat_fare_city("Coast", 105)
+  out = seagull("Harbor", "Dunes")
+  expect split(for_child(trip_on([out])), network) == "Coast 225 = 225"
+  expect split(for_child(trip_on([out, seagull("Dunes", "Harbor")])), network) == "Coast 355 = 355"
+}
+
+test "a pass for part of a ride leaves the flat fare, and one for all of it leaves none" {
+  network = flat_fare_city("Coast", 100)
+  (covered_to, ride, total) = each(
+    ("Saltworks", leg("Shore", "Harbor", "Canal"), 100),
+    ("Saltworks", seagull("Harbor", "Canal"), 220),
+    ("Canal", leg("Shore", "Harbor", "Canal"), 0),
+    ("Canal", seagull("Harbor", "Canal"), 120),
+  )
+  trip = for_child(trip_on([ride], [pass_for("Shore", "Harbor", covered_to)]))
+  expect price(network, trip).total == total
+}
+
+test "a flat fare stops at the adult's price for the ride, after its special and its discount" {
+  network = flat_fare_city("Metro", each(171, Int.max_value()))
+  expect split(for_child(trip_on([leg("Red", "Market", "Central")])), network) == "Metro 110 = 110"
+  expect split(for_child(trip_on(across_town())), network)
+    == "Coast 140 + Metro 170 + Hill 145 = 455"
+}
+
+// The adult pays 310 and a supplement of 250.
+test "a flat fare may pass the adult's base fare, until the whole ride would cost more" {
+  (flat_fare, total) = each((400, 520), (440, 560), (441, 560), (Int.max_value(), 560))
+  trip = for_child(trip_on([seagull("Harbor", "Canal")]))
+  expect price(flat_fare_city("Coast", flat_fare), trip).total == total
+}
+
+test "a discount that uses up the base fare doesn't come off a flat fare" {
+  source = flat_fares_json([("Coast", 100)]).replace(`"Coast": 20`, `"Coast": 310`)
+  trip = for_child(trip_on([seagull("Harbor", "Westgate"), leg("Red", "Westgate", "Eastgate")]))
+  expect split(trip, Network.from_json(source)) == "Coast 300 + Metro 100 = 400"
 }

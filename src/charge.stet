@@ -29,11 +29,12 @@ pub fn new(network: Network, ride: Ride, base: BaseFare, offer: Offer, rider: Ri
   }
 
   claim if succeeds {
-    adult = base.price - result.discount + result.supplements.sum(extra => extra.price)
+    extras = result.supplements.sum(extra => extra.price)
+    adult = base.price - result.discount + extras
     result.amount + result.child_reduction == adult
       and adult <= Int.max_value()
       and network.operator(ride.operator()) returns _
-      and result.amount == price_for(rider, adult, network.operator(ride.operator()))
+      and result.amount == price_for(rider, network.operator(ride.operator()), base, extras, adult)
   }
 
   discount = offer.discount_on(base.price)
@@ -43,7 +44,8 @@ pub fn new(network: Network, ride: Ride, base: BaseFare, offer: Offer, rider: Ri
     adult = adult.checked_add(extra.price) else fail Refusal.too_large
   }
 
-  amount = price_for(rider, adult, network.operator(ride.operator()))
+  extras = supplements.sum(extra => extra.price)
+  amount = price_for(rider, network.operator(ride.operator()), base, extras, adult)
   Charge {
     operator: ride.operator(),
     from: ride.from(),
@@ -62,11 +64,22 @@ pub spec fn can_be_charged(network: Network, ride: Ride, base: BaseFare, offer: 
     and max(base.price - offer.total(), 0) + extra <= Int.max_value()
 }
 
-fn price_for(rider: Rider, adult: Money, operator: Operator) -> Money {
-  match rider {
-    :adult => adult
-    :child => child.price(adult, operator.child_rounding)
-  }
+// `adult` is the adult's price for the ride, and `extras` the part of it that's supplements.
+fn price_for(
+  rider: Rider,
+  operator: Operator,
+  base: BaseFare,
+  extras: Money,
+  adult: Money,
+) -> Money {
+  proved require extras <= adult
+
+  if rider == :adult { return adult }
+  flat_fare = operator.child_flat_fare else return child.price(adult, operator.child_rounding)
+
+  // A flat fare stands for the base fare, so a ride that passes cover in full has none.
+  due = if base.is_charged() { flat_fare } else { 0 }
+  child.flat_price(due, extras, adult, operator.child_rounding)
 }
 
 // A lower base fare, a larger offer and being a child can each only lower a charge.

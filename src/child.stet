@@ -23,6 +23,18 @@ pub fn price(adult: Money, rounding: Rounding) -> Money {
   }
 }
 
+// A flat fare and half of the ride's `extras`, but no more than the `adult` price, which includes
+// them.
+pub fn flat_price(flat_fare: Money, extras: Money, adult: Money, rounding: Rounding) -> Money {
+  proved require extras <= adult
+
+  claim result == min(flat_fare + price(extras, rounding), adult)
+
+  // The limit comes before the sum, which might not fit otherwise.
+  half = price(extras, rounding)
+  min(flat_fare, adult - half) + half
+}
+
 pub proof fn keeps_order(less: Money, more: Money, rounding: Rounding) {
   require less <= more
 

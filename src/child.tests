@@ -15,3 +15,8 @@ test "the largest prices and steps don't overflow" {
   step = each(1, (1 << 62) - 1, 1 << 62, most)
   expect price(most, Rounding { step, direction: :up }) >= 1 << 62
 }
+
+test "beside a flat fare, rounding up stops at the supplements" {
+  expect flat_price(100, 250, 560, up_to_ten) == 230
+  expect flat_price(100, 4, 314, up_to_ten) == 104
+}

@@ -14,6 +14,22 @@ pub fn city_with(original: Str, replacement: Str) -> Network {
   Network.from_json(city_json.replace(original, replacement))
 }
 
+// The sample city's JSON, with a flat fare for children on each of these operators.
+pub fn flat_fares_json(flat_fares: [(Str, Int)]) -> Text {
+  var source: Text = city_json
+  for (operator, amount) in flat_fares {
+    opening = "\"{operator}\": \{"
+    expect source.contains(opening)
+    source = source.replace(opening, "{opening}\"child_flat_fare\": {amount},")
+  }
+
+  source
+}
+
+pub fn flat_fare_city(operator: Str, amount: Int) -> Network {
+  Network.from_json(flat_fares_json([(operator, amount)]))
+}
+
 pub fn leg(line: Str, from: Str, to: Str) -> Leg { Leg { line, from, to } }
 
 pub fn seagull(from: Str, to: Str) -> Leg { Leg { line: "Shore", from, to, express: "Seagull" } }

@@ -61,6 +61,18 @@ test "a caller can build a network and a trip in code, and read each step of the
   }
 }
 
+test "a caller can give an operator a flat fare for children" {
+  var definition = valley()
+  definition.operators["Tram"] = Operator { fares: [Band { price: 150 }], child_flat_fare: 60 }
+  trip = Trip {
+    date: today,
+    rider: :child,
+    route: [Leg { line: "Spur", from: "Town", to: "Park" }],
+  }
+
+  expect fares.price(Network.new(definition), trip).total == 60
+}
+
 test "a caller can tell why a network or a trip was refused" {
   expect Network.new(Definition { ..valley(), operators: Map() }) fails NetworkError {
     place: "line Main",

@@ -18,6 +18,7 @@ pub data Operator {
   short_hops: List<ShortHop> = [],
   expresses: Map<Text, Express> = Map(),
   child_rounding: Rounding = Rounding { step: 1, direction: :down },
+  child_flat_fare: Money? = none,  // What a child pays for a ride, in place of half its base fare.
 }
 
 // A flat fare for a ride of a few stops. With `among`, it's only for travel among those stations.

@@ -34,6 +34,13 @@ test "a special for no stops, and rounding to no step, are refused" {
   expect city_with(`"step": 10`, `"step": 0`) fails json.Error { .. }
 }
 
+test "a flat fare is a whole number, and isn't negative" {
+  amount = each("-1", "99.5", `"100"`)
+  expect city_with(`"Hill": {`, `"Hill": {"child_flat_fare": ` + amount + ",") fails json.Error {
+    ..,
+  }
+}
+
 test "a name that refers to nothing is refused" {
   expect refusal(`"operator": "Hill"`, `"operator": "Dale"`)
     == "line Ridge: there's no operator named Dale"
