@@ -1,7 +1,8 @@
 // These tests run the real main on a simulated machine.
+import fares { Leg, Pass }
 import json
 import server/scenarios { CommandResult, run_command, start_command }
-import ./helpers { city_json, journey_between, leg, pass_for, seagull, trip_on }
+import ./helpers { city_json, flat_fares_json, journey_between, leg, pass_for, seagull, trip_on }
 
 const across_town: Str = embed "../examples/across-town.json"
 const commute: Str = embed "../examples/commute.json"
@@ -404,4 +405,133 @@ test "a trip isn't read as a journey, nor a journey as a trip" with scenarios {
     )
     expect run_command("city -", input: to_college).exit_code == 2
   })
+}
+
+fn childs_trip(route: [Leg], passes: [Pass] = []) -> Trip {
+  Trip { ..trip_on(route, passes), rider: :child }
+}
+
+test "a flat fare shows as a child reduction, on a trip or a journey" with scenarios {
+  expected = """
+    Coast: Harbor to Westgate
+      base fare for 22 km         310
+      transfer discount           -20
+      child reduction            -150
+
+    Metro: Westgate to Eastgate
+      base fare for 9 km          210
+      transfer discount           -40
+      child reduction             -80
+
+    Hill: Eastgate to College
+      base fare for 9.9 km        330
+      transfer discount           -40
+      child reduction            -190
+
+    Fare                          330
+      to Coast                    140
+      to Metro                     90
+      to Hill                     100
+
+    """
+  network = flat_fares_json([("Hill", 100)])
+  expect_answer(network, childs_trip(helpers.across_town()), CommandResult { stdout: expected })
+
+  legs = """
+    Take Shore from Harbor to Westgate
+    Take Red from Westgate to Eastgate
+    Take Ridge from Eastgate to College
+    """
+  journey = json.encode(Journey { ..journey_between("Harbor", "College"), rider: :child })
+  with_tool(() => {
+    scenarios.write_file("flat", network)
+    expect run_command("--cheapest flat -", input: journey)
+      == CommandResult { stdout: "{legs}\n\n{expected}" }
+  })
+}
+
+test "leaving the gates starts a new flat fare, and changing trains doesn't" with scenarios {
+  expected = """
+    Metro: Westgate to Library
+      base fare for 6.3 km          210
+      child reduction              -115
+
+    Metro: Library to Northgate
+      One Stop special for 2.4 km   130
+      child reduction               -35
+
+    Fare                            190
+      to Metro                      190
+
+    """
+  trip = childs_trip([
+    leg("Red", "Westgate", "Central"),
+    leg("Blue", "Central", "Library"),
+    Leg { ..leg("Blue", "Library", "Northgate"), left_gates_before: true },
+  ])
+  expect_answer(flat_fares_json([("Metro", 95)]), trip, CommandResult { stdout: expected })
+}
+
+test "the JSON for a flat fare has the adult's steps" with scenarios {
+  expected = """
+    \{
+      "total": 220,
+      "portions": \{"Coast": 220},
+      "charges": [\{
+        "operator": "Coast", "from": "Harbor", "to": "Canal",
+        "base": \{"covered_km": 0.000, "charged_km": 19.600, "price": 310},
+        "discount": 0,
+        "supplements": [\{"express": "Seagull", "km": 19.600, "price": 250}],
+        "child_reduction": 340, "amount": 220
+      }]
+    }
+    """
+  trip = json.encode(childs_trip([seagull("Harbor", "Canal")]))
+  with_tool(() => {
+    scenarios.write_file("flat", flat_fares_json([("Coast", 100)]))
+    expect run_command("--json flat -", input: trip)
+      == CommandResult { stdout: json.pretty(expected) + "\n" }
+  })
+}
+
+test "a flat fare may be 0, and a pass for part of the ride doesn't lower one" with scenarios {
+  expected = """
+    Coast: Harbor to Westgate
+      base fare for 22 km         310
+      transfer discount           -20
+      child reduction            -290
+
+    Metro: Westgate to Eastgate
+      pass covers 2.4 km            0
+      base fare for 6.6 km        210
+      transfer discount           -10
+      child reduction            -150
+
+    Fare                           50
+      to Coast                      0
+      to Metro                     50
+
+    """
+  expect_answer(
+    flat_fares_json([("Coast", 0), ("Metro", 50)]),
+    childs_trip(helpers.across_town()[..2], [pass_for("Red", "Market", "Central")]),
+    CommandResult { stdout: expected },
+  )
+}
+
+test "flat fares leave an adult's receipt as it was" with scenarios {
+  with_tool(() => {
+    scenarios.write_file("flat", flat_fares_json([("Coast", 100), ("Metro", 50), ("Hill", 100)]))
+    expect run_command("flat trip") == run_command("city trip")
+  })
+}
+
+test "a ride beyond its table is refused despite a flat fare, as is a negative one" with scenarios {
+  trip = childs_trip([leg("Ridge", "Eastgate", "Summit"), leg("Ridge", "Summit", "College")])
+  expect_answer(flat_fares_json([("Hill", 100)]), trip, failure(1, "Hill has no price for 22.7 km"))
+  expect_answer(
+    flat_fares_json([("Hill", -1)]),
+    childs_trip(helpers.across_town()),
+    failure(2, `can't read the network: "operators.Hill.child_flat_fare": can't be negative`),
+  )
 }
