@@ -1,6 +1,6 @@
 // Examples of the search, as a caller of the library sees it.
 import fares { Journey, JourneyRefusal, Network, Pass }
-import ./helpers { city, city_with, january, journey_between, pass_for, trip_on }
+import ./helpers { city, city_with, flat_fare_city, january, journey_between, pass_for, trip_on }
 
 // An answer in short, such as "Red Central-Eastgate = 180".
 fn found(journey: Journey, network: Network = city()) -> Text {
@@ -45,6 +45,12 @@ test "a child may get another route than an adult" {
   expect found(journey) == "Red Central-Eastgate, Ridge Eastgate-Orchard = 360"
   expect found(Journey { ..journey, rider: :child })
     == "Blue Central-Northgate, Ridge North Square-Orchard = 185"
+}
+
+test "a child's routes are compared by their flat fares" {
+  journey = Journey { ..journey_between("Central", "Orchard"), rider: :child }
+  expect found(journey, flat_fare_city("Hill", 100))
+    == "Red Central-Eastgate, Ridge Eastgate-Orchard = 180"
 }
 
 test "a pass can make a longer way cheaper" {

@@ -1,6 +1,6 @@
 // Makes up small cities and trips. Lines share a few stations, so that they often cross, and the
-// discounts are large beside the fares, so that they often run into their limits. Some tables end,
-// and some expresses keep to one line, so some trips have to be refused.
+// discounts and flat fares are large beside the fares, so that they often run into their limits.
+// Some tables end, and some expresses keep to one line, so some trips have to be refused.
 import random { Rng }
 import ./bands { Band, Bands }
 import ./child { Rounding }
@@ -56,6 +56,7 @@ pub fn city(edit rng: Rng) -> Definition {
     }
 
     var operator = Operator { fares: price_table(edit rng), child_rounding }
+    if rng.chance(0.4) { operator.child_flat_fare = rng.below(60) }
     for kind in ["first", "second"] {
       served = if rng.chance(0.2) { rng.sample(lines, 1) } else { lines }
       operator.expresses[kind] = Express { lines: served, supplements: price_table(edit rng) }

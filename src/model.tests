@@ -8,7 +8,7 @@ import ./child { Rounding }
 import ./express { Supplement }
 import ../fares
 import ./made_up
-import ./network { Definition, Line, Network }
+import ./network { Definition, Line, Network, Operator }
 import ./quote { Quote }
 import ./trip { Leg, PassLeg, Refusal, Trip }
 import ./units { Km }
@@ -148,6 +148,13 @@ fn child_price(adult: Int, rounding: Rounding) -> Int {
   min(half, adult)
 }
 
+fn childs_fare(operator: Operator, ride: [Step], supplements: [Supplement], adult: Int) -> Int {
+  flat_fare = operator.child_flat_fare else return child_price(adult, operator.child_rounding)
+  var due = child_price(supplements.sum(extra => extra.price), operator.child_rounding)
+  if ride.any(step => not step.is_covered) { due += flat_fare }
+  min(due, adult)
+}
+
 pub fn charges_of(city: Definition, trip: Trip) -> List<Charge> {
   rides = walk(city, trip)
   bases = rides.map(ride => base_of(city, ride))
@@ -164,8 +171,13 @@ pub fn charges_of(city: Definition, trip: Trip) -> List<Charge> {
     discounted = max(base.price - offered[at], 0)
     supplements = supplements_of(city, ride)
     adult = discounted + supplements.sum(extra => extra.price)
-    rounding = must_get(city.operators, ride[0].operator).child_rounding
-    amount = if trip.rider == :child { child_price(adult, rounding) } else { adult }
+    operator = must_get(city.operators, ride[0].operator)
+    amount = if trip.rider == :child {
+      childs_fare(operator, ride, supplements, adult)
+    } else {
+      adult
+    }
+
     Charge {
       operator: ride[0].operator,
       from: ride[0].from,
@@ -194,8 +206,15 @@ fn outcome(network: Network, trip: Trip) -> Outcome {
   :quoted(fares.price(network, trip)) catch refusal { :refused(refusal) }
 }
 
+fn kind_of_flat_ride(charge: Charge) -> Text {
+  service = if charge.supplements.is_empty() { "local" } else { "express" }
+  if charge.base.charged_km == 0 { return "covered {service}" }
+  if charge.child_reduction == 0 { "limited {service}" } else { "reduced {service}" }
+}
+
 test "the library agrees with the model" {
   var priced = 0, too_far = 0, off_express = 0, covered_and_discounted = 0
+  var flat_rides = Map<Text, Int>()
   for seed in 0..400 {
     for_each_trip(u64(seed), (city, trip) => {
       charges = charges_of(city, trip) catch refusal {
@@ -208,6 +227,13 @@ test "the library agrees with the model" {
       if charges.any(charge => charge.base.charged_km == 0)
           and charges.any(charge => charge.discount > 0) {
         covered_and_discounted += 1
+      }
+
+      for charge in charges {
+        if trip.rider == :child
+            and must_get(city.operators, charge.operator).child_flat_fare is not none {
+          flat_rides.increment(kind_of_flat_ride(charge))
+        }
       }
 
       var portions = Map<Text, Int>()
@@ -223,6 +249,26 @@ test "the library agrees with the model" {
 
   expect priced >= 6000 and too_far >= 100 and off_express >= 100
   expect covered_and_discounted >= 100
+  expect flat_rides.size == 6 and flat_rides.all((_, count) => count >= 30)
+}
+
+test "a flat fare changes nothing for an adult, or on another operator's rides" (seed: u64) {
+  for_each_trip(seed, (city, trip) => {
+    for name in city.operators.keys() {
+      var changed = copy city
+      edit operator = changed.operators.get(name) else panic("no such name")
+      operator.child_flat_fare = if operator.child_flat_fare is none { 25 } else { none }
+
+      before = outcome(Network.new(city), trip)
+      after = outcome(Network.new(changed), trip)
+      if trip.rider == :child and before is :quoted(one) and after is :quoted(other) {
+        expect one.charges.filter(charge => charge.operator != name)
+          == other.charges.filter(charge => charge.operator != name)
+      } else {
+        expect before == after
+      }
+    }
+  })
 }
 
 test "neither a pass nor being a child makes a trip dearer, or gets it refused" (seed: u64) {
