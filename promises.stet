@@ -81,13 +81,27 @@ spec fn adds_up(network: Network, ride: Ride, priced: Charge) -> Bool {
     and priced.amount == priced.base.price - priced.discount + extra - priced.child_reduction
 }
 
-// An adult pays in full, and a child pays half, rounded as the ride's operator says.
+// An adult pays in full. A child pays half, rounded as the ride's operator says, or its flat fare.
 spec fn is_riders_price(network: Network, rider: Rider, priced: Charge) -> Bool {
   in_full = priced.amount + priced.child_reduction
   match rider {
     :adult => priced.child_reduction == 0
     :child => network.find_operator(priced.operator) is some(operator)
       and in_full <= Int.max_value()
-      and priced.amount == child.price(in_full, operator.child_rounding)
+      and if operator.child_flat_fare is some(flat_fare) {
+        is_flat_price(flat_fare, operator.child_rounding, priced)
+      } else {
+        priced.amount == child.price(in_full, operator.child_rounding)
+      }
   }
+}
+
+// One flat fare, unless passes cover the whole ride, and half of the sum of the supplements. It
+// stops at the adult's price.
+spec fn is_flat_price(flat_fare: Money, rounding: Rounding, priced: Charge) -> Bool {
+  extra = priced.supplements.sum(supplement => supplement.price)
+  due = if priced.base.charged_km == 0 { 0 } else { flat_fare }
+  0 <= extra <= Int.max_value()
+    and priced.amount
+      == min(due + child.price(extra, rounding), priced.amount + priced.child_reduction)
 }

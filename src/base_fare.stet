@@ -93,7 +93,7 @@ pub proof fn keeps_order(network: Network, ride: Ride, wider: Cover, narrower: C
   require every section: Section { wider.has(section) or not narrower.has(section) }
 
   claim if new(network, ride, wider) returns less and new(network, ride, narrower) returns more {
-    less.price <= more.price
+    less.price <= more.price and less.charged_km <= more.charged_km
   }
 
   few = ride.sections().filter(section => not wider.has(section))
@@ -139,7 +139,7 @@ pub proof fn ignores_order(network: Network, one: Ride, other: Ride, cover: Cove
 
   claim table_price(network, one, these) == table_price(network, other, those)
   claim if new(network, one, cover) returns first and new(network, other, cover) returns second {
-    first.price == second.price
+    first.price == second.price and first.charged_km == second.charged_km
   }
 
   permutation_filter(one.sections(), other.sections(), section => not cover.has(section))

@@ -82,7 +82,7 @@ fn price_for(
   child.flat_price(due, extras, adult, operator.child_rounding)
 }
 
-// A lower base fare, a larger offer and being a child can each only lower a charge.
+// A lower base fare or none, a larger offer and being a child can each only lower a charge.
 pub proof fn keeps_order(
   network: Network,
   ride: Ride,
@@ -90,6 +90,7 @@ pub proof fn keeps_order(
   worse: (BaseFare, Offer, Rider),
 ) {
   require better.0.price <= worse.0.price, better.1.total() >= worse.1.total()
+  require worse.0.is_charged() or not better.0.is_charged()
   require better.2 == :child or worse.2 == :adult
 
   claim if new(network, ride, better.0, better.1, better.2) returns less
