@@ -2,7 +2,7 @@
 // one module that other projects import.
 pub module
 
-part promises, pricing_proofs, never_dearer, unridden_lines
+part promises, pricing_proofs, never_dearer, unridden_lines, flat_fares
 part cheapest, journey_promises, search_proofs, same_track, staying_aboard
 
 import ./src/bands

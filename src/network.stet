@@ -145,6 +145,19 @@ pub spec fn Network.stops_at(self, line: Str, station: Str) -> Bool {
 
 pub spec fn Network.find_operator(self, name: Str) -> Operator? { @definition.operators.get(name) }
 
+// The two networks are the same, except that one operator's flat fare for children may differ.
+pub spec fn Network.differs_only_in_flat_fare(self, other: Network, name: Text) -> Bool {
+  identical(other.definition, Definition { ..@definition, operators: other.definition.operators })
+    and every each: Text {
+      if @find_operator(each) is some(mine) and other.find_operator(each) is some(theirs) {
+        identical(theirs, Operator { ..mine, child_flat_fare: theirs.child_flat_fare })
+          and (each == name or theirs.child_flat_fare == mine.child_flat_fare)
+      } else {
+        @find_operator(each) is none and other.find_operator(each) is none
+      }
+    }
+}
+
 // `name` has to be the operator of one of this network's lines.
 internal fn Network.operator(self, name: Str) -> read Operator {
   @definition.operators.get(name) else panic("Network.new has checked each line's operator")
