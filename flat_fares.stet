@@ -37,7 +37,6 @@ pub proof fn a_flat_fare_changes_no_other_fare(
     are_the_same_elsewhere(name, trip.rider, before.charges, after.charges)
   }
 
-  prove (route.rides(one, trip.route) fails) == (route.rides(other, trip.route) fails)
   prove (Cover.new(one, trip) fails) == (Cover.new(other, trip) fails)
 
   if route.rides(one, trip.route) returns rides and Cover.new(one, trip) returns cover {
@@ -85,9 +84,7 @@ proof fn other_rides_cost_the_same(
   }
 
   if charges_for(one, rides, rider, cover) returns before {
-    prove every at in 0..rides.size { can_be_charged_at(other, rides, cover, at) } by {
-      rides_take_the_same_steps(one, other, name, rides, cover, at)
-    }
+    prove every at in 0..rides.size { can_be_charged_at(other, rides, cover, at) }
 
     if charges_for(other, rides, rider, cover) returns after {
       prove every at in 0..rides.size {
