@@ -50,8 +50,8 @@ route, and a *journey* gives two stations and asks for the cheapest route betwee
   one turns back along the line of the leg just before it.
 - A child pays half of each ride's adult price, after discounts and supplements, rounded as that
   operator says, unless it has a flat fare. Rounding up never takes it above the adult's.
-- A flat fare isn't rounded, and is paid even where half fare would be less, or a pass covers part of
-  the ride. Half of the sum of the ride's supplements is added, rounded as the operator says.
+- A flat fare isn't rounded, and is paid even where half fare would be less, or a pass covers part
+  of the ride. Half of the sum of the ride's supplements is added, rounded as the operator says.
   Rounding up never takes that half above the sum.
 - A special or an express that can never apply is accepted.
 - A route is allowed for a journey if it starts and ends at its stations or one walk from them, has

@@ -136,7 +136,22 @@ the gates. Then, for each ride:
 5. A supplement is added for each run of legs on one express. A pass doesn't cover it. A leg starts
    a new run if it's on the same line as the leg just before it, and goes the other way. A change of
    line is never taken as turning back, even if the new line leads back to where the rider was.
-6. A child pays half of the result, rounded as the operator says.
+6. A child pays half of the result, rounded as the operator says, unless it has a flat fare.
+
+### A flat fare for children
+If an operator has a `child_flat_fare`, a child pays that for each ride in place of what steps 2 to
+4 come to, even where half fare would be less. It isn't rounded, and no special, discount or pass
+for part of the ride comes off it. The other operator at a transfer still gives its own share. Half
+of the sum of the ride's supplements is added, rounded as the operator says, but never above that
+sum. So a flat fare of 100 and a supplement of 250, rounded down to 10, make 220.
+
+There are two exceptions:
+- A ride that passes cover in full has no flat fare, only the half of its supplements.
+- A child never pays more for a ride than an adult would. With a flat fare of 150, a ride that costs
+  an adult 110 costs a child 110.
+
+The quote still shows the adult's steps, and the child reduction is the adult's price less the
+child's. A ride that's beyond the operator's table is still refused.
 
 ## The input
 Prices are whole numbers of the currency's smallest unit, and distances are kilometers with up to
@@ -144,11 +159,12 @@ three decimals. Fields marked ? may be left out, and an unknown field is refused
 
 | A network (examples/city.json) | Has |
 |-|-|
-| `operators` | By name: `fares`, `short_hops`?, `expresses`? and `child_rounding`? |
+| `operators` | By name: `fares`, `short_hops`?, `expresses`?, `child_rounding`? and `child_flat_fare`? |
 | … `fares` | Bands of `up_to_km` and `price`, in order. Prices can't fall, and the last band needs no end |
 | … `short_hops` | `name`, `up_to_stops`, `price` and `among`?, the stations that it's limited to |
 | … `expresses` | By name: its `lines`, and its `supplements` as bands |
 | … `child_rounding` | A `step`, and a `direction` of `up` or `down`. The default is down to a whole unit |
+| … `child_flat_fare` | What a child pays for a ride, however far. It may be 0. Without it, a child pays half |
 | `lines` | By name: the `operator`, and its `stations` in any order, each with its distance along the line |
 | `interchanges`? | Groups of stations with different names, between which a rider can change |
 | `transfer_discounts`? | `shares`, what each of two operators gives, and `at`?, the stations where |
@@ -197,6 +213,11 @@ These are proved of `fares.price`, for every network and every trip:
 - A trip gets the same quote, or the same refusal, without its passes' legs on those of the
   network's lines that it doesn't ride.
 - A trip that's priced for an adult is priced for a child, and costs no more.
+- A child who keeps to one operator's trains, inside the gates, pays at most one flat fare and the
+  supplements.
+- Adding, changing or removing a flat fare never gets an adult's trip refused. Nor does it change
+  what an adult pays for any ride, or what a child pays for another operator's ride or for one that
+  passes cover in full.
 
 And of every quote:
 - The rides hold the route's legs, each once and in order. A new ride starts exactly where the rider
@@ -211,8 +232,9 @@ And of every quote:
   each end, up to its base fare, whatever passes the rider holds. Which ones fit is only tested.
 - A ride's supplements add up to the band's price for each run of legs on one express. A run ends
   where the service changes or the rider turns back. Telling those places is only tested.
-- A charge's steps add up to its amount. A child pays half, rounded as the operator says, and never
-  more than the adult's price.
+- A charge's steps add up to its amount. A child pays half, rounded as the operator says, or else
+  one flat fare and half of the supplements, as described above, and never more than the adult's
+  price.
 - The portions add up to the fare, and each is the sum of that operator's own rides.
 
 And of every network: a discount is refused exactly when it names an unknown operator, or its `at`
@@ -233,7 +255,10 @@ and the rest are only tested:
 - By examples, and against a plain model on 8,000 made-up trips: which special applies, which
   discounts fit a transfer, where a run on an express ends, the name and distance shown for each
   supplement, and the reason given when a table or an express refuses a trip. The model compares
-  every field of the quote. Its cities have unordered stations, interchanges and tables that end.
+  every field of the quote. Its cities have unordered stations, interchanges, flat fares and tables
+  that end.
+- On made-up trips: that a flat fare leaves every other field of an adult's quote, or of another
+  operator's charge, as it was, and changes no reason for a refusal.
 - By examples, and on 4,000 made-up journeys against a plain model that lists every allowed route:
   which of two equally cheap routes wins, and which of the first three refusals is given, with what
   station or reason.
