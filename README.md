@@ -213,8 +213,8 @@ These are proved of `fares.price`, for every network and every trip:
 - A trip gets the same quote, or the same refusal, without its passes' legs on those of the
   network's lines that it doesn't ride.
 - A trip that's priced for an adult is priced for a child, and costs no more.
-- A child who keeps to one operator's trains, inside the gates, pays at most one flat fare and the
-  supplements.
+- Where an operator has a flat fare, a child who keeps to its trains, inside the gates, pays no more
+  than one flat fare and the supplements.
 - Adding, changing or removing a flat fare never gets an adult's trip refused. Nor does it change
   what an adult pays for any ride, or what a child pays for another operator's ride or for one that
   passes cover in full.

@@ -1,7 +1,7 @@
 // Proves that a child's flat fare is paid once, and changes nobody else's fare.
 part of fares
 
-// However often the child changes among one operator's local trains, inside the gates.
+// However often the child changes among one operator's trains, inside the gates.
 pub proof fn changing_trains_costs_one_flat_fare(
   network: Network,
   trip: Trip,
