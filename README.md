@@ -202,16 +202,14 @@ trip refused, since it may be a misspelling.
 ## What's proved, and what's tested
 These are proved of `fares.price`, for every network and every trip:
 - It always ends, with a quote or a refusal, and never panics. Running out of memory isn't covered.
-- A trip gets a quote if it can be ridden: it has legs, each is between two stations of its line and
-  connects with the one before, its expresses run on their legs' lines, no charged or express
-  distance is beyond its table, and each leg of its valid passes is for track that exists or is on
-  one of the network's lines that isn't ridden. No other trip gets one.
-  The proof leaves out a ride whose meters don't fit in 64 bits, which is refused, and a trip whose
-  table prices and supplements together don't, which may be.
-- A trip that's priced with some passes, or none, is still priced with passes that cover at least as
-  much, and costs no more, as long as the valid ones are for track that exists.
-- A trip gets the same quote, or the same refusal, without its passes' legs on those of the
-  network's lines that it doesn't ride.
+- A trip gets a quote exactly when all of these hold, unless its distances or prices are too large
+  to add up in 64 bits:
+  - It has legs. Each is between two stations of its line, and connects with the one before.
+  - Its expresses run on their legs' lines.
+  - No charged or express distance is beyond its table.
+  - Each leg of its valid passes is for track that exists, or is on a known line that isn't ridden.
+- A longer pass, or one more, for track that exists, never makes a trip dearer or gets it refused.
+- A pass's leg on a known line that the trip doesn't ride changes nothing in its quote or refusal.
 - A trip that's priced for an adult is priced for a child, and costs no more.
 - Where an operator has a flat fare, a child who keeps to its trains, inside the gates, pays no more
   than one flat fare and the supplements.
@@ -227,31 +225,31 @@ And of every quote:
 - The distance that's charged is exactly that of the ride's sections that no valid pass covers, and
   a ride that's covered in full has no base fare.
 - That distance is priced once, by the band that it falls in, or at the lower price of one of the
-  operator's own specials.
+  operator's own specials. That a rider gets the special that's due, and no other, is only tested.
 - A ride's discount is exactly its operator's share of the best discount that fits the transfer at
   each end, up to its base fare, whatever passes the rider holds. Which ones fit is only tested.
-- A ride's supplements add up to the band's price for each run of legs on one express. A run ends
-  where the service changes or the rider turns back. Telling those places is only tested.
+- A ride's supplements add up to the band's price for each run of legs on one express. That a
+  run ends where the service changes, or the rider turns back, is only tested.
 - A charge's steps add up to its amount. A child pays half, rounded as the operator says, or else
   one flat fare and half of the supplements, as described above, and never more than the adult's
   price.
 - The portions add up to the fare, and each is the sum of that operator's own rides.
 
-And of every network: a discount is refused exactly when it names an unknown operator, or its `at`
-is empty or has a station where its two operators don't meet.
+And of every network that's accepted: if a discount has an `at`, it names at least one station, and
+the two operators meet at each. That a sound network is accepted is only tested.
 
 And of `fares.cheapest`, for every network and every journey:
-- It always ends, and never panics. Running out of memory or stack isn't covered.
+- It always ends, though it may take minutes or more, and never panics. Running out of memory or
+  stack isn't covered.
 - The route that it gives is allowed, and no allowed route costs less. It never says "no route" when
-  an allowed one can be priced. That includes the routes that get off a line and straight back on,
-  which it doesn't try.
+  an allowed one can be priced.
 - The quote is exactly what `fares.price` gives for that route.
-- It gives a route or says "no route" exactly when none of the first three refusals applies.
+- It gives a route or says "no route" exactly when both stations exist, a train is needed and no
+  pass is faulty (refusals 1 to 3, above).
 - A journey that gets a route for an adult gets one for a child, and costs no more. So does one
-  with passes that cover at least as much, as long as they have no leg that refusal 3 names.
+  with passes that cover at least as much, as long as none of them is faulty in that way.
 
-The proofs don't say that a rider gets the special that they're due, or that they get no other. That
-and the rest are only tested:
+The rest is only tested:
 - By examples, and against a plain model on 8,000 made-up trips: which special applies, which
   discounts fit a transfer, where a run on an express ends, the name and distance shown for each
   supplement, and the reason given when a table or an express refuses a trip. The model compares
@@ -263,9 +261,9 @@ and the rest are only tested:
   which of two equally cheap routes wins, and which of the first three refusals is given, with what
   station or reason.
 - By an example, and on 2,000 made-up trips: that taking a special away never lowers a trip's fare.
-- By examples alone: which stations connect, which the proofs take from `Network.connects`, the
-  other reasons for refusing a trip, which other networks are refused and the reason given for any,
-  reading JSON, printing a quote or a route, and the command's exit codes.
+- By examples alone: which stations connect (the proofs take that on trust), the other reasons for
+  refusing a trip, which other networks are refused and the reason given for any, reading JSON,
+  printing a quote or a route, and the command's exit codes.
 
 The rules on single values, such as that bands rise and that no price is negative, are checked at
 run time as those values are read or built.
