@@ -210,6 +210,24 @@ test "out and back on an express is priced if each way is within its table" with
   expect_answer(city_json, trip_on(route), CommandResult { stdout: expected })
 }
 
+test "two expresses with a walk between them are one ride with two supplements" with scenarios {
+  expected = """
+    Coast: Harbor to Westgate
+      base fare for 17.5 km           310
+      Seagull supplement for 15.1 km  250
+      Seagull supplement for 2.4 km   250
+
+    Fare                              810
+      to Coast                        810
+
+    """
+  expect_answer(
+    city_json.replace(`"North Square"]]`, `"North Square"], ["Saltworks", "Canal"]]`),
+    trip_on([seagull("Harbor", "Saltworks"), seagull("Canal", "Westgate")]),
+    CommandResult { stdout: expected },
+  )
+}
+
 test "a discount may be at an interchange, but not where its operators don't meet" with scenarios {
   expected = """
     Hill: College to North Square
