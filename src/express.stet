@@ -40,6 +40,11 @@ fn runs_of(ride: Ride) -> List<List<TracedLeg>> {
   claim never panics
   claim are_runs_of(result, ride.legs)
 
+  // One supplement never covers trains on both sides of a walk.
+  claim every run in result {
+    every at in 1..run.size { run[at].leg.from == run[at - 1].leg.to }
+  }
+
   var runs = List<List<TracedLeg>>()
   for at, traced in ride.legs {
     invariant are_runs_of(runs, ride.legs[..at])

@@ -102,8 +102,10 @@ fn base_of(city: Definition, ride: [Step]) -> BaseFare {
   base
 }
 
-fn turns_back(step: Step, next: Step) -> Bool {
-  step.line == next.line and step.meters * next.meters < 0
+fn needs_another_train(step: Step, next: Step) -> Bool {
+  next.express != step.express
+    or next.from != step.to
+    or (step.line == next.line and step.meters * next.meters < 0)
 }
 
 fn supplements_of(city: Definition, ride: [Step]) -> List<Supplement> {
@@ -113,7 +115,7 @@ fn supplements_of(city: Definition, ride: [Step]) -> List<Supplement> {
     service = must_get(must_get(city.operators, step.operator).expresses, name)
     if not service.lines.has(step.line) { fail Refusal.no_express(name, step.line) }
     aboard.push(step)
-    if at + 1 == ride.size or ride[at + 1].express != name or turns_back(step, ride[at + 1]) {
+    if at + 1 == ride.size or needs_another_train(step, ride[at + 1]) {
       km = km_of(aboard)
       found.push(Supplement { express: name, km, price: look_up(name, service.supplements, km) })
       aboard.clear()
@@ -338,15 +340,43 @@ fn supplements_on(network: Network, trip: Trip, route: [Leg]) -> List<Supplement
   fares.price(network, Trip { ..trip, route }).charges.flat_map(charge => charge.supplements)
 }
 
+// Parts of a trip that are priced together share a base fare, so its table mustn't run out.
+fn with_endless_fares(city: Definition) -> Network {
+  var endless = copy city
+  for _, edit operator in endless.operators { operator.fares = [Band { price: 100 }] }
+  Network.new(endless)
+}
+
+test "a trip pays the supplements of its part before a walk, and then those of the rest" {
+  var between_expresses = 0
+  for seed in 0..200 {
+    for_each_trip(u64(seed), (city, trip) => {
+      network = with_endless_fares(city)
+      for at in 1..trip.route.size {
+        (before, after) = (trip.route[..at], trip.route[at..])
+        if before[at - 1].to == after[0].from { continue }
+        apart = (
+          supplements_on(network, trip, before) + supplements_on(network, trip, after)
+        ) catch _ {
+          continue
+        }
+
+        expect supplements_on(network, trip, trip.route) == apart
+        if after[0].express is not none and after[0].express == before[at - 1].express {
+          between_expresses += 1
+        }
+      }
+    })
+  }
+
+  expect between_expresses >= 30
+}
+
 test "out and back pays the supplements of the way out, and then those of the way back" (
   seed: u64,
 ) {
   for_each_trip(seed, (city, trip) => {
-    // The two ways share a base fare, so its table mustn't run out.
-    var endless = copy city
-    for _, edit operator in endless.operators { operator.fares = [Band { price: 100 }] }
-
-    network = Network.new(endless)
+    network = with_endless_fares(city)
     back = trip.route.reversed().map(leg => Leg { ..leg, from: leg.to, to: leg.from })
     apart = (
       supplements_on(network, trip, trip.route) + supplements_on(network, trip, back)
