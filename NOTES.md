@@ -33,6 +33,7 @@ route, and a *journey* gives two stations and asks for the cheapest route betwee
     dearer or gets it refused.
 14. A flat fare for children changes nothing for an adult, and nothing on another operator's rides.
 15. Changing an operator's trains without leaving the gates never costs my child a second flat fare.
+16. One supplement never covers trains on both sides of a walk.
 
 ## Other rules
 - Stations on different lines that share a name are one station. Names are compared exactly.
@@ -47,7 +48,7 @@ route, and a *journey* gives two stations and asks for the cheapest route betwee
 - A transfer gets one discount: the one that fits with the largest sum of shares, or the first of
   equal ones. Leaving the gates between two operators doesn't lose it.
 - Consecutive legs of a ride on the same express pay one supplement, for their whole distance, until
-  one turns back along the line of the leg just before it.
+  one starts at another station than the leg just before it ended at, or turns back along its line.
 - A child pays half of each ride's adult price, after discounts and supplements, rounded as that
   operator says, unless it has a flat fare. Rounding up never takes it above the adult's.
 - A flat fare isn't rounded, and is paid even where half fare would be less, or a pass covers part

@@ -134,8 +134,9 @@ the gates. Then, for each ride:
 4. The operator's share of the discount for a transfer at either end comes off, down to zero,
    whether or not a pass covers the ride on either side. A share that isn't used goes to nobody.
 5. A supplement is added for each run of legs on one express. A pass doesn't cover it. A leg starts
-   a new run if it's on the same line as the leg just before it, and goes the other way. A change of
-   line is never taken as turning back, even if the new line leads back to where the rider was.
+   a new run if it starts at another station than the one where the leg before it ended, on whatever
+   line. So does one that's on the same line as that leg, and goes the other way. A change of line
+   is never taken as turning back, even if the new line leads back to where the rider was.
 6. A child pays half of the result, rounded as the operator says, unless it has a flat fare.
 
 ### A flat fare for children
@@ -228,8 +229,9 @@ And of every quote:
   operator's own specials. That a rider gets the special that's due, and no other, is only tested.
 - A ride's discount is exactly its operator's share of the best discount that fits the transfer at
   each end, up to its base fare, whatever passes the rider holds. Which ones fit is only tested.
-- A ride's supplements add up to the band's price for each run of legs on one express. That a
-  run ends where the service changes, or the rider turns back, is only tested.
+- A ride's supplements add up to the band's price for each run of legs on one express, and no run
+  has legs on both sides of a walk. That a run ends where the service changes or the rider turns
+  back, and nowhere else, is only tested.
 - A charge's steps add up to its amount. A child pays half, rounded as the operator says, or else
   one flat fare and half of the supplements, as described above, and never more than the adult's
   price.

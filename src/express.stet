@@ -65,7 +65,7 @@ fn runs_of(ride: Ride) -> List<List<TracedLeg>> {
 // line is never taken as turning back.
 fn continues_run(previous: TracedLeg, next: TracedLeg) -> Bool {
   turns_back = next.leg.line == previous.leg.line and next.is_outbound != previous.is_outbound
-  next.leg.express == previous.leg.express and not turns_back
+  next.leg.express == previous.leg.express and next.leg.from == previous.leg.to and not turns_back
 }
 
 // The runs hold the legs, each once and in order, and break exactly where one can't continue.
