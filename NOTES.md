@@ -1,13 +1,5 @@
 # Notes
 
-## Open questions
-The ticket for `child_flat_fare` says that a child pays it on each ride. In two cases that would
-break a rule below that the ticket doesn't name, so the rule is kept. Is that what the owner wants?
-- A ride that passes cover in full has no flat fare (rule 1), only the half of its supplements.
-- Where the flat fare and that half come to more than the adult's price for the ride, the child pays
-  the adult's price (rule 6). So a special, a discount or a pass can lower a child's fare after all,
-  but only that far. The limit is on each ride, since a child reduction can't be negative.
-
 ## Rules that must always hold
 A *ride* is consecutive travel with one operator, without leaving the gates. A *trip* gives its
 route, and a *journey* gives two stations and asks for the cheapest route between them.
@@ -54,6 +46,9 @@ route, and a *journey* gives two stations and asks for the cheapest route betwee
 - A flat fare isn't rounded, and is paid even where half fare would be less, or a pass covers part
   of the ride. Half of the sum of the ride's supplements is added, rounded as the operator says.
   Rounding up never takes that half above the sum.
+- A ride that passes cover in full has no flat fare (rule 1), only the half of its supplements.
+- A child's price for each ride stops at the adult's (rule 6). So a special, a discount or a pass
+  can lower a flat fare, but only that far.
 - A special or an express that can never apply is accepted.
 - A route is allowed for a journey if it starts and ends at its stations or one walk from them, has
   at most `max_changes` + 1 legs, comes to no station twice, takes no express and never leaves the
