@@ -415,6 +415,20 @@ test "a journey that's refused exits with 1" with scenarios {
   })
 }
 
+test "a station with a space after its name gets the network refused" with scenarios {
+  network = city_json
+    .replace(`{"Eastgate": 0`, `{"Eastgate ": 0`)
+    .replace(`{"Metro": 30, "Hill": 40}, "at": ["Eastgate"]`, `{"Metro": 0, "Hill": 0}`)
+  journey = json.encode(journey_between("Eastgate", "Orchard"))
+  with_tool(() => {
+    scenarios.write_file("spaced", network)
+    expect run_command("--cheapest spaced -", input: journey) == failure(
+      2,
+      `can't read the network: line Ridge: "Eastgate " begins or ends with white space`,
+    )
+  })
+}
+
 test "a trip isn't read as a journey, nor a journey as a trip" with scenarios {
   with_tool(() => {
     expect run_command("--cheapest city trip") == failure(
