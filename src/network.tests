@@ -55,6 +55,36 @@ test "two stations can't be in one place" {
     == "line Red: Westgate and Eastgate are at the same distance"
 }
 
+// All that Unicode lists as White_Space.
+const spaces: Text = "\t\n\u{b}\u{c}\r \u{85}\u{a0}\u{1680}\u{2000}\u{2001}\u{2002}\u{2003}\u{2004}"
+  + "\u{2005}\u{2006}\u{2007}\u{2008}\u{2009}\u{200a}\u{2028}\u{2029}\u{202f}\u{205f}\u{3000}"
+
+// What's said of the sample city, with one more station at the end of a line.
+fn answer_with(line: Str, name: Str) -> Text {
+  var definition = json.decode<Definition>(city_json)
+  edit extended = definition.lines.get(line) else panic("the city has this line")
+  extended.stations[name] = 99
+  _ = Network.new(definition) catch e { return "{e}" }
+  "accepted"
+}
+
+test "white space is refused at either end of any line's station, and accepted inside one" {
+  line = each("Shore", "Red", "Blue", "Ridge")
+  for space in spaces.char_list() {
+    for name in ["{space}Central", "Central{space}", "{space}東京{space}", "{space}"] {
+      expect answer_with(line, name) == "line {line}: \"{name}\" begins or ends with white space"
+    }
+
+    expect answer_with(line, "Old{space}Quarry") == "accepted"
+  }
+}
+
+test "any other misspelling is accepted" {
+  // The last bytes of à and Å are those of a no-break space and a line break in Latin-1.
+  name = each("central", "Centrà", "CentrÅ", "Central\u{200b}", "")
+  expect answer_with("Ridge", name) == "accepted"
+}
+
 test "a misspelled field, a repeated station and a bad distance are refused" {
   expect city_with(`"interchanges"`, `"interchange"`) fails json.Error { .. }
   expect city_with(
