@@ -186,6 +186,10 @@ three decimals. Fields marked ? may be left out, and an unknown field is refused
 A special's `among` must list the stations that are passed through too, and not only those where a
 rider gets on and off. A special or an express that can never apply is accepted.
 
+Lines meet where their stations have exactly the same name. A network is refused if a station's name
+begins or ends with white space, including Unicode's, such as a no-break space. Any other
+misspelling, even a capital letter or a zero-width space, still makes a different station.
+
 A station appears once on a line, so write a loop or a branch as two lines. Changing between them
 costs nothing.
 

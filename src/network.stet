@@ -1,5 +1,6 @@
 // The railways of a city: their lines, stations and fare tables.
 import json { Json }
+import unicode
 import ./bands { Bands }
 import ./child { Rounding }
 import ./units { Km, Money }
@@ -47,6 +48,7 @@ pub type Flaw =
   | not_served(station: Text, operator: Text)
   | not_operated(line: Text, operator: Text)
   | same_position(Text, Text)
+  | stray_space(station: Text)
   | no_stations
   | no_transfer(station: Text, one: Text, other: Text)
 
@@ -58,6 +60,7 @@ pub NetworkError is Shown {
       :not_served(station, operator) => "{@place}: {operator} has no station named {station}"
       :not_operated(line, operator) => "{@place}: {operator} has no line named {line}"
       :same_position(one, other) => "{@place}: {one} and {other} are at the same distance"
+      :stray_space(station) => "{@place}: \"{station}\" begins or ends with white space"
       :no_stations => "{@place}: `at` names no station"
       :no_transfer(station, one, other) => "{@place}: {one} and {other} don't meet at {station}"
     }
@@ -101,7 +104,12 @@ spec fn Definition.has_way_across(self, station: Str, from: Str, to: Str) -> Boo
 
 pub fn Network.new(take definition: Definition) -> Network fails NetworkError {
   for name, line in definition.lines {
-    definition.check_line(line) catch flaw { fail NetworkError { place: "line {name}", flaw } }
+    {
+      definition.check_line(line)
+      line.check_names()
+    } catch flaw {
+      fail NetworkError { place: "line {name}", flaw }
+    }
   }
 
   for name, operator in definition.operators {
@@ -191,6 +199,14 @@ fn Definition.check_line(self, line: Line) {
     if stops[at - 1].value == stops[at].value {
       fail Flaw.same_position(stops[at - 1].key, stops[at].key)
     }
+  }
+}
+
+// A space that can't be seen would make a second station, and part the lines that meet at the
+// first.
+fn Line.check_names(self) {
+  for station, _ in @stations {
+    if unicode.trim(station) != station { fail Flaw.stray_space(station) }
   }
 }
 
