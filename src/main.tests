@@ -415,6 +415,16 @@ test "a journey that's refused exits with 1" with scenarios {
   })
 }
 
+test "a journey beyond a fare table is refused with its first route's reason" with scenarios {
+  (from, km) = each(("Orchard", "12.2"), ("Central", "13.7"))
+  network = city_json.replace(",\n        " + `{"up_to_km": 20, "price": 330}`, "")
+  with_tool(() => {
+    scenarios.write_file("short", network)
+    expect run_command("--cheapest short -", input: json.encode(journey_between(from, "Summit")))
+      == failure(1, "no route from {from} to Summit can be priced: Hill has no price for {km} km")
+  })
+}
+
 test "a station with a space after its name gets the network refused" with scenarios {
   network = city_json
     .replace(`{"Eastgate": 0`, `{"Eastgate ": 0`)
