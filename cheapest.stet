@@ -25,6 +25,10 @@ pub fn cheapest(network: Network, journey: Journey) -> PricedRoute fails Journey
   }
 
   claim if fails :no_route(_, _, _) {
+    every legs: List<Leg> { not is_allowed(network, journey, legs) }
+  }
+
+  claim if fails :no_route(_, _, _) {
     every legs: List<Leg> {
       not (is_allowed(network, journey, legs) and price(network, journey.by_way_of(legs)) returns _)
     }
