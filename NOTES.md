@@ -19,13 +19,14 @@ route, and a *journey* gives two stations and asks for the cheapest route betwee
    and not off a child's flat fare.
 10. A pass's leg on one of the network's lines that I don't ride changes nothing about my trip.
 11. The route that I'm given for a journey is allowed, and no allowed route costs me less. I'm never
-    told "no route" when an allowed one can be priced.
+    told "no route", in either wording, when an allowed one can be priced.
 12. A journey's quote is exactly what I get by giving its route as a trip.
 13. A longer pass or one more, for track that exists, or being a child, never makes my journey
     dearer or gets it refused.
 14. A flat fare for children changes nothing for an adult, and nothing on another operator's rides.
 15. Changing an operator's trains without leaving the gates never costs my child a second flat fare.
 16. One supplement never covers trains on both sides of a walk.
+17. I'm told "no route … with at most" so many changes only when no route is allowed.
 
 ## Other rules
 - Stations on different lines that share a name are one station. Names are compared exactly.

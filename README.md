@@ -89,7 +89,9 @@ A journey is refused, with exit code 1, for the first of these that applies:
 2. They're the same station or share an interchange, so no train is needed.
 3. A valid pass has a leg on an unknown line, or a faulty one on a line that any allowed route
    rides, even one that wouldn't win. A misspelling there could hide the cheapest route.
-4. No route is allowed, or all are passed over.
+4. No route is allowed: "no route from Harbor to College with at most 1 change".
+5. All are passed over: "no route from Orchard to Summit can be priced: Hill has no price for
+   12.2 km". The reason is what the first allowed route gets as a trip, in the order for ties.
 
 In a city of about 600 stations, where 15 lines cross 15 others, a search takes about 0.01 s at
 three changes and one or two seconds at five. A script holds those to one second and ten. The time
@@ -247,8 +249,10 @@ the two operators meet at each. That a sound network is accepted is only tested.
 And of `fares.cheapest`, for every network and every journey:
 - It always ends, though it may take minutes or more, and never panics. Running out of memory or
   stack isn't covered.
-- The route that it gives is allowed, and no allowed route costs less. It never says "no route" when
-  an allowed one can be priced.
+- The route that it gives is allowed, and no allowed route costs less. It never says "no route", in
+  either wording, when an allowed one can be priced.
+- It says "no route … with at most" so many changes only when no route is allowed. Otherwise its
+  reason is one that an allowed route gets as a trip. That it's the first route's is only tested.
 - The quote is exactly what `fares.price` gives for that route.
 - It gives a route or says "no route" exactly when both stations exist, a train is needed and no
   pass is faulty (refusals 1 to 3, above).

@@ -4,6 +4,7 @@ part of fares
 
 import ./src/atlas { Atlas }
 import ./src/planner { Planner, begins_with_one_more, builds_the_allowed_routes }
+import ./src/rank { Rank, is_no_dearer }
 
 pub data PricedRoute { route: List<Leg>, quote: Quote }
 
@@ -28,13 +29,15 @@ pub fn cheapest(network: Network, journey: Journey) -> PricedRoute fails Journey
     every legs: List<Leg> { not is_allowed(network, journey, legs) }
   }
 
-  claim if fails :no_route(_, _, _) {
-    every legs: List<Leg> {
-      not (is_allowed(network, journey, legs) and price(network, journey.by_way_of(legs)) returns _)
-    }
+  claim if fails :no_price(_, _, reason) {
+    (any legs: List<Leg> { is_refused_for(network, journey, legs, reason) })
+      and every legs: List<Leg> {
+        not (is_allowed(network, journey, legs)
+          and price(network, journey.by_way_of(legs)) returns _)
+      }
   }
 
-  claim (succeeds or fails :no_route(_, _, _))
+  claim (succeeds or fails :no_route(_, _, _) or fails :no_price(_, _, _))
     == (needs_a_train(network, journey) and has_usable_passes(network, journey))
 
   // These two are for the proofs that compare two journeys.
@@ -58,12 +61,16 @@ pub fn cheapest(network: Network, journey: Journey) -> PricedRoute fails Journey
     fail :faulty_pass(reason)
   }
 
-  search.best else fail :no_route(journey.from, journey.to, journey.max_changes)
+  best = search.best else fail :no_route(journey.from, journey.to, journey.max_changes)
+  match best.outcome {
+    :quoted(quoted) => PricedRoute { route: best.rank.route, quote: quoted }
+    :refused(reason) => fail :no_price(journey.from, journey.to, reason)
+  }
 }
 
 // What's known from the allowed routes that have been seen so far.
 type Search {
-  best: PricedRoute? = none,
+  best: Candidate? = none,
   ridden: Map<Text, Leg> = Map(),  // One of their legs on each line that any of them rides.
 }
 
@@ -127,43 +134,44 @@ fn Search.explore(edit self, planner: Planner, start: [Leg]) {
       }
     }
 
-    if planner.arrives(leg) { @consider(planner.atlas.network, planner.journey, legs) }
+    if planner.arrives(leg) { @consider(planner, legs) }
 
     // allow(deep-input): a route has at most six legs.
     @explore(planner, legs)
   }
 }
 
-fn Search.consider(edit self, network: Network, journey: Journey, legs: [Leg]) {
+fn Search.consider(edit self, planner: Planner, legs: [Leg]) {
+  spec network = planner.atlas.network
+  spec journey = planner.journey
+
   proved require is_allowed(network, journey, legs), never_reboards(legs)
 
   claim @builds_on(network, journey, old self) and @has_seen(network, journey, legs)
 
   for leg in legs { @ridden[leg.line] = leg }
 
-  quoted = quote_by(network, journey, legs) else return
-  found = PricedRoute { route: legs, quote: quoted }
-  if @best is some(best) and not found.beats(best) { return }
-  @best = found
+  outcome = outcome_by(planner.atlas.network, planner.journey, legs)
+  rank = Rank {
+    fare: outcome.fare(),
+    legs: legs.size,
+    meters: planner.meters_of(legs),
+    route: legs,
+  }
+
+  if @best is some(best) and not rank.beats(best.rank) { return }
+  @best = Candidate { rank, outcome }
 }
 
-// A route that has no price is passed over. If that's for a faulty pass, `cheapest` refuses it.
-fn quote_by(network: Network, journey: Journey, legs: [Leg]) -> Quote? {
-  price(network, journey.by_way_of(legs)) catch _ { none }
+// An allowed route, and what it gets as a trip.
+data Candidate { rank: Rank, outcome: Outcome }
+
+type Outcome = quoted(Quote) | refused(Refusal)
+
+fn outcome_by(network: Network, journey: Journey, legs: [Leg]) -> Outcome {
+  :quoted(price(network, journey.by_way_of(legs))) catch reason { :refused(reason) }
 }
 
-fn PricedRoute.beats(self, other: PricedRoute) -> Bool {
-  if @quote.total != other.quote.total { return @quote.total < other.quote.total }
-  if @route.size != other.route.size { return @route.size < other.route.size }
-  if @meters() != other.meters() { return @meters() < other.meters() }
-  @names() < other.names()
-}
-
-// Each ride's distance fits in a Km, but their sum may not.
-fn PricedRoute.meters(self) -> i128 {
-  @quote.charges.sum(priced => i128(priced.base.covered_km.units) + priced.base.charged_km.units)
-}
-
-fn PricedRoute.names(self) -> List<(Text, Text, Text)> {
-  @route.map(leg => (leg.line, leg.from, leg.to))
+fn Outcome.fare(self) -> Money? {
+  if self is :quoted(quoted) { quoted.total } else { none }
 }

@@ -8,6 +8,12 @@ spec fn has_its_trips_quote(network: Network, journey: Journey, found: PricedRou
   price(network, journey.by_way_of(found.route)) returns quoted and identical(quoted, found.quote)
 }
 
+// The route is allowed, and this is what it gets as a trip.
+spec fn is_refused_for(network: Network, journey: Journey, legs: [Leg], reason: Refusal) -> Bool {
+  opaque
+  is_allowed(network, journey, legs) and price(network, journey.by_way_of(legs)) fails reason
+}
+
 spec fn needs_a_train(network: Network, journey: Journey) -> Bool {
   (any line: Text { network.stops_at(line, journey.from) })
     and (any line: Text { network.stops_at(line, journey.to) })

@@ -5,9 +5,15 @@ part of fares
 spec fn Search.is_sound(self, network: Network, journey: Journey) -> Bool {
   (every line, leg in @ridden { leg.line == line and may_ride(network, journey, line) })
     and if @best is some(best) {
-      is_allowed(network, journey, best.route)
-        and never_reboards(best.route)
-        and has_its_trips_quote(network, journey, best)
+      legs = best.rank.route
+      is_allowed(network, journey, legs)
+        and never_reboards(legs)
+        and best.rank.fare == best.outcome.fare()
+        and match best.outcome {
+          :quoted(quoted) =>
+            has_its_trips_quote(network, journey, PricedRoute { route: legs, quote: quoted })
+          :refused(reason) => is_refused_for(network, journey, legs, reason)
+        }
     }
 }
 
@@ -15,7 +21,7 @@ spec fn Search.is_sound(self, network: Network, journey: Journey) -> Bool {
 // out of memory.
 spec fn has_tried(network: Network, journey: Journey, legs: [Leg]) -> Bool {
   if is_allowed(network, journey, legs) and never_reboards(legs) {
-    quote_by(network, journey, legs) returns _
+    outcome_by(network, journey, legs) returns _
   }
 }
 
@@ -44,15 +50,18 @@ proof fn built_routes_stand_for_all(search: Search, planner: Planner, legs: [Leg
 
 spec fn Search.covers(self, network: Network, journey: Journey, legs: [Leg]) -> Bool {
   (every leg in legs { @ridden.has(leg.line) })
+    and @best is some(best)
     and if price(network, journey.by_way_of(legs)) returns quoted {
-      @best is some(best) and best.quote.total <= quoted.total
+      is_no_dearer(best.rank.fare, quoted.total)
     }
 }
 
 spec fn Search.builds_on(self, network: Network, journey: Journey, earlier: Search) -> Bool {
   (if earlier.is_sound(network, journey) { @is_sound(network, journey) })
     and (every line, _ in earlier.ridden { @ridden.has(line) })
-    and if earlier.best is some(then) { @best is some(now) and now.quote.total <= then.quote.total }
+    and if earlier.best is some(then) {
+      @best is some(now) and is_no_dearer(now.rank.fare, then.rank.fare)
+    }
 }
 
 proof fn one_trip_checks_the_passes(network: Network, journey: Journey, ridden: Map<Text, Leg>) {

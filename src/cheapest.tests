@@ -98,10 +98,10 @@ test "a rider who could walk the rest rides on if that's cheaper, but never out 
 test "a route whose fare is too large to add up is passed over" {
   dear = city_with(`{"up_to_km": 20, "price": 330}`, `{"price": 9223372036854775807}`)
   expect fares.cheapest(dear, journey_between("Harbor", "College")).quote.total == 740
-  expect fares.cheapest(dear, journey_between("Harbor", "Summit")) fails JourneyRefusal.no_route(
+  expect fares.cheapest(dear, journey_between("Harbor", "Summit")) fails JourneyRefusal.no_price(
     "Harbor",
     "Summit",
-    3,
+    :too_large,
   )
 }
 
@@ -129,6 +129,18 @@ test "the first refusal that applies is given" {
   )
   journey = journey_between(from, to, [pass_for("Green", "Central", "Museum")])
   expect refusal(Journey { ..journey, max_changes: 0 }) == reason
+}
+
+test "if no route has a price, the reason is the first's by legs, then distance, then names" {
+  network = town([
+    ("Around", "Tram", `{"Quay": 0, "Park": 7}`),
+    ("South", "Tram", `{"Quay": 0, "Park": 6}`),
+    ("North", "Tram", `{"Quay": 0, "Gate": 1, "Park": 6}`),
+    ("Alley", "Tram", `{"Quay": 0, "Mill": 2}`),
+    ("Brook", "Tram", `{"Mill": 0, "Park": 2}`),
+  ])
+  expect refusal(journey_between("Quay", "Park", [pass_for("North", "Quay", "Gate")]), network)
+    == "no route from Quay to Park can be priced: Tram has no price for 5 km"
 }
 
 test "a faulty pass leg counts only on a line that an allowed route rides, even a dearer one" {
@@ -165,7 +177,7 @@ test "the first faulty pass leg that counts gives the reason" {
 test "a faulty pass leg counts on a route that's beyond its table" {
   network = town([("Tramway", "Tram", `{"Quay": 0, "Park": 4}`)])
   expect refusal(journey_between("Quay", "Park"), network)
-    == "no route from Quay to Park with at most 3 changes"
+    == "no route from Quay to Park can be priced: Tram has no price for 4 km"
   expect refusal(journey_between("Quay", "Park", [pass_for("Tramway", "Quay", "Prak")]), network)
     == "Prak isn't on the line Tramway"
 }

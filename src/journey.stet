@@ -29,6 +29,8 @@ pub type JourneyRefusal =
   | no_train_needed(from: Text, to: Text)
   | faulty_pass(Refusal)
   | no_route(from: Text, to: Text, max_changes: Changes)
+  // Routes are allowed, but all are passed over. This is the reason for the first of them.
+  | no_price(from: Text, to: Text, reason: Refusal)
 
 pub JourneyRefusal is Shown {
   fn text(self) -> Text {
@@ -39,6 +41,7 @@ pub JourneyRefusal is Shown {
       :no_route(from, to, max_changes) => {
         "no route from {from} to {to} with at most {max_changes.with_noun("change", "changes")}"
       }
+      :no_price(from, to, reason) => "no route from {from} to {to} can be priced: {reason.text()}"
     }
   }
 }

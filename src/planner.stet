@@ -111,6 +111,15 @@ fn Planner.legs_from(self, from: Str, line: Str, barred: [Str], wanted: Set<Text
   })
 }
 
+pub fn Planner.meters_of(self, route: [Leg]) -> i128 {
+  proved require every leg in route { is_plain(@atlas.network, leg) }
+
+  route.sum(leg => {
+    track = line_named(@atlas.network, leg.line)
+    i128((position(track, leg.to).units - position(track, leg.from).units).abs())
+  })
+}
+
 // A leg's two stations and those that it passes through, in no order.
 fn stations_along(network: Network, leg: Leg) -> List<Str> {
   proved require is_plain(network, leg)

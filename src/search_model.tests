@@ -55,6 +55,15 @@ fn pass_fault(city: Definition, journey: Journey, routes: [List<Leg>]) -> Refusa
   none
 }
 
+fn meters_of(city: Definition, route: [Leg]) -> Int {
+  route.sum(leg => {
+    stations = must_get(city.lines, leg.line).stations
+    (must_get(stations, leg.to).units - must_get(stations, leg.from).units).abs()
+  })
+}
+
+fn names_of(route: [Leg]) -> List<Text> { route.flat_map(leg => [leg.line, leg.from, leg.to]) }
+
 type Answer = found(List<Leg>, List<Charge>) | refused(JourneyRefusal)
 
 fn expected(city: Definition, journey: Journey) -> Answer {
@@ -81,11 +90,18 @@ fn expected(city: Definition, journey: Journey) -> Answer {
       charges.sum(charge => charge.amount),
       route.size,
       charges.sum(charge => charge.base.covered_km.units + charge.base.charged_km.units),
-      route.flat_map(leg => [leg.line, leg.from, leg.to]),
+      names_of(route),
     )
   )
-  best = priced.first() else return :refused(:no_route(from, to, max_changes))
-  :found(best.0, best.1)
+  if priced.first() is some(best) { return :found(best.0, best.1) }
+
+  first = routes.min_by(route => (route.size, meters_of(city, route), names_of(route)))
+    else return :refused(:no_route(from, to, max_changes))
+  _ = charges_of(city, Trip { date, rider, route: first, passes }) catch reason {
+    return :refused(:no_price(from, to, reason))
+  }
+
+  panic("no route had a price")
 }
 
 fn answer(network: Network, journey: Journey) -> Answer {
@@ -100,6 +116,7 @@ fn Answer.kind(self) -> Text {
     :refused(:no_train_needed(_, _)) => "no train"
     :refused(:faulty_pass(_)) => "faulty pass"
     :refused(:no_route(_, _, _)) => "no route"
+    :refused(:no_price(_, _, _)) => "no price"
   }
 }
 
@@ -124,7 +141,7 @@ test "the search agrees with the model" {
     }
   }
 
-  expect kinds.size == 8 and kinds.all((_, count) => count >= 10)
+  expect kinds.size == 9 and kinds.all((_, count) => count >= 10)
 }
 
 test "more passes, a longer one or being a child never make a journey dearer or refused" (
