@@ -88,3 +88,53 @@ expect 'H2 6-4 22-4, V11 22-6 22-22, 200'
 { tariff "$banded" 30 40; grid; } > city.json
 search 4-4 22-22 5 '{"line": "V2", "from": "4-4", "to": "4-22"}'
 expect 'V2 4-6 4-22, H12 6-24 12-24, H12 14-24 22-24, 210'
+
+# Prints made-up journeys in the trunk or the grid: two stations that aren't a walk apart, and the
+# legs of a pass for none, a few or most of the lines. The same seed gives the same ones.
+draw() {
+  awk -v city="$1" -v seed="$2" '
+  function below(n) { seed = (seed * 1103 + 12345) % 1000003; return seed % n }
+  function leg(line, from, to) {
+    if (below(10) >= share) return
+    legs = legs sprintf("%s{\"line\": \"%s\", ", (legs ? "," : ""), line)
+    legs = legs sprintf("\"from\": \"%s\", \"to\": \"%s\"}", from, to)
+  }
+  function station(kind) {
+    if (city == "grid") return 2 * below(15) "-" below(29)
+    kind = below(3)
+    return kind == 0 ? "T" (below(11) + 1) : (kind == 1 ? "W" : "E") (below(8) + 1)
+  }
+  function is_walk(one, other) {
+    if (city == "trunk") return one == other
+    split(one "-" other, at, "-")
+    return (at[1] - at[3]) ^ 2 + (at[2] - at[4]) ^ 2 <= 8
+  }
+  BEGIN {
+    for (share = 0; share <= 8; share += 2) {
+      do { from = station(); to = station() } while (is_walk(from, to))
+      legs = ""
+      for (n = 1; city == "trunk" && n <= 8; n++) leg("S" n, "T" (below(3) + 1), "T11")
+      for (n = 0; city == "grid" && n <= 28; n += 2) {
+        leg("H" n / 2, below(9) "-" n, "28-" n)
+        leg("V" n / 2, n "-0", n "-" (below(9) + 20))
+      }
+      print from, to, legs
+    }
+  }'
+}
+
+# Any journey there has to be as quick, whatever the fares. The last discount makes a ride free.
+seed=0
+for city in 'trunk 1' 'trunk 3' grid; do
+  for fares in "$flat" "$banded"; do
+    for shares in '0 0' '30 40' '360 360'; do
+      { tariff "$fares" $shares; $city; } > city.json
+      seed=$((seed + 1))
+      draw "${city% *}" "$seed" > journeys
+      while read -r from to legs; do
+        search "$from" "$to" 3 "$legs"
+        search "$from" "$to" 5 "$legs"
+      done < journeys
+    done
+  done
+done
