@@ -53,14 +53,9 @@ pub fn cheapest(network: Network, journey: Journey) -> PricedRoute fails Journey
 
   prove network.stops_at(atlas.lines_at(journey.from)[0], journey.from)
   prove network.stops_at(atlas.lines_at(journey.to)[0], journey.to)
-  search = Search.through(Planner.new(atlas, journey))
-  proof one_trip_checks_the_passes(network, journey, search.ridden)
-
-  // The passes have to be as sound as for one trip on all the lines that the rider could take.
-  _ = Cover.new(network, journey.by_way_of(search.ridden.values())) catch reason {
-    fail :faulty_pass(reason)
-  }
-
+  routes = Planner.new(atlas, journey)
+  _ = cover_for(routes) catch reason { fail :faulty_pass(reason) }
+  search = Search.through(routes)
   best = search.best else fail :no_route(journey.from, journey.to, journey.max_changes)
   match best.outcome {
     :quoted(quoted) => PricedRoute { route: best.rank.route, quote: quoted }
@@ -69,10 +64,7 @@ pub fn cheapest(network: Network, journey: Journey) -> PricedRoute fails Journey
 }
 
 // What's known from the allowed routes that have been seen so far.
-type Search {
-  best: Candidate? = none,
-  ridden: Map<Text, Leg> = Map(),  // One of their legs on each line that any of them rides.
-}
+type Search { best: Candidate? = none }
 
 fn Search.through(planner: Planner) -> Search {
   spec network = planner.atlas.network
@@ -107,19 +99,14 @@ fn Search.explore(edit self, planner: Planner, start: [Leg]) {
   claim terminates
   claim @builds_on(network, journey, old self)
   claim every legs: List<Leg> {
-    if planner.builds(legs) and legs.size > start.size and legs[..start.size] == start {
-      @has_seen(network, journey, legs)
-    }
+    if planner.builds_after(start, legs) { @has_seen(network, journey, legs) }
   }
 
   next = planner.next_legs(start)
   for at, leg in next {
     invariant @builds_on(network, journey, old self)
     invariant every whole: List<Leg> {
-      if planner.builds(whole)
-          and whole.size > start.size
-          and whole[..start.size] == start
-          and next[..at].has(whole[start.size]) {
+      if planner.builds_after(start, whole) and next[..at].has(whole[start.size]) {
         @has_seen(network, journey, whole)
       }
     }
@@ -128,12 +115,6 @@ fn Search.explore(edit self, planner: Planner, start: [Leg]) {
     prove planner.offers(start, leg)
     proof begins_with_one_more(planner, start, leg)
     proof builds_the_allowed_routes(planner, legs)
-    prove every whole: List<Leg> {
-      if whole.size > start.size and whole[..start.size] == start and whole[start.size] == leg {
-        whole[..legs.size] == legs and (whole.size > legs.size or whole == legs)
-      }
-    }
-
     if planner.arrives(leg) { @consider(planner, legs) }
 
     // allow(deep-input): a route has at most six legs.
@@ -148,8 +129,6 @@ fn Search.consider(edit self, planner: Planner, legs: [Leg]) {
   proved require is_allowed(network, journey, legs), never_reboards(legs)
 
   claim @builds_on(network, journey, old self) and @has_seen(network, journey, legs)
-
-  for leg in legs { @ridden[leg.line] = leg }
 
   outcome = outcome_by(planner.atlas.network, planner.journey, legs)
   rank = Rank {

@@ -3,18 +3,17 @@ part of fares
 
 // All that the search holds comes from allowed routes.
 spec fn Search.is_sound(self, network: Network, journey: Journey) -> Bool {
-  (every line, leg in @ridden { leg.line == line and may_ride(network, journey, line) })
-    and if @best is some(best) {
-      legs = best.rank.route
-      is_allowed(network, journey, legs)
-        and never_reboards(legs)
-        and best.rank.fare == best.outcome.fare()
-        and match best.outcome {
-          :quoted(quoted) =>
-            has_its_trips_quote(network, journey, PricedRoute { route: legs, quote: quoted })
-          :refused(reason) => is_refused_for(network, journey, legs, reason)
-        }
-    }
+  if @best is some(best) {
+    legs = best.rank.route
+    is_allowed(network, journey, legs)
+      and never_reboards(legs)
+      and best.rank.fare == best.outcome.fare()
+      and match best.outcome {
+        :quoted(quoted) =>
+          has_its_trips_quote(network, journey, PricedRoute { route: legs, quote: quoted })
+        :refused(reason) => is_refused_for(network, journey, legs, reason)
+      }
+  }
 }
 
 // The search has priced the route if it builds it, so a proof needn't allow for that call running
@@ -44,13 +43,11 @@ proof fn built_routes_stand_for_all(search: Search, planner: Planner, legs: [Leg
   direct = stayed_aboard(legs)
   staying_aboard_is_allowed(network, journey, legs)
   builds_the_allowed_routes(planner, direct)
-  prove every leg in legs { rides_line(legs, leg.line) and rides_line(direct, leg.line) }
   alike_routes_cost_the_same(network, journey, legs, direct)
 }
 
 spec fn Search.covers(self, network: Network, journey: Journey, legs: [Leg]) -> Bool {
-  (every leg in legs { @ridden.has(leg.line) })
-    and @best is some(best)
+  @best is some(best)
     and if price(network, journey.by_way_of(legs)) returns quoted {
       is_no_dearer(best.rank.fare, quoted.total)
     }
@@ -58,16 +55,7 @@ spec fn Search.covers(self, network: Network, journey: Journey, legs: [Leg]) -> 
 
 spec fn Search.builds_on(self, network: Network, journey: Journey, earlier: Search) -> Bool {
   (if earlier.is_sound(network, journey) { @is_sound(network, journey) })
-    and (every line, _ in earlier.ridden { @ridden.has(line) })
     and if earlier.best is some(then) {
       @best is some(now) and is_no_dearer(now.rank.fare, then.rank.fare)
     }
-}
-
-proof fn one_trip_checks_the_passes(network: Network, journey: Journey, ridden: Map<Text, Leg>) {
-  require every line: Text { ridden.has(line) == may_ride(network, journey, line) }
-  require every line, leg in ridden { leg.line == line }
-
-  claim passes.has_usable_passes(network, journey.by_way_of(ridden.values()))
-    == has_usable_passes(network, journey)
 }

@@ -19,10 +19,20 @@ pub spec fn Planner.builds(self, route: [Leg]) -> Bool {
   route.size > 0 and @begins(route) and @arrives(route[route.size - 1])
 }
 
+// It builds the whole route, by adding one or more legs to `start`.
+pub spec fn Planner.builds_after(self, start: [Leg], whole: [Leg]) -> Bool {
+  @builds(whole) and whole.size > start.size and whole[..start.size] == start
+}
+
 pub proof fn begins_with_one_more(planner: Planner, start: [Leg], leg: Leg) {
   require planner.begins(start), planner.offers(start, leg)
 
   claim planner.begins(start + [leg])
+  claim every whole: List<Leg> {
+    if planner.builds_after(start, whole) and whole[start.size] == leg {
+      whole == start + [leg] or planner.builds_after(start + [leg], whole)
+    }
+  }
 }
 
 pub proof fn builds_the_allowed_routes(planner: Planner, route: [Leg]) {
