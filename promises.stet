@@ -63,11 +63,11 @@ spec fn gets_its_discounts(network: Network, rides: [Ride], at: Int, priced: Cha
   ride = rides.get(at) else return false
   var due = 0
   if at > 0 {
-    due += transfers.share_due(network, ride.operator(), rides[at - 1], ride)
+    due += transfers.share_due(network, ride.operator(), transfers.between(rides[at - 1], ride))
   }
 
   if at + 1 < rides.size {
-    due += transfers.share_due(network, ride.operator(), ride, rides[at + 1])
+    due += transfers.share_due(network, ride.operator(), transfers.between(ride, rides[at + 1]))
   }
 
   priced.discount == min(due, priced.base.price)

@@ -6,17 +6,29 @@ import ./units { Money }
 // What a ride's operator offers for the transfer onto that ride, and for the one off it.
 pub data Offer { boarding: Money, leaving: Money }
 
+// A change from one ride to the next, as far as a discount depends on it.
+pub data Transfer { from_operator: Str, arrival: Str, to_operator: Str, departure: Str }
+
+pub fn between(before: Ride, after: Ride) -> Transfer {
+  Transfer {
+    from_operator: before.operator(),
+    arrival: before.to(),
+    to_operator: after.operator(),
+    departure: after.from(),
+  }
+}
+
 pub fn offer(network: Network, rides: [Ride], at: Size) -> Offer {
   require at < rides.size
 
   ride = rides[at]
   var found = Offer { boarding: 0, leaving: 0 }
   if at > 0 {
-    found.boarding = share(network, ride.operator(), rides[at - 1], ride)
+    found.boarding = share(network, ride.operator(), between(rides[at - 1], ride))
   }
 
   if at + 1 < rides.size {
-    found.leaving = share(network, ride.operator(), ride, rides[at + 1])
+    found.leaving = share(network, ride.operator(), between(ride, rides[at + 1]))
   }
 
   found
@@ -31,10 +43,10 @@ pub fn Offer.discount_on(self, base_fare: Money) -> Money {
 }
 
 // One operator's share of the largest discount that fits a transfer.
-fn share(network: Network, operator: Str, before: Ride, after: Ride) -> Money {
-  claim result == share_due(network, operator, before, after)
+pub fn share(network: Network, operator: Str, transfer: Transfer) -> Money {
+  claim result == share_due(network, operator, transfer)
 
-  fitting = network.transfer_discounts().filter(discount => fits(discount, before, after))
+  fitting = network.transfer_discounts().filter(discount => fits(discount, transfer))
   prove every discount in fitting {
     discount.shares.values().sum(part => i128(part)) == worth(discount)
   }
@@ -49,21 +61,22 @@ fn share(network: Network, operator: Str, before: Ride, after: Ride) -> Money {
   best.shares.get(operator) else panic("a discount that fits names both operators")
 }
 
-fn fits(discount: TransferDiscount, before: Ride, after: Ride) -> Bool {
-  if before.operator() == after.operator() { return false }
-  if not (discount.shares.has(before.operator()) and discount.shares.has(after.operator())) {
+fn fits(discount: TransferDiscount, transfer: Transfer) -> Bool {
+  if transfer.from_operator == transfer.to_operator { return false }
+  if not (discount.shares.has(transfer.from_operator)
+      and discount.shares.has(transfer.to_operator)) {
     return false
   }
 
   stations = discount.at else return true
-  stations.has(before.to()) or stations.has(after.from())
+  stations.has(transfer.arrival) or stations.has(transfer.departure)
 }
 
 pub spec fn Offer.total(self) -> Int { @boarding + @leaving }
 
 // An operator's share of the first discount that fits a transfer and that no other such one beats.
-pub spec fn share_due(network: Network, operator: Str, before: Ride, after: Ride) -> Money {
-  fitting = network.transfer_discounts().filter(discount => fits(discount, before, after))
+pub spec fn share_due(network: Network, operator: Str, transfer: Transfer) -> Money {
+  fitting = network.transfer_discounts().filter(discount => fits(discount, transfer))
   best = fitting.first_where(discount => every other in fitting { worth(other) <= worth(discount) })
   best?.shares.get(operator) else 0
 }
