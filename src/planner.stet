@@ -30,6 +30,14 @@ pub fn Planner.new(atlas: Atlas, journey: Journey) -> Planner {
   Planner { atlas, journey, near }
 }
 
+// Where the start of a route leaves the rider. Before the first leg, there's no line.
+pub data Stop { station: Text, line: Text?, legs: Size }
+
+pub fn Planner.stop_after(self, route: [Leg]) -> Stop {
+  last = route.last() else return Stop { station: @journey.from, line: none, legs: 0 }
+  Stop { station: last.to, line: last.line, legs: route.size }
+}
+
 // Whether a route can end with this leg.
 pub fn Planner.arrives(self, leg: Leg) -> Bool { @near[0].has(leg.to) }
 
@@ -40,8 +48,7 @@ pub fn Planner.next_legs(self, route: [Leg]) -> List<Leg> {
 
   claim every leg: Leg { result.has(leg) == @offers(route, leg) }
 
-  here = route.last()?.to else @journey.from
-  if route.size > @journey.max_changes or here == @journey.to { return [] }
+  if route.size > @journey.max_changes { return [] }
 
   var visited: List<Str> = [@journey.from]
   for at, leg in route {
@@ -52,11 +59,21 @@ pub fn Planner.next_legs(self, route: [Leg]) -> List<Leg> {
     visited.append(stations_along(@atlas.network, leg))
   }
 
+  @legs_at(@stop_after(route), visited)
+}
+
+// The legs that a rider can take from a stop, without coming to any of `visited` again.
+pub fn Planner.legs_at(self, stop: Stop, visited: [Str]) -> List<Leg> {
+  claim every leg: Leg { result.has(leg) == @offers_at(stop, visited, leg) }
+
+  here = stop.station
+  if stop.legs > @journey.max_changes or here == @journey.to { return [] }
+
   var found = List<Leg>()
   boardings = @atlas.connections(here)
   for from in boardings {
     invariant every leg: Leg {
-      found.has(leg) == (@offers(route, leg) and not _rest.has(leg.from))
+      found.has(leg) == (@offers_at(stop, visited, leg) and not _rest.has(leg.from))
     }
 
     spec earlier = found
@@ -64,9 +81,7 @@ pub fn Planner.next_legs(self, route: [Leg]) -> List<Leg> {
     // Boarding where the rider already is isn't a second visit.
     barred = visited.filter(station => station != here or from != here)
     prove every station: Text {
-      barred.has(station)
-        == (has_visited(@atlas.network, @journey, route, station)
-          and (station != here or from != here))
+      barred.has(station) == (visited.has(station) and (station != here or from != here))
     }
 
     lines = @atlas.lines_at(from)
@@ -74,11 +89,11 @@ pub fn Planner.next_legs(self, route: [Leg]) -> List<Leg> {
       invariant every leg: Leg {
         found.has(leg)
           == (earlier.has(leg)
-            or (@offers(route, leg) and leg.from == from and lines[..at].has(leg.line)))
+            or (@offers_at(stop, visited, leg) and leg.from == from and lines[..at].has(leg.line)))
       }
 
-      if from == here and route.last()?.line == line { continue }
-      found.append(@legs_from(from, line, barred, @near[@journey.max_changes - route.size]))
+      if from == here and stop.line == line { continue }
+      found.append(@legs_from(from, line, barred, @near[@journey.max_changes - stop.legs]))
     }
   }
 

@@ -11,6 +11,21 @@ pub spec fn Planner.offers(self, start: [Leg], leg: Leg) -> Bool {
     and @near[@journey.max_changes - start.size].has(leg.to)
 }
 
+// `legs_at` has this leg.
+pub spec fn Planner.offers_at(self, stop: Stop, visited: [Str], leg: Leg) -> Bool {
+  network = @atlas.network
+  stop.legs <= @journey.max_changes
+    and stop.station != @journey.to
+    and is_plain(network, leg)
+    and network.connects(stop.station, leg.from)
+    and (every station in visited {
+      if comes_to(network, leg, station) { station == stop.station and station == leg.from }
+    })
+    and not (stop.line == leg.line and stop.station == leg.from)
+    and (leg.to == @journey.to or not comes_to(network, leg, @journey.to))
+    and @near[@journey.max_changes - stop.legs].has(leg.to)
+}
+
 pub spec fn Planner.begins(self, route: [Leg]) -> Bool {
   every at, leg in route { @offers(route[..at], leg) }
 }
