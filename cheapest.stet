@@ -1,8 +1,10 @@
 // Finds a journey's cheapest route. A fare isn't a sum over legs, and a further ride can even lower
-// it by earning a discount, so each route is priced whole, as a trip.
+// it by earning a discount, so a route is priced whole, as a trip. A forecast says which ways to
+// start are worth trying first, and which can't win.
 part of fares
 
 import ./src/atlas { Atlas }
+import ./src/forecast { hopes_after }
 import ./src/planner { Planner, begins_with_one_more, builds_the_allowed_routes }
 import ./src/rank { Rank, is_no_dearer }
 
@@ -40,11 +42,8 @@ pub fn cheapest(network: Network, journey: Journey) -> PricedRoute fails Journey
   claim (succeeds or fails :no_route(_, _, _) or fails :no_price(_, _, _))
     == (needs_a_train(network, journey) and has_usable_passes(network, journey))
 
-  // These two are for the proofs that compare two journeys.
+  // This is for the proofs that compare two journeys.
   claim if succeeds { never_reboards(result.route) }
-  claim if needs_a_train(network, journey) {
-    every legs: List<Leg> { has_tried(network, journey, legs) }
-  }
 
   atlas = Atlas.new(network)
   if atlas.lines_at(journey.from).is_empty() { fail :unknown_station(journey.from) }
@@ -54,8 +53,8 @@ pub fn cheapest(network: Network, journey: Journey) -> PricedRoute fails Journey
   prove network.stops_at(atlas.lines_at(journey.from)[0], journey.from)
   prove network.stops_at(atlas.lines_at(journey.to)[0], journey.to)
   routes = Planner.new(atlas, journey)
-  _ = cover_for(routes) catch reason { fail :faulty_pass(reason) }
-  search = Search.through(routes)
+  cover = cover_for(routes) catch reason { fail :faulty_pass(reason) }
+  search = Search.through(routes, cover)
   best = search.best else fail :no_route(journey.from, journey.to, journey.max_changes)
   match best.outcome {
     :quoted(quoted) => PricedRoute { route: best.rank.route, quote: quoted }
@@ -66,11 +65,11 @@ pub fn cheapest(network: Network, journey: Journey) -> PricedRoute fails Journey
 // What's known from the allowed routes that have been seen so far.
 type Search { best: Candidate? = none }
 
-fn Search.through(planner: Planner) -> Search {
+fn Search.through(planner: Planner, cover: Cover) -> Search {
   spec network = planner.atlas.network
   spec journey = planner.journey
 
-  proved require journey.from != journey.to
+  proved require journey.from != journey.to, has_all_cover(network, journey, cover)
 
   claim result.is_sound(network, journey)
   claim every legs: List<Leg> {
@@ -79,46 +78,35 @@ fn Search.through(planner: Planner) -> Search {
     built_routes_stand_for_all(result, planner, legs)
   }
 
-  claim every legs: List<Leg> { has_tried(network, journey, legs) } by {
-    builds_the_allowed_routes(planner, legs)
-  }
-
   var search = Search {}
-  search.explore(planner, [])
+  search.explore(planner, cover, [])
   search
 }
 
-// Considers each route that adds one or more legs to `start`.
-fn Search.explore(edit self, planner: Planner, start: [Leg]) {
+// Considers each route that adds one or more legs to `start`, unless it can't win.
+fn Search.explore(edit self, planner: Planner, cover: Cover, start: [Leg]) {
   spec network = planner.atlas.network
   spec journey = planner.journey
 
   proved require journey.from != journey.to, planner.begins(start)
+  proved require has_all_cover(network, journey, cover)
   decreases max(planner.journey.max_changes + 1 - start.size, 0)
 
   claim terminates
   claim @builds_on(network, journey, old self)
-  claim every legs: List<Leg> {
-    if planner.builds_after(start, legs) { @has_seen(network, journey, legs) }
+  claim every whole: List<Leg> {
+    if planner.builds_after(start, whole) { @covers(network, journey, whole) }
   }
 
-  next = planner.next_legs(start)
-  for at, leg in next {
-    invariant @builds_on(network, journey, old self)
-    invariant every whole: List<Leg> {
-      if planner.builds_after(start, whole) and next[..at].has(whole[start.size]) {
-        @has_seen(network, journey, whole)
-      }
-    }
-
-    legs = start + [leg]
-    prove planner.offers(start, leg)
-    proof begins_with_one_more(planner, start, leg)
-    proof builds_the_allowed_routes(planner, legs)
-    if planner.arrives(leg) { @consider(planner, legs) }
+  var hopes = hopes_after(planner, cover, start)
+  hopes.sort_with((one, other) => one.beats(other))
+  for hope in hopes {
+    if @best is some(best) and not hope.beats(best.rank) { continue }
+    legs = hope.route
+    if planner.arrives(legs[start.size]) { @consider(planner, legs) }
 
     // allow(deep-input): a route has at most six legs.
-    @explore(planner, legs)
+    @explore(planner, cover, legs)
   }
 }
 
@@ -128,7 +116,7 @@ fn Search.consider(edit self, planner: Planner, legs: [Leg]) {
 
   proved require is_allowed(network, journey, legs), never_reboards(legs)
 
-  claim @builds_on(network, journey, old self) and @has_seen(network, journey, legs)
+  claim @builds_on(network, journey, old self) and @covers(network, journey, legs)
 
   outcome = outcome_by(planner.atlas.network, planner.journey, legs)
   rank = Rank {

@@ -16,18 +16,6 @@ spec fn Search.is_sound(self, network: Network, journey: Journey) -> Bool {
   }
 }
 
-// The search has priced the route if it builds it, so a proof needn't allow for that call running
-// out of memory.
-spec fn has_tried(network: Network, journey: Journey, legs: [Leg]) -> Bool {
-  if is_allowed(network, journey, legs) and never_reboards(legs) {
-    outcome_by(network, journey, legs) returns _
-  }
-}
-
-spec fn Search.has_seen(self, network: Network, journey: Journey, legs: [Leg]) -> Bool {
-  has_tried(network, journey, legs) and @covers(network, journey, legs)
-}
-
 // A route that reboards counts as seen once the one that stays aboard has been.
 proof fn built_routes_stand_for_all(search: Search, planner: Planner, legs: [Leg]) {
   spec network = planner.atlas.network
@@ -35,7 +23,7 @@ proof fn built_routes_stand_for_all(search: Search, planner: Planner, legs: [Leg
 
   require journey.from != journey.to, is_allowed(network, journey, legs)
   require every built: List<Leg> {
-    if planner.builds(built) { search.has_seen(network, journey, built) }
+    if planner.builds(built) { search.covers(network, journey, built) }
   }
 
   claim search.covers(network, journey, legs)

@@ -82,7 +82,7 @@ spec fn is_lowest(hops: [ShortHop], charged: [Section], base: BaseFare) -> Bool 
 
 pub fn BaseFare.is_charged(self) -> Bool { @charged_km > 0 }
 
-fn qualifies(charged: [Section], hop: ShortHop) -> Bool {
+pub fn qualifies(charged: [Section], hop: ShortHop) -> Bool {
   if charged.size > hop.up_to_stops { return false }
   area = hop.among else return true
   charged.all(section => area.has(section.stations.0) and area.has(section.stations.1))

@@ -65,7 +65,7 @@ pub spec fn can_be_charged(network: Network, ride: Ride, base: BaseFare, offer: 
 }
 
 // `adult` is the adult's price for the ride, and `extras` the part of it that's supplements.
-fn price_for(
+pub fn price_for(
   rider: Rider,
   operator: Operator,
   base: BaseFare,

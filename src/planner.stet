@@ -39,7 +39,9 @@ pub fn Planner.stop_after(self, route: [Leg]) -> Stop {
 }
 
 // Whether a route can end with this leg.
-pub fn Planner.arrives(self, leg: Leg) -> Bool { @near[0].has(leg.to) }
+pub fn Planner.arrives(self, leg: Leg) -> Bool { @can_end_at(leg.to) }
+
+pub fn Planner.can_end_at(self, station: Str) -> Bool { @near[0].has(station) }
 
 // The legs that can follow the start of a route. One that only gets back on the same line is left
 // out, since staying aboard costs the same and saves a leg.
@@ -49,6 +51,15 @@ pub fn Planner.next_legs(self, route: [Leg]) -> List<Leg> {
   claim every leg: Leg { result.has(leg) == @offers(route, leg) }
 
   if route.size > @journey.max_changes { return [] }
+  @legs_at(@stop_after(route), @visited(route))
+}
+
+pub fn Planner.visited(self, route: [Leg]) -> List<Str> {
+  proved require every leg in route { is_plain(@atlas.network, leg) }
+
+  claim every station: Text {
+    result.has(station) == has_visited(@atlas.network, @journey, route, station)
+  }
 
   var visited: List<Str> = [@journey.from]
   for at, leg in route {
@@ -59,7 +70,7 @@ pub fn Planner.next_legs(self, route: [Leg]) -> List<Leg> {
     visited.append(stations_along(@atlas.network, leg))
   }
 
-  @legs_at(@stop_after(route), visited)
+  visited
 }
 
 // The legs that a rider can take from a stop, without coming to any of `visited` again.
@@ -129,10 +140,14 @@ fn Planner.legs_from(self, from: Str, line: Str, barred: [Str], wanted: Set<Text
 pub fn Planner.meters_of(self, route: [Leg]) -> i128 {
   proved require every leg in route { is_plain(@atlas.network, leg) }
 
-  route.sum(leg => {
-    track = line_named(@atlas.network, leg.line)
-    i128((position(track, leg.to).units - position(track, leg.from).units).abs())
-  })
+  route.sum(leg => i128(@km_of(leg).units))
+}
+
+pub fn Planner.km_of(self, leg: Leg) -> Km {
+  proved require is_plain(@atlas.network, leg)
+
+  track = line_named(@atlas.network, leg.line)
+  (position(track, leg.to) - position(track, leg.from)).abs()
 }
 
 // A leg's two stations and those that it passes through, in no order.

@@ -111,7 +111,7 @@ pub spec fn fares_started(network: Network, route: [Leg]) -> Int {
 
 spec fn operator_of(network: Network, leg: Leg) -> Text? { network.line(leg.line)?.operator }
 
-fn follow(network: Network, leg: Leg) -> TracedLeg {
+pub fn follow(network: Network, leg: Leg) -> TracedLeg {
   claim succeeds == (track.between(network, leg.line, leg.from, leg.to) is not none)
   claim if succeeds { result.leg == leg and is_traced(network, result) }
 
