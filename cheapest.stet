@@ -4,7 +4,7 @@
 part of fares
 
 import ./src/atlas { Atlas }
-import ./src/forecast { hopes_after }
+import ./src/forecast { has_hope_for, hopes_after }
 import ./src/planner { Planner, begins_with_one_more, builds_the_allowed_routes }
 import ./src/rank { Rank, is_no_dearer }
 
@@ -42,8 +42,18 @@ pub fn cheapest(network: Network, journey: Journey) -> PricedRoute fails Journey
   claim (succeeds or fails :no_route(_, _, _) or fails :no_price(_, _, _))
     == (needs_a_train(network, journey) and has_usable_passes(network, journey))
 
-  // This is for the proofs that compare two journeys.
-  claim if succeeds { never_reboards(result.route) }
+  // These two are for the proofs that compare two journeys.
+  claim if succeeds {
+    never_reboards(result.route) and has_tried(network, journey, result.route)
+  }
+
+  claim if succeeds or fails :no_price(_, _, _) {
+    every legs: List<Leg> {
+      if is_allowed(network, journey, legs) and never_reboards(legs) {
+        is_no_cheaper(network, journey, legs, if succeeds { result.quote.total } else { none })
+      }
+    }
+  }
 
   atlas = Atlas.new(network)
   if atlas.lines_at(journey.from).is_empty() { fail :unknown_station(journey.from) }
@@ -73,6 +83,14 @@ fn Search.through(planner: Planner, cover: Cover) -> Search {
 
   claim result.is_sound(network, journey)
   claim every legs: List<Leg> {
+    if is_allowed(network, journey, legs) and never_reboards(legs) {
+      result.has_seen(network, journey, legs)
+    }
+  } by {
+    builds_the_allowed_routes(planner, legs)
+  }
+
+  claim every legs: List<Leg> {
     if is_allowed(network, journey, legs) { result.covers(network, journey, legs) }
   } by {
     built_routes_stand_for_all(result, planner, legs)
@@ -95,14 +113,37 @@ fn Search.explore(edit self, planner: Planner, cover: Cover, start: [Leg]) {
   claim terminates
   claim @builds_on(network, journey, old self)
   claim every whole: List<Leg> {
-    if planner.builds_after(start, whole) { @covers(network, journey, whole) }
+    if planner.builds_after(start, whole) { @has_seen(network, journey, whole) }
   }
 
   var hopes = hopes_after(planner, cover, start)
   hopes.sort_with((one, other) => one.beats(other))
-  for hope in hopes {
-    if @best is some(best) and not hope.beats(best.rank) { continue }
+  prove every whole: List<Leg> {
+    if planner.builds_after(start, whole) { has_hope_for(planner, hopes, start, whole) }
+  }
+
+  for at, hope in hopes {
+    invariant @builds_on(network, journey, old self)
+    invariant every whole: List<Leg> {
+      if planner.builds_after(start, whole) and has_hope_for(planner, hopes[..at], start, whole) {
+        @has_seen(network, journey, whole)
+      }
+    }
+
     legs = hope.route
+    prove planner.adds_a_leg(start, legs)
+    proof begins_with_one_more(planner, start, legs[start.size])
+    proof builds_the_allowed_routes(planner, legs)
+    if @best is some(best) and not hope.beats(best.rank) {
+      prove every whole: List<Leg> {
+        if planner.builds(whole) and forecast.is_hope_for(planner, hope, whole) {
+          @has_seen(network, journey, whole)
+        }
+      }
+
+      continue
+    }
+
     if planner.arrives(legs[start.size]) { @consider(planner, legs) }
 
     // allow(deep-input): a route has at most six legs.
@@ -116,7 +157,7 @@ fn Search.consider(edit self, planner: Planner, legs: [Leg]) {
 
   proved require is_allowed(network, journey, legs), never_reboards(legs)
 
-  claim @builds_on(network, journey, old self) and @covers(network, journey, legs)
+  claim @builds_on(network, journey, old self) and @has_seen(network, journey, legs)
 
   outcome = outcome_by(planner.atlas.network, planner.journey, legs)
   rank = Rank {

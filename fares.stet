@@ -3,7 +3,8 @@
 pub module
 
 part promises, pricing_proofs, never_dearer, unridden_lines, flat_fares
-part cheapest, journey_passes, journey_promises, search_proofs, same_track, staying_aboard
+part cheapest, journey_passes, journey_promises, search_proofs, route_fares
+part same_track, staying_aboard
 
 import ./src/bands
 import ./src/base_fare

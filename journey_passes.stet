@@ -54,6 +54,7 @@ fn note_lines(edit ridden: Map<Text, Leg>, planner: Planner, start: [Leg]) {
       }
     }
 
+    spec earlier = ridden
     legs = start + [leg]
     proof begins_with_one_more(planner, start, leg)
     proof builds_the_allowed_routes(planner, legs)
@@ -63,19 +64,17 @@ fn note_lines(edit ridden: Map<Text, Leg>, planner: Planner, start: [Leg]) {
       }
 
       for taken in legs { ridden[taken.line] = taken }
+      prove has_lines_of(ridden, legs)
     }
+
+    prove every line, _ in earlier { ridden.has(line) }
 
     // allow(deep-input): a route has at most six legs.
     note_lines(edit ridden, planner, legs)
-  }
-}
-
-// It has all that the passes cover on the lines that the rider could take.
-spec fn has_all_cover(network: Network, journey: Journey, cover: Cover) -> Bool {
-  opaque
-  every section: Section {
-    if may_ride(network, journey, section.stretch.line) {
-      cover.has(section) == passes.is_on_valid_pass(network, journey.by_way_of([]), section)
+    prove every whole: List<Leg> {
+      if planner.builds_after(start, whole) and whole[start.size] == leg {
+        has_lines_of(ridden, whole)
+      }
     }
   }
 }

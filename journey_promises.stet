@@ -1,7 +1,7 @@
 // What the claims on `cheapest` mean.
 part of fares
 
-import ./src/allowed { is_allowed, never_reboards }
+import ./src/allowed { is_allowed, may_ride, never_reboards, rides_line }
 
 spec fn has_its_trips_quote(network: Network, journey: Journey, found: PricedRoute) -> Bool {
   opaque
@@ -29,15 +29,4 @@ pub spec fn has_usable_passes(network: Network, journey: Journey) -> Bool {
         or (network.line(leg.line) is not none and not may_ride(network, journey, leg.line))
     }
   }
-}
-
-spec fn may_ride(network: Network, journey: Journey, line: Text) -> Bool {
-  opaque
-  any legs: List<Leg> {
-    is_allowed(network, journey, legs) and rides_line(legs, line)
-  }
-}
-
-spec fn rides_line(legs: [Leg], line: Text) -> Bool {
-  any leg in legs { leg.line == line }
 }

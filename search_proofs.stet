@@ -7,6 +7,7 @@ spec fn Search.is_sound(self, network: Network, journey: Journey) -> Bool {
     legs = best.rank.route
     is_allowed(network, journey, legs)
       and never_reboards(legs)
+      and has_tried(network, journey, legs)
       and best.rank.fare == best.outcome.fare()
       and match best.outcome {
         :quoted(quoted) =>
@@ -16,6 +17,24 @@ spec fn Search.is_sound(self, network: Network, journey: Journey) -> Bool {
   }
 }
 
+// The search has priced the route, so a proof needn't allow for that call running out of memory.
+spec fn has_tried(network: Network, journey: Journey, legs: [Leg]) -> Bool {
+  outcome_by(network, journey, legs) returns _
+}
+
+// The route is no cheaper than `best`, either by its price or, if it was skipped, by `fare_of`.
+spec fn is_no_cheaper(network: Network, journey: Journey, legs: [Leg], best: Money?) -> Bool {
+  (has_tried(network, journey, legs)
+      and if price(network, journey.by_way_of(legs)) returns quoted {
+        is_no_dearer(best, quoted.total)
+      })
+    or if fare_of(network, journey, legs) is some(fare) { best is some(least) and least <= fare }
+}
+
+spec fn Search.has_seen(self, network: Network, journey: Journey, legs: [Leg]) -> Bool {
+  @best is some(best) and is_no_cheaper(network, journey, legs, best.rank.fare)
+}
+
 // A route that reboards counts as seen once the one that stays aboard has been.
 proof fn built_routes_stand_for_all(search: Search, planner: Planner, legs: [Leg]) {
   spec network = planner.atlas.network
@@ -23,7 +42,7 @@ proof fn built_routes_stand_for_all(search: Search, planner: Planner, legs: [Leg
 
   require journey.from != journey.to, is_allowed(network, journey, legs)
   require every built: List<Leg> {
-    if planner.builds(built) { search.covers(network, journey, built) }
+    if planner.builds(built) { search.has_seen(network, journey, built) }
   }
 
   claim search.covers(network, journey, legs)
@@ -32,6 +51,8 @@ proof fn built_routes_stand_for_all(search: Search, planner: Planner, legs: [Leg
   staying_aboard_is_allowed(network, journey, legs)
   builds_the_allowed_routes(planner, direct)
   alike_routes_cost_the_same(network, journey, legs, direct)
+  fare_is_within_the_price(network, journey, direct, journey, legs)
+  prove search.has_seen(network, journey, direct)
 }
 
 spec fn Search.covers(self, network: Network, journey: Journey, legs: [Leg]) -> Bool {

@@ -59,3 +59,14 @@ pub spec fn reboards(before: [Leg], leg: Leg) -> Bool {
 pub spec fn never_reboards(route: [Leg]) -> Bool {
   every at, leg in route { not reboards(route[..at], leg) }
 }
+
+pub spec fn may_ride(network: Network, journey: Journey, line: Text) -> Bool {
+  opaque
+  any legs: List<Leg> {
+    is_allowed(network, journey, legs) and rides_line(legs, line)
+  }
+}
+
+pub spec fn rides_line(legs: [Leg], line: Text) -> Bool {
+  any leg in legs { leg.line == line }
+}

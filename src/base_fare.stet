@@ -83,9 +83,21 @@ spec fn is_lowest(hops: [ShortHop], charged: [Section], base: BaseFare) -> Bool 
 pub fn BaseFare.is_charged(self) -> Bool { @charged_km > 0 }
 
 pub fn qualifies(charged: [Section], hop: ShortHop) -> Bool {
+  claim result == fits(hop, charged)
+
   if charged.size > hop.up_to_stops { return false }
   area = hop.among else return true
   charged.all(section => area.has(section.stations.0) and area.has(section.stations.1))
+}
+
+// The same, for a proof's list of any size.
+pub spec fn fits(hop: ShortHop, charged: [Section]) -> Bool {
+  charged.size <= hop.up_to_stops
+    and if hop.among is some(area) {
+      every section in charged {
+        area.has(section.stations.0) and area.has(section.stations.1)
+      }
+    }
 }
 
 // More cover can only lower a base fare.

@@ -82,6 +82,21 @@ pub fn price_for(
   child.flat_price(due, extras, adult, operator.child_rounding)
 }
 
+// Of two rides with no express, the one that costs an adult less costs a child no more.
+pub proof fn price_for_keeps_order(
+  operator: Operator,
+  better: (BaseFare, Money, Rider),
+  worse: (BaseFare, Money, Rider),
+) {
+  require better.1 <= worse.1, worse.0.is_charged() or not better.0.is_charged()
+  require better.2 == :child or worse.2 == :adult
+
+  claim price_for(better.2, operator, better.0, 0, better.1)
+    <= price_for(worse.2, operator, worse.0, 0, worse.1)
+
+  child.keeps_order(better.1, worse.1, operator.child_rounding)
+}
+
 // A lower base fare or none, a larger offer and being a child can each only lower a charge.
 pub proof fn keeps_order(
   network: Network,

@@ -1,22 +1,53 @@
 // Says how well a route could rank, given how it starts. It tries every way to finish, but doesn't
 // mind if one comes twice to a station that the start hasn't. So the ways that reach the same stop
 // share all that follows it, and the time doesn't grow with the number of routes.
+part forecast_proofs
+
+import ./allowed { has_visited, is_plain, may_ride }
 import ./passes { Cover }
-import ./planner { Planner, Stop }
-import ./rank { Rank }
-import ./remainder { Remainder, keep_best }
+import ./planner { Planner, Stop, builds_the_allowed_routes }
+import ./rank { Rank, is_no_dearer }
+import ./remainder { Remainder, has_bound, keep_best }
 import ./route
-import ./stint { Stint }
+import ./tail { fare_of, has_all_cover, specials_after, tail_of }
 import ./transfers { Transfer }
 import ./trip { Leg }
 
 // Has a rank for each leg that could follow `start` and lead to the journey's end. Its route is
 // `start` and that leg, and no route that begins so can beat it.
 pub fn hopes_after(planner: Planner, cover: Cover, start: [Leg]) -> List<Rank> {
-  var forecast = Forecast { planner, cover, visited: planner.visited(start), known: Map() }
+  proved require planner.journey.from != planner.journey.to, planner.begins(start)
+  proved require has_all_cover(planner.atlas.network, planner.journey, cover)
+
+  claim every hope in result { planner.adds_a_leg(start, hope.route) }
+  claim every whole: List<Leg> {
+    if planner.builds_after(start, whole) { has_hope_for(planner, result, start, whole) }
+  }
+
+  visited = planner.visited(start)
+  next = planner.legs_at(planner.stop_after(start), visited)
+  prove every leg: Leg { next.has(leg) == planner.offers(start, leg) }
+
+  var forecast = Forecast { planner, cover, visited, known: Map() }
   var hopes = List<Rank>()
-  for leg in planner.legs_at(planner.stop_after(start), forecast.visited) {
-    if forecast.hope(start + [leg]) is some(hope) { hopes.push(hope) }
+  for at, leg in next {
+    invariant every hope in hopes { planner.adds_a_leg(start, hope.route) }
+    invariant every whole: List<Leg> {
+      if planner.builds_after(start, whole) and next[..at].has(whole[start.size]) {
+        has_hope_for(planner, hopes, start, whole)
+      }
+    }
+
+    legs = start + [leg]
+    prove planner.offers(start, leg)
+    prove every whole: List<Leg> {
+      if planner.builds_after(start, whole) and whole[start.size] == leg {
+        whole[..legs.size] == legs
+          and goes_through(planner, visited, planner.stop_after(legs), whole)
+      }
+    }
+
+    if forecast.hope(legs) is some(hope) { hopes.push(hope) }
   }
 
   hopes
@@ -25,29 +56,97 @@ pub fn hopes_after(planner: Planner, cover: Cover, start: [Leg]) -> List<Rank> {
 type Forecast {
   planner: read Planner,
   cover: read Cover,
-  visited: List<Str>,
+  visited: [Str],  // The stations that the start has come to.
   known: Map<Stop, List<Remainder>>,
 }
+  claim @planner.journey.from != @planner.journey.to
+  claim has_all_cover(@planner.atlas.network, @planner.journey, @cover)
+  claim every stop, remainders in @known { foresees(@planner, @visited, stop, remainders) }
 
+// It's none if no route begins with these legs.
 fn Forecast.hope(edit self, legs: [Leg]) -> Rank? {
+  spec end = (old @planner).stop_after(legs)
+
+  proved require legs.size > 0, every leg in legs { is_plain(@planner.atlas.network, leg) }
+
+  claim if result is some(hope) { hope.route == legs }
+  claim every whole: List<Leg> {
+    if legs.is_prefix_of(whole) and goes_through(@planner, @visited, end, whole) {
+      result is some(hope) and is_hope_for(@planner, hope, whole)
+    }
+  }
+
   var remainders = @remainders_at(@planner.stop_after(legs))
   for at, leg in reverse legs {
-    remainders = @before(@planner.stop_after(legs[..at]), leg, remainders)
+    invariant every whole: List<Leg> {
+      if legs.is_prefix_of(whole) and goes_through(@planner, @visited, end, whole) {
+        bounds_rest(@planner, remainders, whole, at)
+      }
+    }
+
+    stop = @planner.stop_after(legs[..at])
+    prove every whole: List<Leg> {
+      if legs.is_prefix_of(whole) and goes_through(@planner, @visited, end, whole) {
+        takes(@planner, stop, leg, whole)
+      }
+    }
+
+    remainders = @before(stop, leg, remainders)
   }
 
   best =
     try remainders.min_by(each => (each.later is none, each.later else 0, each.legs, each.meters))
+  prove every each in remainders { is_no_dearer(best.later, each.later) }
   Rank { fare: best.later, legs: best.legs, meters: best.meters, route: legs }
 }
 
 fn Forecast.remainders_at(edit self, stop: Stop) -> List<Remainder> {
+  proved require is_on_a_line(@planner, stop)
+  decreases max(@planner.journey.max_changes + 1 - stop.legs, 0)
+
+  claim terminates
+  claim foresees(@planner, @visited, stop, result)
+
   if @known.get(stop) is some(found) { return found }
 
   var kept = if @planner.can_end_at(stop.station) { remainder.at_the_end(stop.legs) } else { [] }
-  for leg in @planner.legs_at(stop, @visited) {
+  next = @planner.legs_at(stop, @visited)
+  prove every whole: List<Leg> {
+    if goes_through(@planner, @visited, stop, whole) {
+      stop.legs <= whole.size
+        and if stop.legs == whole.size {
+          bounds_rest(@planner, kept, whole, stop.legs)
+        } else {
+          next.has(whole[stop.legs])
+        }
+    }
+  } by {
+    goes_on(@planner, @visited, stop, whole)
+  }
+
+  for at, leg in next {
+    invariant every whole: List<Leg> {
+      if goes_through(@planner, @visited, stop, whole)
+          and stop.legs <= whole.size
+          and (stop.legs == whole.size or next[..at].has(whole[stop.legs])) {
+        bounds_rest(@planner, kept, whole, stop.legs)
+      }
+    }
+
+    prove @planner.offers_at(stop, @visited, leg)
+
     // allow(deep-input): a route has at most six legs.
-    after = @remainders_at(Stop { station: leg.to, line: leg.line, legs: stop.legs + 1 })
-    for found in @before(stop, leg, after) { keep_best(edit kept, found) }
+    after = @remainders_at(stop.after(leg))
+    found = @before(stop, leg, after)
+    prove every whole: List<Leg> {
+      if goes_through(@planner, @visited, stop, whole) and whole.get(stop.legs) == leg {
+        bounds_rest(@planner, found, whole, stop.legs)
+      }
+    } by {
+      goes_on(@planner, @visited, stop, whole)
+    }
+
+    keep_best(edit kept, found)
   }
 
   @known[stop] = kept
@@ -56,29 +155,60 @@ fn Forecast.remainders_at(edit self, stop: Stop) -> List<Remainder> {
 
 // What remains at a stop for a rider who takes this leg, and then has one of `after` left.
 fn Forecast.before(self, stop: Stop, leg: Leg, after: [Remainder]) -> List<Remainder> {
+  proved require is_on_a_line(@planner, stop), is_plain(@planner.atlas.network, leg)
+
+  claim every whole: List<Leg> {
+    if takes(@planner, stop, leg, whole) and bounds_rest(@planner, after, whole, stop.legs + 1) {
+      bounds_rest(@planner, result, whole, stop.legs)
+    }
+  }
+
   if after.is_empty() { return [] }
 
   network = @planner.atlas.network
+  rider = @planner.journey.rider
   traced = route.follow(network, leg) catch _ { panic("a planned leg is on the network's track") }
   operator = network.operator(traced.operator)
-  charged = Stint.of(operator, traced.sections.filter(section => not @cover.has(section)))
-  km = @planner.km_of(leg)
-  aboard = after.map(each => each.with_leg(charged, km))
-
-  var boarding = 0, leaving = 0
-  if stop.line is some(line) {
-    previous = network.line(line) else panic("a planned leg is on one of the network's lines")
-    if previous.operator == traced.operator { return aboard }
-    transfer = Transfer {
-      from_operator: previous.operator,
-      arrival: stop.station,
-      to_operator: traced.operator,
-      departure: leg.from,
+  charged = traced.sections.filter(section => not @cover.has(section))
+  aboard = remainder.with_leg(after, operator, charged, @planner.km_of(leg))
+  prove every whole: List<Leg> {
+    if takes(@planner, stop, leg, whole) and bounds_rest(@planner, after, whole, stop.legs + 1) {
+      has_bound(
+        aboard,
+        operator.short_hops,
+        tail.on_boarding(
+          network,
+          @planner.journey,
+          traced,
+          tail_of(network, @planner.journey, whole, stop.legs + 1),
+        ),
+      )
     }
-
-    boarding = transfers.share(network, traced.operator, transfer)
-    leaving = transfers.share(network, previous.operator, transfer)
+  } by {
+    builds_the_allowed_routes(@planner, whole)
+    prove may_ride(network, @planner.journey, whole[stop.legs].line)
+    prove every section in traced.sections { section.stretch.line == leg.line }
+    filter_same(
+      traced.sections,
+      section => not @cover.has(section),
+      section => not passes.is_on_valid_pass(network, @planner.journey.by_way_of([]), section),
+    )
+    prove charged == tail.unpaid(network, @planner.journey, traced.sections)
+    prove specials_after(network, whole, stop.legs + 1) == operator.short_hops
   }
 
-  aboard.map(each => each.before_ride(operator, @planner.journey.rider, boarding, leaving))
+  line = stop.line else return remainder.before_ride(aboard, operator, rider, 0, 0)
+  previous = network.line(line) else panic("a planned leg is on one of the network's lines")
+  if previous.operator == traced.operator { return aboard }
+
+  transfer = Transfer {
+    from_operator: previous.operator,
+    arrival: stop.station,
+    to_operator: traced.operator,
+    departure: leg.from,
+  }
+
+  boarding = transfers.share(network, traced.operator, transfer)
+  leaving = transfers.share(network, previous.operator, transfer)
+  remainder.before_ride(aboard, operator, rider, boarding, leaving)
 }

@@ -33,6 +33,10 @@ pub fn Planner.new(atlas: Atlas, journey: Journey) -> Planner {
 // Where the start of a route leaves the rider. Before the first leg, there's no line.
 pub data Stop { station: Text, line: Text?, legs: Size }
 
+pub fn Stop.after(self, leg: Leg) -> Stop {
+  Stop { station: leg.to, line: leg.line, legs: @legs + 1 }
+}
+
 pub fn Planner.stop_after(self, route: [Leg]) -> Stop {
   last = route.last() else return Stop { station: @journey.from, line: none, legs: 0 }
   Stop { station: last.to, line: last.line, legs: route.size }

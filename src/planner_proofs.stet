@@ -11,6 +11,12 @@ pub spec fn Planner.offers(self, start: [Leg], leg: Leg) -> Bool {
     and @near[@journey.max_changes - start.size].has(leg.to)
 }
 
+pub spec fn Planner.adds_a_leg(self, start: [Leg], legs: [Leg]) -> Bool {
+  legs.size == start.size + 1
+    and legs == start + [legs[start.size]]
+    and @offers(start, legs[start.size])
+}
+
 // `legs_at` has this leg.
 pub spec fn Planner.offers_at(self, stop: Stop, visited: [Str], leg: Leg) -> Bool {
   network = @atlas.network
@@ -24,6 +30,16 @@ pub spec fn Planner.offers_at(self, stop: Stop, visited: [Str], leg: Leg) -> Boo
     and not (stop.line == leg.line and stop.station == leg.from)
     and (leg.to == @journey.to or not comes_to(network, leg, @journey.to))
     and @near[@journey.max_changes - stop.legs].has(leg.to)
+}
+
+// The route is at this stop after some of its legs, or all.
+pub spec fn Planner.is_stop_of(self, stop: Stop, route: [Leg]) -> Bool {
+  stop.legs <= route.size
+    and if stop.legs == 0 {
+      stop.station == @journey.from and stop.line is none
+    } else {
+      stop.station == route[stop.legs - 1].to and stop.line == route[stop.legs - 1].line
+    }
 }
 
 pub spec fn Planner.begins(self, route: [Leg]) -> Bool {

@@ -26,6 +26,9 @@ pub fn rides(network: Network, route: [Leg]) -> List<Ride> {
   claim succeeds == can_be_followed(network, route)
   claim if succeeds { result.size == fares_started(network, route) }
   claim if succeeds { are_rides_of(network, result, route) }
+  claim if succeeds {
+    every ride in result { is_followed(network, ride) }
+  }
 
   if route.is_empty() { fail Refusal.empty_route }
 
@@ -38,6 +41,8 @@ pub fn rides(network: Network, route: [Leg]) -> List<Ride> {
       joined.last() is some(ride) and ride.last_leg() == route[at - 1]
     }
 
+    invariant every ride in joined { is_followed(network, ride) }
+    invariant joined.size <= at and every ride in joined { ride.legs.size <= at }
     invariant at == 0 or can_be_followed(network, route[..at])
 
     traced = follow(network, leg)
@@ -93,6 +98,11 @@ spec fn is_traced(network: Network, traced: TracedLeg) -> Bool {
     and track.between(network, leg.line, leg.from, leg.to) is some(stretch)
     and track.are_sections_of(network, traced.sections, stretch)
     and traced.is_outbound == (network.line(leg.line)?.stations.get(leg.from) == stretch.start)
+}
+
+// Each of the ride's legs is just what `follow` makes of it.
+pub spec fn is_followed(network: Network, ride: Ride) -> Bool {
+  every traced in ride.legs { follow(network, traced.leg) returns same and same == traced }
 }
 
 pub spec fn Ride.last_leg(self) -> Leg { @legs[@legs.size - 1].leg }
