@@ -47,7 +47,6 @@ fn note_lines(edit ridden: Map<Text, Leg>, planner: Planner, start: [Leg]) {
   next = planner.next_legs(start)
   for at, leg in next {
     invariant if are_ridden(network, journey, old ridden) { are_ridden(network, journey, ridden) }
-    invariant every line, _ in old ridden { ridden.has(line) }
     invariant every whole: List<Leg> {
       if planner.builds_after(start, whole) and next[..at].has(whole[start.size]) {
         has_lines_of(ridden, whole)
@@ -106,7 +105,6 @@ proof fn built_routes_ride_every_line(planner: Planner, ridden: Map<Text, Leg>) 
     direct = stayed_aboard(legs)
     staying_aboard_is_allowed(network, journey, legs)
     builds_the_allowed_routes(planner, direct)
-    prove planner.builds_after([], direct)
     prove every leg in legs { rides_line(legs, leg.line) and rides_line(direct, leg.line) }
   }
 }

@@ -149,7 +149,6 @@ pub proof fn more_passes_never_make_a_journey_dearer(
     prove every leg in before.route { may_ride(network, better, leg.line) }
     more_passes_never_cost_more(network, journey.by_way_of(before.route), more)
     found_route_has_a_fare(network, better, journey, before)
-    prove has_tried(network, journey, before.route)
     prove if has_tried(network, better, before.route) {
       price(network, better.by_way_of(before.route)) returns quoted
         and quoted.total <= before.quote.total
@@ -171,7 +170,6 @@ pub proof fn a_childs_journey_is_never_dearer(network: Network, journey: Journey
     the_same_routes_are_allowed(network, journey, better)
     a_child_never_pays_more(network, journey.by_way_of(adult.route))
     found_route_has_a_fare(network, better, journey, adult)
-    prove has_tried(network, journey, adult.route)
     prove if has_tried(network, better, adult.route) {
       price(network, better.by_way_of(adult.route)) returns quoted
         and quoted.total <= adult.quote.total
@@ -191,9 +189,7 @@ proof fn found_route_has_a_fare(
 
   claim fare_of(network, better, found.route) is some(fare) and fare <= found.quote.total
 
-  allowed_routes_can_be_followed(network, worse, found.route)
   if price(network, worse.by_way_of(found.route)) returns quoted {
-    prove are_alike(network, found.route, found.route)
     prove quoted.total == found.quote.total
     fare_is_within_the_price(network, better, found.route, worse, found.route)
   }

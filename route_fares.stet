@@ -92,8 +92,6 @@ proof fn allowed_routes_have_rides(network: Network, journey: Journey, legs: [Le
     prove every ride in rides { express.total(network, ride) == 0 } by {
       express.is_free_without_one(network, ride)
     }
-
-    prove every at in 1..rides.size { rides[at - 1].operator() != rides[at].operator() }
   }
 }
 
@@ -276,8 +274,6 @@ proof fn tail_along_a_ride(
       + unpaid(network, journey, ride.legs[at + 1..].flat_map(traced => traced.sections))
   if at + 1 < ride.legs.size {
     tail_along_a_ride(network, journey, legs, done, ride, at + 1, after)
-    prove legs[done + at] == ride.legs[at].leg and legs[done + at + 1] == ride.legs[at + 1].leg
-    prove route.follow(network, legs[done + at + 1]) returns traced and traced == ride.legs[at + 1]
     prove tail_of(network, journey, legs, done + at + 1) == on_boarding(
       network,
       journey,

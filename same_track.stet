@@ -28,10 +28,6 @@ pub proof fn alike_routes_cost_the_same(
     first.total == second.total
   }
 
-  prove every line: Text {
-    passes.is_unridden(network, one, line) == passes.is_unridden(network, other, line)
-  }
-
   prove every pass in journey.passes {
     identical(passes.counted_legs(network, this, pass), passes.counted_legs(network, that, pass))
   } by {

@@ -52,7 +52,6 @@ proof fn built_routes_stand_for_all(search: Search, planner: Planner, legs: [Leg
   builds_the_allowed_routes(planner, direct)
   alike_routes_cost_the_same(network, journey, legs, direct)
   fare_is_within_the_price(network, journey, direct, journey, legs)
-  prove search.has_seen(network, journey, direct)
 }
 
 spec fn Search.covers(self, network: Network, journey: Journey, legs: [Leg]) -> Bool {

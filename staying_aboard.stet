@@ -104,8 +104,6 @@ proof fn joining_legs_keeps_pace(
   } by {
     route.joining_legs_keeps_the_outline(network, before, first, second, section)
   }
-
-  adding_a_leg(network, journey, before, joined)
 }
 
 proof fn adding_a_leg(network: Network, journey: Journey, before: [Leg], leg: Leg) {

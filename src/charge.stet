@@ -93,8 +93,6 @@ pub proof fn price_for_keeps_order(
 
   claim price_for(better.2, operator, better.0, 0, better.1)
     <= price_for(worse.2, operator, worse.0, 0, worse.1)
-
-  child.keeps_order(better.1, worse.1, operator.child_rounding)
 }
 
 // A lower base fare or none, a larger offer and being a child can each only lower a charge.

@@ -6,7 +6,7 @@ part forecast_proofs
 import ./allowed { has_visited, is_plain, may_ride }
 import ./passes { Cover }
 import ./planner { Planner, Stop, builds_the_allowed_routes }
-import ./rank { Rank, is_no_dearer }
+import ./rank { Rank }
 import ./remainder { Remainder, has_bound, keep_best }
 import ./route
 import ./tail { fare_of, has_all_cover, specials_after, tail_of }
@@ -26,12 +26,9 @@ pub fn hopes_after(planner: Planner, cover: Cover, start: [Leg]) -> List<Rank> {
 
   visited = planner.visited(start)
   next = planner.legs_at(planner.stop_after(start), visited)
-  prove every leg: Leg { next.has(leg) == planner.offers(start, leg) }
-
   var forecast = Forecast { planner, cover, visited, known: Map() }
   var hopes = List<Rank>()
   for at, leg in next {
-    invariant every hope in hopes { planner.adds_a_leg(start, hope.route) }
     invariant every whole: List<Leg> {
       if planner.builds_after(start, whole) and next[..at].has(whole[start.size]) {
         has_hope_for(planner, hopes, start, whole)
@@ -39,7 +36,6 @@ pub fn hopes_after(planner: Planner, cover: Cover, start: [Leg]) -> List<Rank> {
     }
 
     legs = start + [leg]
-    prove planner.offers(start, leg)
     prove every whole: List<Leg> {
       if planner.builds_after(start, whole) and whole[start.size] == leg {
         whole[..legs.size] == legs
@@ -84,19 +80,11 @@ fn Forecast.hope(edit self, legs: [Leg]) -> Rank? {
       }
     }
 
-    stop = @planner.stop_after(legs[..at])
-    prove every whole: List<Leg> {
-      if legs.is_prefix_of(whole) and goes_through(@planner, @visited, end, whole) {
-        takes(@planner, stop, leg, whole)
-      }
-    }
-
-    remainders = @before(stop, leg, remainders)
+    remainders = @before(@planner.stop_after(legs[..at]), leg, remainders)
   }
 
   best =
     try remainders.min_by(each => (each.later is none, each.later else 0, each.legs, each.meters))
-  prove every each in remainders { is_no_dearer(best.later, each.later) }
   Rank { fare: best.later, legs: best.legs, meters: best.meters, route: legs }
 }
 
@@ -137,16 +125,7 @@ fn Forecast.remainders_at(edit self, stop: Stop) -> List<Remainder> {
 
     // allow(deep-input): a route has at most six legs.
     after = @remainders_at(stop.after(leg))
-    found = @before(stop, leg, after)
-    prove every whole: List<Leg> {
-      if goes_through(@planner, @visited, stop, whole) and whole.get(stop.legs) == leg {
-        bounds_rest(@planner, found, whole, stop.legs)
-      }
-    } by {
-      goes_on(@planner, @visited, stop, whole)
-    }
-
-    keep_best(edit kept, found)
+    keep_best(edit kept, @before(stop, leg, after))
   }
 
   @known[stop] = kept

@@ -61,8 +61,5 @@ proof fn goes_on(planner: Planner, visited: [Str], stop: Stop, whole: [Leg]) {
     planner.offers_at(stop, visited, leg) and goes_through(planner, visited, stop.after(leg), whole)
   }
 
-  if stop.legs < whole.size {
-    prove planner.offers(whole[..stop.legs], whole[stop.legs])
-    prove whole[..stop.legs + 1] == whole[..stop.legs] + [whole[stop.legs]]
-  }
+  if stop.legs < whole.size { prove planner.offers(whole[..stop.legs], whole[stop.legs]) }
 }

@@ -80,7 +80,6 @@ proof fn one_more_ride(network: Network, before: [Leg], ride: Ride, section: Sec
     track.sections_come_once(network, last.sections, stretch, section)
   }
 
-  prove last.sections.count_of(section) == times_over(network, last.leg, section)
   if earlier.size > 0 {
     one_more_ride(network, before, Ride { legs: earlier }, section)
   }

@@ -66,13 +66,7 @@ pub fn Planner.visited(self, route: [Leg]) -> List<Str> {
   }
 
   var visited: List<Str> = [@journey.from]
-  for at, leg in route {
-    invariant every station: Text {
-      visited.has(station) == has_visited(@atlas.network, @journey, route[..at], station)
-    }
-
-    visited.append(stations_along(@atlas.network, leg))
-  }
+  for leg in route { visited.append(stations_along(@atlas.network, leg)) }
 
   visited
 }

@@ -142,15 +142,7 @@ pub fn keep_best(edit kept: List<Remainder>, found: [Remainder]) {
     }
   }
 
-  for at, each in found {
-    invariant every hops: List<ShortHop>, rest: Tail? {
-      if has_bound(found[..at], hops, rest) or has_bound(old kept, hops, rest) {
-        has_bound(kept, hops, rest)
-      }
-    }
-
-    keep_if_best(edit kept, each)
-  }
+  for each in found { keep_if_best(edit kept, each) }
 }
 
 fn keep_if_best(edit kept: List<Remainder>, found: Remainder) {
@@ -179,21 +171,4 @@ proof fn bounds_the_fare(
   }
 
   stint.bounds_the_base_price(remainder.charged, operator, ride.charged)
-  if remainder.charged.base_price(operator) is some(least)
-      and tail.base_price(operator, ride.charged) is some(price)
-      and track.checked_length(ride.charged) is some(km) {
-    charge.price_for_keeps_order(
-      operator,
-      (
-        BaseFare { covered_km: 0, charged_km: remainder.charged.km(), price: least },
-        least - min(boarding + remainder.leaving, least),
-        rider,
-      ),
-      (
-        BaseFare { covered_km: 0, charged_km: km, price },
-        price - min(boarding + ride.leaving, price),
-        rider,
-      ),
-    )
-  }
 }

@@ -112,10 +112,6 @@ pub proof fn joining_keeps_the_bound(
   require one.bounds(hops, these), other.bounds(hops, those)
 
   claim if one.joined(other) returns both { both.bounds(hops, these + those) }
-
-  prove every hop in hops {
-    if fits(hop, these + those) { fits(hop, these) and fits(hop, those) }
-  }
 }
 
 pub proof fn bounds_the_base_price(stint: Stint, operator: Operator, sections: [Section]) {
