@@ -153,6 +153,28 @@ pub fn sparse_city(edit rng: Rng) -> Definition {
   made
 }
 
+// A city whose main lines share their track, and whose prices are few and round, so that many
+// routes tie.
+pub fn tied_city(edit rng: Rng) -> Definition {
+  var made = city(edit rng)
+  for _, edit line in made.lines {
+    is_main = line.stations.size == station_names.size
+    stops: List<Text> = if is_main { station_names } else { line.stations.keys() }
+    for at, name in stops { line.stations[name] = Km.units(1000 * at) }
+  }
+
+  for _, edit operator in made.operators {
+    operator.fares = operator.fares.map(band => Band { ..band, price: band.price / 40 * 40 })
+    for edit hop in operator.short_hops { hop.price = hop.price / 40 * 40 }
+  }
+
+  for edit discount in made.transfer_discounts {
+    for _, edit share in discount.shares { share = share / 20 * 20 }
+  }
+
+  made
+}
+
 fn serves(lines: [Line], operator: Str, station: Str) -> Bool {
   lines.any(line => line.operator == operator and line.stations.has(station))
 }

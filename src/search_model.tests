@@ -144,6 +144,19 @@ test "the search agrees with the model" {
   expect kinds.size == 9 and kinds.all((_, count) => count >= 10)
 }
 
+test "the search breaks ties as the model does, where lines share track" {
+  set_time_limit(120s)
+  for seed in 0..60 {
+    var rng = random.new(u64(seed))
+    city = made_up.tied_city(edit rng)
+    network = Network.new(city)
+    for _ in 0..5 {
+      journey = Journey { ..made_up.journey_in(edit rng, city), max_changes: 2 }
+      expect answer(network, journey) == expected(city, journey)
+    }
+  }
+}
+
 test "more passes, a longer one or being a child never make a journey dearer or refused" (
   seed: u64,
 ) {
