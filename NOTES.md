@@ -29,7 +29,8 @@ route, and a *journey* gives two stations and asks for the cheapest route betwee
 17. I'm told "no route … with at most" so many changes only when no route is allowed.
 
 ## Other rules
-- Stations on different lines that share a name are one station. Names are compared exactly.
+- Stations on different lines that share a name are one station. Names are compared exactly, and
+  one that begins or ends with white space gets the network refused.
 - A band includes its end. A ride or an express that goes beyond its last band is refused.
 - The route is priced as it's given, so track that's ridden twice counts twice.
 - A pass is valid on its first and last days, and in both directions. One that isn't valid on the

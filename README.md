@@ -93,10 +93,20 @@ A journey is refused, with exit code 1, for the first of these that applies:
 5. All are passed over: "no route from Orchard to Summit can be priced: Hill has no price for
    12.2 km". The reason is what the first allowed route gets as a trip, in the order for ties.
 
-In a city of about 600 stations, where 15 lines cross 15 others, a search takes about 0.01 s at
-three changes and one or two seconds at five. A script holds those to one second and ten. The time
-grows with the number of allowed routes, so a denser network takes longer, as does one whose lines
-share long runs of stations.
+### How long it takes
+The search works out the best that each way to start could lead to, and skips those that can't win.
+It usually takes under 0.05 s at three changes and 0.2 s at five, both in a city of about 600
+stations where 15 lines cross 15 others, with or without interchanges, and in one where eight lines
+share a trunk. Scripts hold those to one second and ten, with bands, discounts and passes.
+
+These can still be slow:
+- **A valid pass with a faulty leg.** To learn whether its line counts, the search goes through
+  every allowed route. At five changes, that can take about a minute in those cities, whether or not
+  the journey is then refused. Mend the leg or leave it out.
+- **Fares that would reward coming to a station twice,** as when a discount is worth more than a
+  short ride. Such routes aren't allowed, but they look promising until they're tried. The slowest
+  of 30,000 made-up journeys with such fares took 1.5 s, and a denser city could take much longer.
+- **A much larger network.** A grid of 40,000 stations takes about 3 s at three changes.
 
 ## The library
 In your own project, run `stet add DIR rail/fares`, where DIR is this folder. With a copy of
@@ -267,9 +277,11 @@ The rest is only tested:
   that end.
 - On made-up trips: that a flat fare leaves every other field of an adult's quote, or of another
   operator's charge, as it was, and changes no reason for a refusal.
-- By examples, and on 4,000 made-up journeys against a plain model that lists every allowed route:
-  which of two equally cheap routes wins, and which of the first three refusals is given, with what
-  station or reason.
+- By examples, and on 4,300 made-up journeys against a plain model that lists every allowed route:
+  which of two equally cheap routes wins, which of the first three refusals is given, with what
+  station or reason, and whose reason is given when no route can be priced.
+- By scripts, on examples and on 90 made-up journeys: how long a search takes.
+- With each of Unicode's white space characters: that a station's name can't begin or end with one.
 - By an example, and on 2,000 made-up trips: that taking a special away never lowers a trip's fare.
 - By examples alone: which stations connect (the proofs take that on trust), the other reasons for
   refusing a trip, which other networks are refused and the reason given for any, reading JSON,
