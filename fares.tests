@@ -1,7 +1,7 @@
 import json
 import ./src/helpers {
-  across_town, city, city_json, city_with, flat_fare_city, flat_fares_json, january, leg, pass_for,
-  seagull, trip_on,
+  across_town, altered, city, city_json, city_with, flat_fare_city, flat_fares_json, for_child,
+  january, leg, pass_for, seagull, trip_on,
 }
 
 // A quote in short, such as "Coast 310 + Metro 210 = 520".
@@ -177,19 +177,12 @@ test "each turn on an express starts a supplement, and they're shown in order" {
 
 test "a change of line is never taken as turning back" {
   stations = each(`{"Dunes": 0, "Harbor": 8.4}`, `{"Harbor": 0, "Dunes": 8.4}`)
-  network = Network.from_json(
-    city_json
-      .replace(
-        `"Shore": {`,
-        `"Relief": {"operator": "Coast", "stations": ` + stations + `}, "Shore": {`,
-      )
-      .replace(`["Shore"]`, `["Shore", "Relief"]`)
-  )
+  relief = `"Relief": {"operator": "Coast", "stations": ` + stations + `}, `
+  source = altered(city_json, `"Shore": {`, relief + `"Shore": {`)
+  network = Network.from_json(altered(source, `["Shore"]`, `["Shore", "Relief"]`))
   back = Leg { ..seagull("Dunes", "Harbor"), line: "Relief" }
   expect supplements_on([seagull("Harbor", "Dunes"), back], network) == [(16.8, 250)]
 }
-
-fn for_child(trip: Trip) -> Trip { Trip { ..trip, rider: :child } }
 
 test "each operator rounds a child's fare its own way" {
   expect split(for_child(trip_on([leg("Shore", "Harbor", "Westgate")]))) == "Coast 150 = 150"
@@ -275,11 +268,8 @@ test "a child gets the discount beside a covered ride, as an adult does" {
 // Without the discounts, the fare with the pass would be 20 more than an Int can hold.
 test "a pass doesn't get the largest fare refused" {
   most = Int.max_value()
-  network = Network.from_json(
-    city_json
-      .replace(`{"Coast": 20, "Metro": 10}`, `{"Coast": 150, "Metro": 10}`)
-      .replace(`"price": 330`, "\"price\": {most - 290}")
-  )
+  generous = altered(city_json, `{"Coast": 20, "Metro": 10}`, `{"Coast": 150, "Metro": 10}`)
+  network = Network.from_json(altered(generous, `"price": 330`, "\"price\": {most - 290}"))
   expect price(network, trip_on(across_town())).total == most
 
   trip = trip_on(across_town(), [pass_for("Red", "Westgate", "Eastgate")])
@@ -288,11 +278,11 @@ test "a pass doesn't get the largest fare refused" {
 }
 
 test "a special doesn't cost the rider the discounts" {
-  generous = city_json.replace(`{"Coast": 20, "Metro": 10}`, `{"Coast": 60, "Metro": 120}`)
+  generous = altered(city_json, `{"Coast": 20, "Metro": 10}`, `{"Coast": 60, "Metro": 120}`)
   route = [leg("Shore", "Canal", "Westgate"), leg("Red", "Westgate", "Eastgate")]
   trip =
     trip_on(route, [pass_for("Shore", "Canal", "Westgate"), pass_for("Red", "Westgate", "Museum")])
-  without_special = Network.from_json(generous.replace(`"price": 130`, `"price": 180`))
+  without_special = Network.from_json(altered(generous, `"price": 130`, `"price": 180`))
   expect split(trip_on(route), without_special) == "Coast 80 + Metro 90 = 170"
   expect split(trip, without_special) == "Coast 0 + Metro 60 = 60"
   expect split(trip, Network.from_json(generous)) == "Coast 0 + Metro 10 = 10"
@@ -359,7 +349,7 @@ test "a flat fare may pass the adult's base fare, until the whole ride would cos
 }
 
 test "a discount that uses up the base fare doesn't come off a flat fare" {
-  source = flat_fares_json([("Coast", 100)]).replace(`"Coast": 20`, `"Coast": 310`)
+  source = altered(flat_fares_json([("Coast", 100)]), `"Coast": 20`, `"Coast": 310`)
   trip = for_child(trip_on([seagull("Harbor", "Westgate"), leg("Red", "Westgate", "Eastgate")]))
   expect split(trip, Network.from_json(source)) == "Coast 300 + Metro 100 = 400"
 }

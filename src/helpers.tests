@@ -8,10 +8,16 @@ pub const city_json: Str = embed "../examples/city.json"
 
 pub fn city() -> Network { Network.from_json(city_json) }
 
+// Replaces text that has to be there. Otherwise an edit to a sample could leave a test running on
+// the sample as it stands.
+pub fn altered(source: Str, original: Str, replacement: Str) -> Text {
+  expect source.contains(original)
+  source.replace(original, replacement)
+}
+
 // The sample city, with a piece of its JSON replaced.
 pub fn city_with(original: Str, replacement: Str) -> Network {
-  expect city_json.contains(original)
-  Network.from_json(city_json.replace(original, replacement))
+  Network.from_json(altered(city_json, original, replacement))
 }
 
 // The sample city's JSON, with a flat fare for children on each of these operators.
@@ -19,8 +25,7 @@ pub fn flat_fares_json(flat_fares: [(Str, Int)]) -> Text {
   var source: Text = city_json
   for (operator, amount) in flat_fares {
     opening = "\"{operator}\": \{"
-    expect source.contains(opening)
-    source = source.replace(opening, "{opening}\"child_flat_fare\": {amount},")
+    source = altered(source, opening, "{opening}\"child_flat_fare\": {amount},")
   }
 
   source
@@ -48,6 +53,8 @@ pub fn january(day: time.Day) -> Date { Date { year: 2027, month: 1, day } }
 pub fn trip_on(route: [Leg], passes: [Pass] = []) -> Trip {
   Trip { date: january(7), route, passes }
 }
+
+pub fn for_child(trip: Trip) -> Trip { Trip { ..trip, rider: :child } }
 
 pub fn journey_between(from: Str, to: Str, passes: [Pass] = []) -> Journey {
   Journey { date: january(7), from, to, passes }

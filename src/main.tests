@@ -1,8 +1,10 @@
 // These tests run the real main on a simulated machine.
-import fares { Leg, Pass }
+import fares { Leg }
 import json
 import server/scenarios { CommandResult, run_command, start_command }
-import ./helpers { city_json, flat_fares_json, journey_between, leg, pass_for, seagull, trip_on }
+import ./helpers {
+  altered, city_json, flat_fares_json, for_child, journey_between, leg, pass_for, seagull, trip_on,
+}
 
 const across_town: Str = embed "../examples/across-town.json"
 const commute: Str = embed "../examples/commute.json"
@@ -106,7 +108,7 @@ test "a receipt tells a covered ride from one whose fare is 0" with scenarios {
     }
     """
   with_tool(() => {
-    scenarios.write_file("free", city_json.replace(`"price": 130`, `"price": 0`))
+    scenarios.write_file("free", altered(city_json, `"price": 130`, `"price": 0`))
     expect run_command("free -", input: trip) == CommandResult { stdout: expected }
   })
 }
@@ -130,7 +132,7 @@ test "a pass for all of a ride leaves the discounts on the rides beside it" with
       to Hill                     290
 
     """
-  generous = city_json.replace(`"Coast": 20`, `"Coast": 120`)
+  generous = altered(city_json, `"Coast": 20`, `"Coast": 120`)
   trip = trip_on(helpers.across_town(), [pass_for("Red", "Westgate", "Eastgate")])
   expect_answer(generous, trip, CommandResult { stdout: expected })
 }
@@ -157,7 +159,7 @@ test "a child gets the discounts beside a ride that two passes cover between the
 
     """
   passes = [pass_for("Red", "Westgate", "Museum"), pass_for("Red", "Eastgate", "Museum")]
-  trip = Trip { ..trip_on(helpers.across_town(), passes), rider: :child }
+  trip = for_child(trip_on(helpers.across_town(), passes))
   expect_answer(city_json, trip, CommandResult { stdout: expected })
 }
 
@@ -222,7 +224,7 @@ test "two expresses with a walk between them are one ride with two supplements" 
 
     """
   expect_answer(
-    city_json.replace(`"North Square"]]`, `"North Square"], ["Saltworks", "Canal"]]`),
+    altered(city_json, `"North Square"]]`, `"North Square"], ["Saltworks", "Canal"]]`),
     trip_on([seagull("Harbor", "Saltworks"), seagull("Canal", "Westgate")]),
     CommandResult { stdout: expected },
   )
@@ -244,12 +246,12 @@ test "a discount may be at an interchange, but not where its operators don't mee
 
     """
   expect_answer(
-    city_json.replace(`["Eastgate"]`, `["Northgate"]`),
+    altered(city_json, `["Eastgate"]`, `["Northgate"]`),
     trip_on([leg("Ridge", "College", "North Square"), leg("Blue", "Northgate", "Stadium")]),
     CommandResult { stdout: expected },
   )
   expect_answer(
-    city_json.replace(`["Eastgate"]`, `["Eastgate", "Museum"]`),
+    altered(city_json, `["Eastgate"]`, `["Eastgate", "Museum"]`),
     trip_on(helpers.across_town()),
     failure(2, "can't read the network: transfer discount 2: Metro and Hill don't meet at Museum"),
   )
@@ -298,7 +300,7 @@ test "the JSON has each step that priced a ride" with scenarios {
 
 test "a trip that can't be priced exits with 1" with scenarios {
   with_tool(() => {
-    expect run_command("city -", input: across_town.replace("College", "Colege"))
+    expect run_command("city -", input: altered(across_town, "College", "Colege"))
       == failure(1, "Colege isn't on the line Ridge")
   })
 }
@@ -312,13 +314,13 @@ test "input that can't be read exits with 2" with scenarios {
     expect run_command("city -", input: `{"route": 1}`)
       == failure(2, `can't read the trip: "route": must be a list`)
 
-    scenarios.write_file("falling", city_json.replace(`"price": 450`, `"price": 45`))
+    scenarios.write_file("falling", altered(city_json, `"price": 450`, `"price": 45`))
     expect run_command("falling trip") == failure(
       2,
       `can't read the network: "operators.Coast.fares": `
         + "each band must reach further than the one before, and cost no less",
     )
-    expect run_command("city -", input: commute.replace("2027-03-31", "2026-03-31"))
+    expect run_command("city -", input: altered(commute, "2027-03-31", "2026-03-31"))
       == failure(2, `can't read the trip: "passes[0]": can't end before it starts`)
     expect run_command("city").exit_code == 2
   })
@@ -332,7 +334,7 @@ test "a misspelled field of a trip is refused, and not skipped" with scenarios {
   )
   reason = "line {line}: {typo} isn't allowed here. Did you mean {field}?"
   with_tool(() => {
-    expect run_command("city -", input: commute.replace(field, typo))
+    expect run_command("city -", input: altered(commute, field, typo))
       == failure(2, "can't read the trip: \"{place}\": {reason}")
   })
 }
@@ -380,7 +382,7 @@ test "a journey's legs come before its receipt" with scenarios {
 
 test "a line break in a name doesn't split a leg's line" with scenarios {
   with_tool(() => {
-    scenarios.write_file("odd", city_json.replace("Shore", `Sh\nore`))
+    scenarios.write_file("odd", altered(city_json, "Shore", `Sh\nore`))
     printed = run_command("--cheapest odd -", input: to_college).stdout
     expect printed.lines()[0] == "Take Sh\u{fffd}ore from Harbor to Westgate"
   })
@@ -417,7 +419,7 @@ test "a journey that's refused exits with 1" with scenarios {
 
 test "a journey beyond a fare table is refused with its first route's reason" with scenarios {
   (from, km) = each(("Orchard", "12.2"), ("Central", "13.7"))
-  network = city_json.replace(",\n        " + `{"up_to_km": 20, "price": 330}`, "")
+  network = altered(city_json, ",\n        " + `{"up_to_km": 20, "price": 330}`, "")
   with_tool(() => {
     scenarios.write_file("short", network)
     expect run_command("--cheapest short -", input: json.encode(journey_between(from, "Summit")))
@@ -426,9 +428,9 @@ test "a journey beyond a fare table is refused with its first route's reason" wi
 }
 
 test "a station with a space after its name gets the network refused" with scenarios {
-  network = city_json
-    .replace(`{"Eastgate": 0`, `{"Eastgate ": 0`)
-    .replace(`{"Metro": 30, "Hill": 40}, "at": ["Eastgate"]`, `{"Metro": 0, "Hill": 0}`)
+  spaced = altered(city_json, `{"Eastgate": 0`, `{"Eastgate ": 0`)
+  network =
+    altered(spaced, `{"Metro": 30, "Hill": 40}, "at": ["Eastgate"]`, `{"Metro": 0, "Hill": 0}`)
   journey = json.encode(journey_between("Eastgate", "Orchard"))
   with_tool(() => {
     scenarios.write_file("spaced", network)
@@ -447,10 +449,6 @@ test "a trip isn't read as a journey, nor a journey as a trip" with scenarios {
     )
     expect run_command("city -", input: to_college).exit_code == 2
   })
-}
-
-fn childs_trip(route: [Leg], passes: [Pass] = []) -> Trip {
-  Trip { ..trip_on(route, passes), rider: :child }
 }
 
 test "a flat fare shows as a child reduction, on a trip or a journey" with scenarios {
@@ -477,7 +475,9 @@ test "a flat fare shows as a child reduction, on a trip or a journey" with scena
 
     """
   network = flat_fares_json([("Hill", 100)])
-  expect_answer(network, childs_trip(helpers.across_town()), CommandResult { stdout: expected })
+  expect_answer(network, for_child(trip_on(helpers.across_town())), CommandResult {
+    stdout: expected,
+  })
 
   legs = """
     Take Shore from Harbor to Westgate
@@ -506,11 +506,11 @@ test "leaving the gates starts a new flat fare, and changing trains doesn't" wit
       to Metro                      190
 
     """
-  trip = childs_trip([
+  trip = for_child(trip_on([
     leg("Red", "Westgate", "Central"),
     leg("Blue", "Central", "Library"),
     Leg { ..leg("Blue", "Library", "Northgate"), left_gates_before: true },
-  ])
+  ]))
   expect_answer(flat_fares_json([("Metro", 95)]), trip, CommandResult { stdout: expected })
 }
 
@@ -528,7 +528,7 @@ test "the JSON for a flat fare has the adult's steps" with scenarios {
       }]
     }
     """
-  trip = json.encode(childs_trip([seagull("Harbor", "Canal")]))
+  trip = json.encode(for_child(trip_on([seagull("Harbor", "Canal")])))
   with_tool(() => {
     scenarios.write_file("flat", flat_fares_json([("Coast", 100)]))
     expect run_command("--json flat -", input: trip)
@@ -556,7 +556,7 @@ test "a flat fare may be 0, and a pass for part of the ride doesn't lower one" w
     """
   expect_answer(
     flat_fares_json([("Coast", 0), ("Metro", 50)]),
-    childs_trip(helpers.across_town()[..2], [pass_for("Red", "Market", "Central")]),
+    for_child(trip_on(helpers.across_town()[..2], [pass_for("Red", "Market", "Central")])),
     CommandResult { stdout: expected },
   )
 }
@@ -569,11 +569,11 @@ test "flat fares leave an adult's receipt as it was" with scenarios {
 }
 
 test "a ride beyond its table is refused despite a flat fare, as is a negative one" with scenarios {
-  trip = childs_trip([leg("Ridge", "Eastgate", "Summit"), leg("Ridge", "Summit", "College")])
+  trip = for_child(trip_on([leg("Ridge", "Eastgate", "Summit"), leg("Ridge", "Summit", "College")]))
   expect_answer(flat_fares_json([("Hill", 100)]), trip, failure(1, "Hill has no price for 22.7 km"))
   expect_answer(
     flat_fares_json([("Hill", -1)]),
-    childs_trip(helpers.across_town()),
+    for_child(trip_on(helpers.across_town())),
     failure(2, `can't read the network: "operators.Hill.child_flat_fare": can't be negative`),
   )
 }

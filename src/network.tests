@@ -1,4 +1,4 @@
-import ./helpers { city, city_json, city_with }
+import ./helpers { altered, city, city_json, city_with }
 
 fn refusal(original: Str, replacement: Str) -> Text {
   _ = city_with(original, replacement) catch e { return "{e}" }
@@ -132,7 +132,8 @@ test "a discount's station has to be one walk from the other operator, and on a 
   listed = `["Northgate", "North Square"]`
   (station, group) =
     each(("Museum", `["Museum", "Northgate"]`), ("Harbor", `["Harbor", "Museum", "College"]`))
-  source = city_json.replace(listed, "{listed}, {group}").replace(`["Eastgate"]`, "[\"{station}\"]")
+  with_group = altered(city_json, listed, "{listed}, {group}")
+  source = altered(with_group, `["Eastgate"]`, "[\"{station}\"]")
   expect Network.from_json(source) fails NetworkError {
     place: "transfer discount 2",
     flaw: :no_transfer(station, "Metro", "Hill"),
