@@ -3,26 +3,37 @@ import fares { Leg }
 import json
 import server/scenarios { CommandResult, run_command, start_command }
 import ./helpers {
-  altered, city_json, flat_fares_json, for_child, journey_between, leg, pass_for, seagull, trip_on,
+  across_town, altered, city_json, flat_fares_json, for_child, journey_between, leg, pass_for,
+  seagull, trip_on,
 }
 
-const across_town: Str = embed "../examples/across-town.json"
-const commute: Str = embed "../examples/commute.json"
-const to_college: Str = embed "../examples/journey.json"
+const across_town_json: Str = embed "../examples/across-town.json"
+const commute_json: Str = embed "../examples/commute.json"
+const to_college_json: Str = embed "../examples/journey.json"
 
-fn with_tool(scene: fn()) {
-  scenarios.run(main, autostart: false, files: [("city", city_json), ("trip", across_town)], scene)
+// Runs the command beside two files: `city` has the network, and `trip` the trip across town.
+fn run_fares(arguments: Str, input: Str = "", network: Str = city_json) -> CommandResult {
+  var answer = CommandResult {}
+  scenarios.run(main, autostart: false, files: [("trip", across_town_json)], () => {
+    scenarios.write_file("city", network)
+    answer = run_command(arguments, input)
+  })
+
+  answer
 }
+
+fn run_trip(trip: Trip, network: Str = city_json) -> CommandResult {
+  run_fares("city -", json.encode(trip), network)
+}
+
+fn run_journey(journey: Journey, network: Str = city_json) -> CommandResult {
+  run_fares("--cheapest city -", json.encode(journey), network)
+}
+
+fn success(stdout: Str) -> CommandResult { CommandResult { stdout } }
 
 fn failure(exit_code: u8, message: Str) -> CommandResult {
   CommandResult { exit_code, stderr: "fares: {message}\n" }
-}
-
-fn expect_answer(network: Str, trip: Trip, expected: CommandResult) {
-  with_tool(() => {
-    scenarios.write_file("network", network)
-    expect run_command("network -", input: json.encode(trip)) == expected
-  })
 }
 
 test "a receipt shows each ride, the fare and the portions" with scenarios {
@@ -45,10 +56,8 @@ test "a receipt shows each ride, the fare and the portions" with scenarios {
       to Hill                    290
 
     """
-  with_tool(() => {
-    expect run_command("city trip") == CommandResult { stdout: expected }
-    expect run_command("city -", input: across_town) == CommandResult { stdout: expected }
-  })
+  expect run_fares("city trip") == success(expected)
+  expect run_fares("city -", across_town_json) == success(expected)
 }
 
 test "a receipt shows each step that priced a ride" with scenarios {
@@ -76,9 +85,7 @@ test "a receipt shows each step that priced a ride" with scenarios {
       to Hill                        145
 
     """
-  with_tool(() => {
-    expect run_command("city -", input: commute) == CommandResult { stdout: expected }
-  })
+  expect run_fares("city -", commute_json) == success(expected)
 }
 
 test "a receipt tells a covered ride from one whose fare is 0" with scenarios {
@@ -107,10 +114,8 @@ test "a receipt tells a covered ride from one whose fare is 0" with scenarios {
       }]
     }
     """
-  with_tool(() => {
-    scenarios.write_file("free", altered(city_json, `"price": 130`, `"price": 0`))
-    expect run_command("free -", input: trip) == CommandResult { stdout: expected }
-  })
+  free = altered(city_json, `"price": 130`, `"price": 0`)
+  expect run_fares("city -", trip, free) == success(expected)
 }
 
 test "a pass for all of a ride leaves the discounts on the rides beside it" with scenarios {
@@ -133,8 +138,8 @@ test "a pass for all of a ride leaves the discounts on the rides beside it" with
 
     """
   generous = altered(city_json, `"Coast": 20`, `"Coast": 120`)
-  trip = trip_on(helpers.across_town(), [pass_for("Red", "Westgate", "Eastgate")])
-  expect_answer(generous, trip, CommandResult { stdout: expected })
+  trip = trip_on(across_town(), [pass_for("Red", "Westgate", "Eastgate")])
+  expect run_trip(trip, generous) == success(expected)
 }
 
 test "a child gets the discounts beside a ride that two passes cover between them" with scenarios {
@@ -159,8 +164,8 @@ test "a child gets the discounts beside a ride that two passes cover between the
 
     """
   passes = [pass_for("Red", "Westgate", "Museum"), pass_for("Red", "Eastgate", "Museum")]
-  trip = for_child(trip_on(helpers.across_town(), passes))
-  expect_answer(city_json, trip, CommandResult { stdout: expected })
+  trip = for_child(trip_on(across_town(), passes))
+  expect run_trip(trip) == success(expected)
 }
 
 test "a closed station on a pass stops only the trips on its line" with scenarios {
@@ -175,11 +180,11 @@ test "a closed station on a pass stops only the trips on its line" with scenario
     """
   var pass = pass_for("Ridge", "Eastgate", "Old Quarry")
   refused = failure(1, "Old Quarry isn't on the line Ridge")
-  expect_answer(city_json, trip_on(helpers.across_town(), [pass]), refused)
+  expect run_trip(trip_on(across_town(), [pass])) == refused
 
   pass.route += pass_for("Shore", "Dunes", "Westgate").route
   trip = trip_on([leg("Shore", "Harbor", "Westgate")], [pass])
-  expect_answer(city_json, trip, CommandResult { stdout: expected })
+  expect run_trip(trip) == success(expected)
 }
 
 test "out and back on an express is one ride with two supplements" with scenarios {
@@ -194,7 +199,7 @@ test "out and back on an express is one ride with two supplements" with scenario
 
     """
   trip = trip_on([seagull("Harbor", "Dunes"), seagull("Dunes", "Harbor")])
-  expect_answer(city_json, trip, CommandResult { stdout: expected })
+  expect run_trip(trip) == success(expected)
 }
 
 test "out and back on an express is priced if each way is within its table" with scenarios {
@@ -209,7 +214,7 @@ test "out and back on an express is priced if each way is within its table" with
 
     """
   route = [seagull("Harbor", "Dunes"), seagull("Dunes", "Canal"), seagull("Canal", "Harbor")]
-  expect_answer(city_json, trip_on(route), CommandResult { stdout: expected })
+  expect run_trip(trip_on(route)) == success(expected)
 }
 
 test "two expresses with a walk between them are one ride with two supplements" with scenarios {
@@ -223,11 +228,9 @@ test "two expresses with a walk between them are one ride with two supplements" 
       to Coast                        810
 
     """
-  expect_answer(
-    altered(city_json, `"North Square"]]`, `"North Square"], ["Saltworks", "Canal"]]`),
-    trip_on([seagull("Harbor", "Saltworks"), seagull("Canal", "Westgate")]),
-    CommandResult { stdout: expected },
-  )
+  network = altered(city_json, `"North Square"]]`, `"North Square"], ["Saltworks", "Canal"]]`)
+  trip = trip_on([seagull("Harbor", "Saltworks"), seagull("Canal", "Westgate")])
+  expect run_trip(trip, network) == success(expected)
 }
 
 test "a discount may be at an interchange, but not where its operators don't meet" with scenarios {
@@ -245,25 +248,22 @@ test "a discount may be at an interchange, but not where its operators don't mee
       to Metro                     180
 
     """
-  expect_answer(
-    altered(city_json, `["Eastgate"]`, `["Northgate"]`),
-    trip_on([leg("Ridge", "College", "North Square"), leg("Blue", "Northgate", "Stadium")]),
-    CommandResult { stdout: expected },
-  )
-  expect_answer(
-    altered(city_json, `["Eastgate"]`, `["Eastgate", "Museum"]`),
-    trip_on(helpers.across_town()),
-    failure(2, "can't read the network: transfer discount 2: Metro and Hill don't meet at Museum"),
+  trip = trip_on([leg("Ridge", "College", "North Square"), leg("Blue", "Northgate", "Stadium")])
+  at_interchange = altered(city_json, `["Eastgate"]`, `["Northgate"]`)
+  expect run_trip(trip, at_interchange) == success(expected)
+
+  misplaced = altered(city_json, `["Eastgate"]`, `["Eastgate", "Museum"]`)
+  expect run_trip(trip_on(across_town()), misplaced) == failure(
+    2,
+    "can't read the network: transfer discount 2: Metro and Hill don't meet at Museum",
   )
 }
 
 test "a quote can be printed as JSON" with scenarios {
-  with_tool(() => {
-    quote = json.parse(run_command("--json city trip").stdout)
-    expect quote.at("total").int() == 750
-    expect quote.at("portions").at("Metro").int() == 170
-    expect quote.at("charges").item(2).at("base").at("charged_km").float() == 9.9
-  })
+  quote = json.parse(run_fares("--json city trip").stdout)
+  expect quote.at("total").int() == 750
+  expect quote.at("portions").at("Metro").int() == 170
+  expect quote.at("charges").item(2).at("base").at("charged_km").float() == 9.9
 }
 
 test "the JSON has each step that priced a ride" with scenarios {
@@ -292,38 +292,31 @@ test "the JSON has each step that priced a ride" with scenarios {
       ]
     }
     """
-  with_tool(() => {
-    expect run_command("--json city -", input: commute)
-      == CommandResult { stdout: json.pretty(expected) + "\n" }
-  })
+  expect run_fares("--json city -", commute_json) == success(json.pretty(expected) + "\n")
 }
 
 test "a trip that can't be priced exits with 1" with scenarios {
-  with_tool(() => {
-    expect run_command("city -", input: altered(across_town, "College", "Colege"))
-      == failure(1, "Colege isn't on the line Ridge")
-  })
+  expect run_fares("city -", altered(across_town_json, "College", "Colege"))
+    == failure(1, "Colege isn't on the line Ridge")
 }
 
 test "input that can't be read exits with 2" with scenarios {
-  with_tool(() => {
-    expect run_command("town trip")
-      == failure(2, `can't read the network: "town": no such file or folder`)
-    expect run_command("city errand")
-      == failure(2, `can't read the trip: "errand": no such file or folder`)
-    expect run_command("city -", input: `{"route": 1}`)
-      == failure(2, `can't read the trip: "route": must be a list`)
+  expect run_fares("town trip")
+    == failure(2, `can't read the network: "town": no such file or folder`)
+  expect run_fares("city errand")
+    == failure(2, `can't read the trip: "errand": no such file or folder`)
+  expect run_fares("city -", `{"route": 1}`)
+    == failure(2, `can't read the trip: "route": must be a list`)
 
-    scenarios.write_file("falling", altered(city_json, `"price": 450`, `"price": 45`))
-    expect run_command("falling trip") == failure(
-      2,
-      `can't read the network: "operators.Coast.fares": `
-        + "each band must reach further than the one before, and cost no less",
-    )
-    expect run_command("city -", input: altered(commute, "2027-03-31", "2026-03-31"))
-      == failure(2, `can't read the trip: "passes[0]": can't end before it starts`)
-    expect run_command("city").exit_code == 2
-  })
+  falling = altered(city_json, `"price": 450`, `"price": 45`)
+  expect run_fares("city trip", network: falling) == failure(
+    2,
+    `can't read the network: "operators.Coast.fares": `
+      + "each band must reach further than the one before, and cost no less",
+  )
+  expect run_fares("city -", altered(commute_json, "2027-03-31", "2026-03-31"))
+    == failure(2, `can't read the trip: "passes[0]": can't end before it starts`)
+  expect run_fares("city").exit_code == 2
 }
 
 test "a misspelled field of a trip is refused, and not skipped" with scenarios {
@@ -333,18 +326,16 @@ test "a misspelled field of a trip is refused, and not skipped" with scenarios {
     ("express", "expres", "route[0].expres", 5),
   )
   reason = "line {line}: {typo} isn't allowed here. Did you mean {field}?"
-  with_tool(() => {
-    expect run_command("city -", input: altered(commute, field, typo))
-      == failure(2, "can't read the trip: \"{place}\": {reason}")
-  })
+  expect run_fares("city -", altered(commute_json, field, typo))
+    == failure(2, "can't read the trip: \"{place}\": {reason}")
 }
 
 test "output that's lost exits with 3" with scenarios {
   arguments = each("city -", "--json city -")
-  with_tool(() => {
+  scenarios.run(main, autostart: false, files: [("city", city_json)], () => {
     command = start_command(arguments, has_piped_output: true)
     command.close_output()
-    command.type_text(across_town)
+    command.type_text(across_town_json)
     command.close_input()
     expect command.wait_for_exit(1s) == 3
     expect command.stderr() == "fares: the output was lost: \"standard output\": it's closed\n"
@@ -375,17 +366,13 @@ test "a journey's legs come before its receipt" with scenarios {
       to Hill                      250
 
     """
-  with_tool(() => {
-    expect run_command("--cheapest city -", input: to_college) == CommandResult { stdout: expected }
-  })
+  expect run_fares("--cheapest city -", to_college_json) == success(expected)
 }
 
 test "a line break in a name doesn't split a leg's line" with scenarios {
-  with_tool(() => {
-    scenarios.write_file("odd", altered(city_json, "Shore", `Sh\nore`))
-    printed = run_command("--cheapest odd -", input: to_college).stdout
-    expect printed.lines()[0] == "Take Sh\u{fffd}ore from Harbor to Westgate"
-  })
+  odd = altered(city_json, "Shore", `Sh\nore`)
+  printed = run_fares("--cheapest city -", to_college_json, odd).stdout
+  expect printed.lines()[0] == "Take Sh\u{fffd}ore from Harbor to Westgate"
 }
 
 test "a journey's JSON is its trip's, with the route first" with scenarios {
@@ -393,12 +380,9 @@ test "a journey's JSON is its trip's, with the route first" with scenarios {
     + `{"line": "Red", "from": "Westgate", "to": "Eastgate"},`
     + `{"line": "Ridge", "from": "Eastgate", "to": "College"}]`
   journey = json.encode(Journey { ..journey_between("Harbor", "College"), max_changes: 2 })
-  with_tool(() => {
-    quote = run_command("--json city -", input: `{"date": "2027-01-07", "route": ` + route + "}")
-    expected = json.pretty(`{"route": ` + route + "," + quote.stdout.trim_prefix(`{`)) + "\n"
-    expect run_command("--cheapest --json city -", input: journey)
-      == CommandResult { stdout: expected }
-  })
+  quote = run_fares("--json city -", `{"date": "2027-01-07", "route": ` + route + "}")
+  expected = json.pretty(`{"route": ` + route + "," + quote.stdout.trim_prefix(`{`)) + "\n"
+  expect run_fares("--cheapest --json city -", journey) == success(expected)
 }
 
 test "a journey that's refused exits with 1" with scenarios {
@@ -412,43 +396,30 @@ test "a journey that's refused exits with 1" with scenarios {
       "no route from Harbor to College with at most 1 change",
     ),
   )
-  with_tool(() => {
-    expect run_command("--cheapest city -", input: json.encode(journey)) == failure(1, reason)
-  })
+  expect run_journey(journey) == failure(1, reason)
 }
 
 test "a journey beyond a fare table is refused with its first route's reason" with scenarios {
   (from, km) = each(("Orchard", "12.2"), ("Central", "13.7"))
   network = altered(city_json, ",\n        " + `{"up_to_km": 20, "price": 330}`, "")
-  with_tool(() => {
-    scenarios.write_file("short", network)
-    expect run_command("--cheapest short -", input: json.encode(journey_between(from, "Summit")))
-      == failure(1, "no route from {from} to Summit can be priced: Hill has no price for {km} km")
-  })
+  expect run_journey(journey_between(from, "Summit"), network)
+    == failure(1, "no route from {from} to Summit can be priced: Hill has no price for {km} km")
 }
 
 test "a station with a space after its name gets the network refused" with scenarios {
   spaced = altered(city_json, `{"Eastgate": 0`, `{"Eastgate ": 0`)
   network =
     altered(spaced, `{"Metro": 30, "Hill": 40}, "at": ["Eastgate"]`, `{"Metro": 0, "Hill": 0}`)
-  journey = json.encode(journey_between("Eastgate", "Orchard"))
-  with_tool(() => {
-    scenarios.write_file("spaced", network)
-    expect run_command("--cheapest spaced -", input: journey) == failure(
-      2,
-      `can't read the network: line Ridge: "Eastgate " begins or ends with white space`,
-    )
-  })
+  expect run_journey(journey_between("Eastgate", "Orchard"), network)
+    == failure(2, `can't read the network: line Ridge: "Eastgate " begins or ends with white space`)
 }
 
 test "a trip isn't read as a journey, nor a journey as a trip" with scenarios {
-  with_tool(() => {
-    expect run_command("--cheapest city trip") == failure(
-      2,
-      `can't read the journey: "route": line 3: the name at column 3 isn't allowed here`,
-    )
-    expect run_command("city -", input: to_college).exit_code == 2
-  })
+  expect run_fares("--cheapest city trip") == failure(
+    2,
+    `can't read the journey: "route": line 3: the name at column 3 isn't allowed here`,
+  )
+  expect run_fares("city -", to_college_json).exit_code == 2
 }
 
 test "a flat fare shows as a child reduction, on a trip or a journey" with scenarios {
@@ -475,21 +446,15 @@ test "a flat fare shows as a child reduction, on a trip or a journey" with scena
 
     """
   network = flat_fares_json([("Hill", 100)])
-  expect_answer(network, for_child(trip_on(helpers.across_town())), CommandResult {
-    stdout: expected,
-  })
+  expect run_trip(for_child(trip_on(across_town())), network) == success(expected)
 
   legs = """
     Take Shore from Harbor to Westgate
     Take Red from Westgate to Eastgate
     Take Ridge from Eastgate to College
     """
-  journey = json.encode(Journey { ..journey_between("Harbor", "College"), rider: :child })
-  with_tool(() => {
-    scenarios.write_file("flat", network)
-    expect run_command("--cheapest flat -", input: journey)
-      == CommandResult { stdout: "{legs}\n\n{expected}" }
-  })
+  journey = Journey { ..journey_between("Harbor", "College"), rider: :child }
+  expect run_journey(journey, network) == success("{legs}\n\n{expected}")
 }
 
 test "leaving the gates starts a new flat fare, and changing trains doesn't" with scenarios {
@@ -511,7 +476,8 @@ test "leaving the gates starts a new flat fare, and changing trains doesn't" wit
     leg("Blue", "Central", "Library"),
     Leg { ..leg("Blue", "Library", "Northgate"), left_gates_before: true },
   ]))
-  expect_answer(flat_fares_json([("Metro", 95)]), trip, CommandResult { stdout: expected })
+  network = flat_fares_json([("Metro", 95)])
+  expect run_trip(trip, network) == success(expected)
 }
 
 test "the JSON for a flat fare has the adult's steps" with scenarios {
@@ -529,11 +495,8 @@ test "the JSON for a flat fare has the adult's steps" with scenarios {
     }
     """
   trip = json.encode(for_child(trip_on([seagull("Harbor", "Canal")])))
-  with_tool(() => {
-    scenarios.write_file("flat", flat_fares_json([("Coast", 100)]))
-    expect run_command("--json flat -", input: trip)
-      == CommandResult { stdout: json.pretty(expected) + "\n" }
-  })
+  network = flat_fares_json([("Coast", 100)])
+  expect run_fares("--json city -", trip, network) == success(json.pretty(expected) + "\n")
 }
 
 test "a flat fare may be 0, and a pass for part of the ride doesn't lower one" with scenarios {
@@ -554,26 +517,20 @@ test "a flat fare may be 0, and a pass for part of the ride doesn't lower one" w
       to Metro                     50
 
     """
-  expect_answer(
-    flat_fares_json([("Coast", 0), ("Metro", 50)]),
-    for_child(trip_on(helpers.across_town()[..2], [pass_for("Red", "Market", "Central")])),
-    CommandResult { stdout: expected },
-  )
+  network = flat_fares_json([("Coast", 0), ("Metro", 50)])
+  trip = for_child(trip_on(across_town()[..2], [pass_for("Red", "Market", "Central")]))
+  expect run_trip(trip, network) == success(expected)
 }
 
 test "flat fares leave an adult's receipt as it was" with scenarios {
-  with_tool(() => {
-    scenarios.write_file("flat", flat_fares_json([("Coast", 100), ("Metro", 50), ("Hill", 100)]))
-    expect run_command("flat trip") == run_command("city trip")
-  })
+  flat = flat_fares_json([("Coast", 100), ("Metro", 50), ("Hill", 100)])
+  expect run_fares("city trip", network: flat) == run_fares("city trip")
 }
 
 test "a ride beyond its table is refused despite a flat fare, as is a negative one" with scenarios {
   trip = for_child(trip_on([leg("Ridge", "Eastgate", "Summit"), leg("Ridge", "Summit", "College")]))
-  expect_answer(flat_fares_json([("Hill", 100)]), trip, failure(1, "Hill has no price for 22.7 km"))
-  expect_answer(
-    flat_fares_json([("Hill", -1)]),
-    for_child(trip_on(helpers.across_town())),
-    failure(2, `can't read the network: "operators.Hill.child_flat_fare": can't be negative`),
-  )
+  expect run_trip(trip, flat_fares_json([("Hill", 100)]))
+    == failure(1, "Hill has no price for 22.7 km")
+  expect run_trip(for_child(trip_on(across_town())), flat_fares_json([("Hill", -1)]))
+    == failure(2, `can't read the network: "operators.Hill.child_flat_fare": can't be negative`)
 }
