@@ -1,5 +1,5 @@
 import json
-import ./src/helpers {
+import ./src/tests/helpers {
   across_town, altered, city, city_json, city_with, flat_fare_city, flat_fares_json, for_child,
   january, leg, pass_for, seagull, trip_on,
 }

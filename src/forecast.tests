@@ -1,9 +1,9 @@
 import random
 import ./atlas { Atlas }
 import ../fares
-import ./helpers { city, city_with, journey_between, leg, pass_for }
+import ./tests/helpers { city, city_with, journey_between, leg, pass_for }
 import ./journey { Journey }
-import ./made_up
+import ./tests/made_up
 import ./network { Network }
 
 // The journey's passes have to be for track that exists.

@@ -1,4 +1,4 @@
-import ./helpers { january }
+import ./tests/helpers { january }
 
 fn read_with(more: Str) -> Journey {
   Journey.from_json(`{"date": "2027-01-07", "from": "a", "to": "b"` + more + "}")

@@ -2,7 +2,7 @@
 import fares { Leg }
 import json
 import server/scenarios { CommandResult, run_command, start_command }
-import ./helpers {
+import ./tests/helpers {
   across_town, altered, city_json, flat_fares_json, for_child, journey_between, leg, pass_for,
   seagull, trip_on,
 }

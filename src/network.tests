@@ -1,4 +1,4 @@
-import ./helpers { altered, city, city_json, city_with }
+import ./tests/helpers { altered, city, city_json, city_with }
 
 fn refusal(original: Str, replacement: Str) -> Text {
   _ = city_with(original, replacement) catch e { return "{e}" }

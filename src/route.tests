@@ -1,4 +1,4 @@
-import ./helpers { across_town, city, city_with, leg }
+import ./tests/helpers { across_town, city, city_with, leg }
 
 fn outline(route: [Leg]) -> List<Text> {
   rides(city(), route).map(ride => "{ride.operator()} {ride.from()}-{ride.to()}")

@@ -2,13 +2,13 @@
 // discounts and flat fares are large beside the fares, so that they often run into their limits.
 // Some tables end, and some expresses keep to one line, so some trips have to be refused.
 import random { Rng }
-import ./bands { Band, Bands }
-import ./child { Rounding }
+import ../bands { Band, Bands }
+import ../child { Rounding }
 import ./helpers { january }
-import ./journey { Changes, Journey }
-import ./network { Definition, Express, Line, Operator, ShortHop, TransferDiscount }
-import ./trip { Leg, Pass, PassLeg, Trip }
-import ./units { Km, Money }
+import ../journey { Changes, Journey }
+import ../network { Definition, Express, Line, Operator, ShortHop, TransferDiscount }
+import ../trip { Leg, Pass, PassLeg, Trip }
+import ../units { Km, Money }
 
 const operator_names: List<Text> = ["X", "Y", "Z"]
 const station_names: List<Text> = ["a", "b", "c", "d", "e", "f"]

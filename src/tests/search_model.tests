@@ -3,7 +3,7 @@
 import fares { Charge, Definition, Journey, JourneyRefusal, Leg, Network, Refusal, Trip }
 import random
 import ./made_up
-import ./model { charges_of, moves, must_get }
+import ./price_model { charges_of, moves, must_get }
 
 fn can_walk(city: Definition, one: Text, other: Text) -> Bool {
   one == other or city.interchanges.any(group => group.has(one) and group.has(other))

@@ -1,17 +1,17 @@
 // Compares the library with a plain model, which walks a trip one station at a time and calls
 // nothing of the library's.
 import random
-import ./bands { Band }
-import ./base_fare { BaseFare }
-import ./charge { Charge }
-import ./child { Rounding }
-import ./express { Supplement }
-import ../fares
+import ../bands { Band }
+import ../base_fare { BaseFare }
+import ../charge { Charge }
+import ../child { Rounding }
+import ../express { Supplement }
+import ../../fares
 import ./made_up
-import ./network { Definition, Line, Network, Operator }
-import ./quote { Quote }
-import ./trip { Leg, PassLeg, Refusal, Trip }
-import ./units { Km }
+import ../network { Definition, Line, Network, Operator }
+import ../quote { Quote }
+import ../trip { Leg, PassLeg, Refusal, Trip }
+import ../units { Km }
 
 // A move to the next station.
 data Step {

@@ -1,10 +1,10 @@
 // What the tests of several modules share.
 import time { Date }
-import ./journey { Journey }
-import ./network { Network }
-import ./trip { Leg, Pass, PassLeg, Trip }
+import ../journey { Journey }
+import ../network { Network }
+import ../trip { Leg, Pass, PassLeg, Trip }
 
-pub const city_json: Str = embed "../examples/city.json"
+pub const city_json: Str = embed "../../examples/city.json"
 
 pub fn city() -> Network { Network.from_json(city_json) }
 
