@@ -1,8 +1,10 @@
 // What the tests of several modules share.
 import time { Date }
+import ../../fares
 import ../journey { Journey }
 import ../network { Network }
-import ../trip { Leg, Pass, PassLeg, Trip }
+import ../quote { Quote }
+import ../trip { Leg, Pass, PassLeg, Refusal, Trip }
 
 pub const city_json: Str = embed "../../examples/city.json"
 
@@ -63,4 +65,14 @@ pub fn journey_between(from: Str, to: Str, passes: [Pass] = []) -> Journey {
 // A pass that's valid from the 5th to the 20th of January.
 pub fn pass_for(line: Str, from: Str, to: Str) -> Pass {
   Pass { first_day: january(5), last_day: january(20), route: [PassLeg { line, from, to }] }
+}
+
+pub type Outcome = quoted(Quote) | refused(Refusal)
+
+pub fn outcome(network: Network, trip: Trip) -> Outcome {
+  :quoted(fares.price(network, trip)) catch refusal { :refused(refusal) }
+}
+
+pub fn must_get<T: Copy + Owned>(map: Map<Text, T>, key: Str) -> T {
+  map.get(key) else panic("no such name")
 }

@@ -114,6 +114,13 @@ pub fn trip_in(edit rng: Rng, definition: Definition) -> Trip {
   Trip { date: january(7), rider: if rng.chance(0.4) { :child } else { :adult }, route, passes }
 }
 
+// Runs a check on several trips in one city.
+pub fn for_each_trip<E>(seed: u64, check_trip: fn(Definition, Trip) fails E) {
+  var rng = random.new(seed)
+  made = city(edit rng)
+  for _ in 0..20 { check_trip(made, trip_in(edit rng, made)) }
+}
+
 fn stops_of(definition: Definition, line: Str) -> List<Text> {
   (definition.lines.get(line) else panic("the city has this line")).stations.keys()
 }

@@ -1,16 +1,15 @@
 // Compares the library with a plain model, which walks a trip one station at a time and calls
 // nothing of the library's.
-import random
 import ../bands { Band }
 import ../base_fare { BaseFare }
 import ../charge { Charge }
 import ../child { Rounding }
 import ../express { Supplement }
 import ../../fares
-import ./made_up
+import ./helpers { must_get, outcome }
+import ./made_up { for_each_trip }
 import ../network { Definition, Line, Network, Operator }
-import ../quote { Quote }
-import ../trip { Leg, PassLeg, Refusal, Trip }
+import ../trip { Refusal, Trip }
 import ../units { Km }
 
 // A move to the next station.
@@ -22,10 +21,6 @@ data Step {
   meters: Int,  // It's negative toward the start of the line.
   express: Text?,
   is_covered: Bool,
-}
-
-pub fn must_get<T: Copy + Owned>(map: Map<Text, T>, key: Str) -> T {
-  map.get(key) else panic("no such name")
 }
 
 // The pairs of neighbors that are passed between two stations, in the order of travel.
@@ -195,19 +190,6 @@ pub fn charges_of(city: Definition, trip: Trip) -> List<Charge> {
 
 fn total_of(charges: [Charge]) -> Int { charges.sum(charge => charge.amount) }
 
-// Runs a check on several trips in one city.
-fn for_each_trip<E>(seed: u64, check_trip: fn(Definition, Trip) fails E) {
-  var rng = random.new(seed)
-  city = made_up.city(edit rng)
-  for _ in 0..20 { check_trip(city, made_up.trip_in(edit rng, city)) }
-}
-
-type Outcome = quoted(Quote) | refused(Refusal)
-
-fn outcome(network: Network, trip: Trip) -> Outcome {
-  :quoted(fares.price(network, trip)) catch refusal { :refused(refusal) }
-}
-
 fn kind_of_flat_ride(charge: Charge) -> Text {
   service = if charge.supplements.is_empty() { "local" } else { "express" }
   if charge.base.charged_km == 0 { return "covered {service}" }
@@ -252,154 +234,4 @@ test "the library agrees with the model" {
   expect priced >= 6000 and too_far >= 100 and off_express >= 100
   expect covered_and_discounted >= 100
   expect flat_rides.size == 6 and flat_rides.all((_, count) => count >= 30)
-}
-
-test "a flat fare changes nothing for an adult, or on another operator's rides" (seed: u64) {
-  for_each_trip(seed, (city, trip) => {
-    for name in city.operators.keys() {
-      var changed = copy city
-      edit operator = changed.operators.get(name) else panic("no such name")
-      operator.child_flat_fare = if operator.child_flat_fare is none { 25 } else { none }
-
-      before = outcome(Network.new(city), trip)
-      after = outcome(Network.new(changed), trip)
-      if trip.rider == :child and before is :quoted(one) and after is :quoted(other) {
-        expect one.charges.filter(charge => charge.operator != name)
-          == other.charges.filter(charge => charge.operator != name)
-      } else {
-        expect before == after
-      }
-    }
-  })
-}
-
-test "neither a pass nor being a child makes a trip dearer, or gets it refused" (seed: u64) {
-  for_each_trip(seed, (city, trip) => {
-    network = Network.new(city)
-    for plainer in [Trip { ..trip, passes: [] }, Trip { ..trip, rider: :adult }] {
-      if outcome(network, plainer) is :quoted(most) {
-        expect fares.price(network, trip).total <= most.total
-      }
-    }
-  })
-}
-
-test "neither one more pass nor a longer one makes a trip dearer, or gets it refused" (seed: u64) {
-  for_each_trip(seed, (city, trip) => {
-    network = Network.new(city)
-    for at in 0..trip.passes.size {
-      var fewer = copy trip, shorter = copy trip
-      _ = fewer.passes.remove(at)
-      for edit part in shorter.passes[at].route {
-        part.to = moves(must_get(city.lines, part.line), part.from, part.to)[0].1
-      }
-
-      for plainer in [fewer, shorter] {
-        if outcome(network, plainer) is :quoted(most) {
-          expect fares.price(network, trip).total <= most.total
-        }
-      }
-    }
-  })
-}
-
-test "a pass's leg on a line that isn't ridden changes nothing, whatever its stations" (seed: u64) {
-  stations = ["a", "b", "c", "closed"]
-  var rng = random.new(seed)
-  for_each_trip(seed, (city, trip) => {
-    unridden = city.lines.keys().filter(line => trip.route.all(leg => leg.line != line))
-    var padded = copy trip
-    for edit pass in padded.passes {
-      for line in unridden {
-        from = stations[rng.below(stations.size)]
-        to = stations[rng.below(stations.size)]
-        pass.route.insert(rng.below(pass.route.size + 1), PassLeg { line, from, to })
-      }
-    }
-
-    network = Network.new(city)
-    expect outcome(network, padded) == outcome(network, trip)
-  })
-}
-
-test "changing trains at every station leaves the quote as it was" (seed: u64) {
-  for_each_trip(seed, (city, trip) => {
-    var route = List<Leg>()
-    for leg in trip.route {
-      for at, (from, to) in moves(must_get(city.lines, leg.line), leg.from, leg.to) {
-        route.push(Leg { ..leg, from, to, left_gates_before: at == 0 and leg.left_gates_before })
-      }
-    }
-
-    network = Network.new(city)
-    expect outcome(network, Trip { ..trip, route }) == outcome(network, trip)
-  })
-}
-
-fn supplements_on(network: Network, trip: Trip, route: [Leg]) -> List<Supplement> {
-  fares.price(network, Trip { ..trip, route }).charges.flat_map(charge => charge.supplements)
-}
-
-// Parts of a trip that are priced together share a base fare, so its table mustn't run out.
-fn with_endless_fares(city: Definition) -> Network {
-  var endless = copy city
-  for _, edit operator in endless.operators { operator.fares = [Band { price: 100 }] }
-  Network.new(endless)
-}
-
-test "a trip pays the supplements of its part before a walk, and then those of the rest" {
-  var between_expresses = 0
-  for seed in 0..200 {
-    for_each_trip(u64(seed), (city, trip) => {
-      network = with_endless_fares(city)
-      for at in 1..trip.route.size {
-        (before, after) = (trip.route[..at], trip.route[at..])
-        if before[at - 1].to == after[0].from { continue }
-        apart = (
-          supplements_on(network, trip, before) + supplements_on(network, trip, after)
-        ) catch _ {
-          continue
-        }
-
-        expect supplements_on(network, trip, trip.route) == apart
-        if after[0].express is not none and after[0].express == before[at - 1].express {
-          between_expresses += 1
-        }
-      }
-    })
-  }
-
-  expect between_expresses >= 30
-}
-
-test "out and back pays the supplements of the way out, and then those of the way back" (
-  seed: u64,
-) {
-  for_each_trip(seed, (city, trip) => {
-    network = with_endless_fares(city)
-    back = trip.route.reversed().map(leg => Leg { ..leg, from: leg.to, to: leg.from })
-    apart = (
-      supplements_on(network, trip, trip.route) + supplements_on(network, trip, back)
-    ) catch _ {
-      return
-    }
-
-    expect supplements_on(network, trip, trip.route + back) == apart
-  })
-}
-
-test "no special makes a trip dearer" {
-  for seed in 0..100 {
-    for_each_trip(u64(seed), (city, trip) => {
-      :quoted(offered) = outcome(Network.new(city), trip) else return
-      for name in offered.portions.keys() {
-        for at in 0..must_get(city.operators, name).short_hops.size {
-          var without = copy city
-          edit operator = without.operators.get(name) else panic("no such name")
-          _ = operator.short_hops.remove(at)
-          expect offered.total <= fares.price(Network.new(without), trip).total
-        }
-      }
-    })
-  }
 }

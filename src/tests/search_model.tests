@@ -2,8 +2,9 @@
 // model of fares and sorts them. It calls nothing of the library's.
 import fares { Charge, Definition, Journey, JourneyRefusal, Leg, Network, Refusal, Trip }
 import random
+import ./helpers { must_get }
 import ./made_up
-import ./price_model { charges_of, moves, must_get }
+import ./price_model { charges_of, moves }
 
 fn can_walk(city: Definition, one: Text, other: Text) -> Bool {
   one == other or city.interchanges.any(group => group.has(one) and group.has(other))
@@ -154,29 +155,5 @@ test "the search breaks ties as the model does, where lines share track" {
       journey = Journey { ..made_up.journey_in(edit rng, city), max_changes: 2 }
       expect answer(network, journey) == expected(city, journey)
     }
-  }
-}
-
-test "more passes, a longer one or being a child never make a journey dearer or refused" (
-  seed: u64,
-) {
-  var rng = random.new(seed)
-  city = made_up.sparse_city(edit rng)
-  network = Network.new(city)
-  journey = made_up.journey_in(edit rng, city)
-  var plainer: List<Journey> = [Journey { ..journey, rider: :adult }]
-  for at in 0..journey.passes.size {
-    var fewer = copy journey, shorter = copy journey
-    _ = fewer.passes.remove(at)
-    for edit part in shorter.passes[at].route {
-      part.to = moves(must_get(city.lines, part.line), part.from, part.to)[0].1
-    }
-
-    plainer.extend([fewer, shorter])
-  }
-
-  for other in plainer {
-    most = fares.cheapest(network, other) catch _ { continue }
-    expect fares.cheapest(network, journey).quote.total <= most.quote.total
   }
 }
