@@ -73,6 +73,32 @@ test "passes may meet or overlap" {
   expect split(trip_on([leg("Shore", "Harbor", "Westgate")], passes)) == "Coast 0 = 0"
 }
 
+test "a pass may cover a ride that's too long for its table" {
+  route = [leg("Shore", "Harbor", "Westgate"), leg("Shore", "Westgate", "Harbor")]
+  expect split(trip_on(route, [pass_for("Shore", "Harbor", "Westgate")])) == "Coast 0 = 0"
+}
+
+test "covering the rest of a ride lowers the fare" {
+  network = city_with(`"Coast": 20`, `"Coast": 120`)
+  short = pass_for("Red", "Westgate", "Museum")
+  rest = pass_for("Red", each("Museum", "Westgate"), "Eastgate")
+  expect price(network, trip_on(across_town())).total == 650
+  expect price(network, trip_on(across_town(), [short])).total == 570
+  expect price(network, trip_on(across_town(), [short, rest])).total == 480
+}
+
+test "another operator's ride parts two of one operator's, even if a pass covers it" {
+  route = [
+    leg("Red", "Museum", "Eastgate"),
+    leg("Ridge", "Eastgate", "North Square"),
+    leg("Blue", "Northgate", "Library"),
+  ]
+
+  // Two One Stop specials, less Metro's 30 for the transfer at Eastgate.
+  expect split(trip_on(route, [pass_for("Ridge", "Eastgate", "North Square")]))
+    == "Metro 230 + Hill 0 = 230"
+}
+
 test "a pass covers only its own lines" {
   pass = pass_for("Red", "Westgate", "Eastgate")
   expect split(trip_on([leg("Blue", "Stadium", "Northgate")], [pass])) == "Metro 210 = 210"
@@ -249,11 +275,6 @@ test "a pass lowers the fare even if its ride costs less than the discounts besi
     == "Coast 160 + Metro 0 + Hill 290 = 450"
 }
 
-test "a pass may cover a ride that's too long for its table" {
-  route = [leg("Shore", "Harbor", "Westgate"), leg("Shore", "Westgate", "Harbor")]
-  expect split(trip_on(route, [pass_for("Shore", "Harbor", "Westgate")])) == "Coast 0 = 0"
-}
-
 test "a child gets the discount beside a covered ride, as an adult does" {
   var definition = json.decode<Definition>(city_json)
   definition.transfer_discounts[0].shares = Map.of_pairs([("Coast", 300), ("Metro", 0)])
@@ -286,27 +307,6 @@ test "a special doesn't cost the rider the discounts" {
   expect split(trip_on(route), without_special) == "Coast 80 + Metro 90 = 170"
   expect split(trip, without_special) == "Coast 0 + Metro 60 = 60"
   expect split(trip, Network.from_json(generous)) == "Coast 0 + Metro 10 = 10"
-}
-
-test "covering the rest of a ride lowers the fare" {
-  network = city_with(`"Coast": 20`, `"Coast": 120`)
-  short = pass_for("Red", "Westgate", "Museum")
-  rest = pass_for("Red", each("Museum", "Westgate"), "Eastgate")
-  expect price(network, trip_on(across_town())).total == 650
-  expect price(network, trip_on(across_town(), [short])).total == 570
-  expect price(network, trip_on(across_town(), [short, rest])).total == 480
-}
-
-test "another operator's ride parts two of one operator's, even if a pass covers it" {
-  route = [
-    leg("Red", "Museum", "Eastgate"),
-    leg("Ridge", "Eastgate", "North Square"),
-    leg("Blue", "Northgate", "Library"),
-  ]
-
-  // Two One Stop specials, less Metro's 30 for the transfer at Eastgate.
-  expect split(trip_on(route, [pass_for("Ridge", "Eastgate", "North Square")]))
-    == "Metro 230 + Hill 0 = 230"
 }
 
 test "a child pays a flat fare as it stands, even where half fare would be less" {

@@ -7,6 +7,9 @@ import ../quote { Quote }
 import ../trip { Leg, Pass, PassLeg, Refusal, Trip }
 
 pub const city_json: Str = embed "../../examples/city.json"
+pub const across_town_json: Str = embed "../../examples/across-town.json"
+pub const commute_json: Str = embed "../../examples/commute.json"
+pub const to_college_json: Str = embed "../../examples/journey.json"
 
 pub fn city() -> Network { Network.from_json(city_json) }
 
