@@ -3,7 +3,8 @@
 import json
 import server/scenarios { CommandResult, run_command, start_command }
 import ./tests/helpers {
-  across_town_json, altered, city_json, commute_json, journey_between, pass_for, to_college_json,
+  across_town_json, altered, city_json, commute_json, journey_between, leg, pass_for,
+  to_college_json, trip_on,
 }
 
 // Runs the command beside two files: `city` has the network, and `trip` the trip across town.
@@ -80,12 +81,35 @@ test "a misspelled field of a trip is refused, and not skipped" with scenarios {
     == failure(2, "can't read the trip: \"{place}\": {reason}")
 }
 
+test "a misspelled field is refused even if it's empty" with scenarios {
+  trip = `{"date": "2027-01-08", "route": [{"line": "Red", "from": "Market", "to": "Central"}], `
+    + `"pases": []}`
+  expect run_fares("city -", trip) == failure(
+    2,
+    `can't read the trip: "pases": line 1: pases isn't allowed here. Did you mean passes?`,
+  )
+}
+
 test "a station with a space after its name gets the network refused" with scenarios {
   spaced = altered(city_json, `{"Eastgate": 0`, `{"Eastgate ": 0`)
   network =
     altered(spaced, `{"Metro": 30, "Hill": 40}, "at": ["Eastgate"]`, `{"Metro": 0, "Hill": 0}`)
   expect run_journey(journey_between("Eastgate", "Orchard"), network)
     == failure(2, `can't read the network: line Ridge: "Eastgate " begins or ends with white space`)
+}
+
+test "a line's distances are checked before its names" with scenarios {
+  spaced = altered(city_json, `"Stadium"`, `"Stadium "`)
+  network = altered(spaced, `"Library": 5.0`, `"Library": 3.2`)
+  reason = "line Blue: Central and Library are at the same distance"
+  expect run_trip(trip_on([leg("Red", "Market", "Central")]), network)
+    == failure(2, "can't read the network: {reason}")
+}
+
+test "a journey that allows too many changes is bad input" with scenarios {
+  journey = `{"date": "2027-01-08", "from": "Harbor", "to": "College", "max_changes": 6}`
+  expect run_fares("--cheapest city -", journey)
+    == failure(2, `can't read the journey: "max_changes": must be 0 to 5`)
 }
 
 test "a trip isn't read as a journey, nor a journey as a trip" with scenarios {

@@ -3,7 +3,7 @@ import fares { Journey }
 import json
 import server/scenarios
 import ../main { failure, run_fares, run_journey, success }
-import ./helpers { altered, city_json, journey_between, to_college_json }
+import ./helpers { altered, city_json, journey_between, pass_for, to_college_json }
 
 test "a journey's legs come before its receipt" with scenarios {
   expected = """
@@ -46,6 +46,34 @@ test "a journey's JSON is its trip's, with the route first" with scenarios {
   quote = run_fares("--json city -", `{"date": "2027-01-07", "route": ` + route + "}")
   expected = json.pretty(`{"route": ` + route + "," + quote.stdout.trim_prefix(`{`)) + "\n"
   expect run_fares("--cheapest --json city -", journey) == success(expected)
+}
+
+test "a journey goes the long way round on a pass, to earn a discount" with scenarios {
+  expected = """
+    Take Blue from Northgate to Central
+    Take Red from Central to Eastgate
+    Take Ridge from Eastgate to Summit
+
+    Metro: Northgate to Eastgate
+      pass covers 8.7 km            0
+
+    Hill: Eastgate to Summit
+      base fare for 16.3 km       330
+      transfer discount           -40
+
+    Fare                          290
+      to Metro                      0
+      to Hill                     290
+
+    """
+  var pass = pass_for("Blue", "Northgate", "Central")
+  pass.route += pass_for("Red", "Central", "Eastgate").route
+  expect run_journey(journey_between("Northgate", "Summit", [pass])) == success(expected)
+}
+
+test "a journey that needs no train is told so, even if its pass is faulty" with scenarios {
+  journey = journey_between("Northgate", "North Square", [pass_for("Green", "Central", "Museum")])
+  expect run_journey(journey) == failure(1, "no train is needed from Northgate to North Square")
 }
 
 test "a journey beyond a fare table is refused with its first route's reason" with scenarios {

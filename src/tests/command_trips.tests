@@ -1,10 +1,12 @@
 // What the command prints for a trip.
+import fares { Leg, Pass, PassLeg, Trip }
 import json
+import time { Date }
 import server/scenarios
 import ../main { failure, run_fares, run_trip, success }
 import ./helpers {
-  across_town, across_town_json, altered, city_json, commute_json, for_child, leg, pass_for,
-  seagull, trip_on,
+  across_town, across_town_json, altered, city_json, commute_json, for_child, january, leg,
+  pass_for, seagull, trip_on,
 }
 
 test "a receipt shows each ride, the fare and the portions" with scenarios {
@@ -125,6 +127,48 @@ test "the JSON has each step that priced a ride" with scenarios {
   expect run_fares("--json city -", commute_json) == success(json.pretty(expected) + "\n")
 }
 
+test "a special covers two lines of one ride" with scenarios {
+  expected = """
+    Metro: Market to Library
+      Downtown special for 4.2 km  110
+
+    Fare                           110
+      to Metro                     110
+
+    """
+  trip = trip_on([leg("Red", "Market", "Central"), leg("Blue", "Central", "Library")])
+  expect run_trip(trip) == success(expected)
+}
+
+test "a pass counts on its last day, and isn't even checked on the next" with scenarios {
+  expected = """
+    Coast: Harbor to Westgate
+      pass covers 11.2 km        0
+      base fare for 10.8 km    230
+
+    Fare                       230
+      to Coast                 230
+
+    """
+  current = Pass {
+    ..pass_for("Shore", "Canal", "Dunes"),
+    first_day: Date { year: 2026, month: 12, day: 9 },
+    last_day: january(8),
+  }
+
+  expired = Pass {
+    first_day: Date { year: 2026, month: 10, day: 1 },
+    last_day: january(7),
+    route: [
+      PassLeg { line: "Shore", from: "Harbor", to: "Westgate" },
+      PassLeg { line: "Green", from: "Central", to: "Museum" },
+    ],
+  }
+
+  trip = trip_on([leg("Shore", "Harbor", "Westgate")], [current, expired])
+  expect run_trip(Trip { ..trip, date: january(8) }) == success(expected)
+}
+
 test "a closed station on a pass stops only the trips on its line" with scenarios {
   expected = """
     Coast: Harbor to Westgate
@@ -192,6 +236,28 @@ test "a child gets the discounts beside a ride that two passes cover between the
   passes = [pass_for("Red", "Westgate", "Museum"), pass_for("Red", "Eastgate", "Museum")]
   trip = for_child(trip_on(across_town(), passes))
   expect run_trip(trip) == success(expected)
+}
+
+test "the first of two equal discounts is given, even outside the gates" with scenarios {
+  expected = """
+    Coast: Canal to Westgate
+      base fare for 2.4 km            140
+      transfer discount              -140
+      Seagull supplement for 2.4 km   250
+
+    Metro: Westgate to Central
+      base fare for 4.5 km            180
+      transfer discount               -20
+
+    Fare                              410
+      to Coast                        250
+      to Metro                        160
+
+    """
+  equal = `{"shares": {"Coast": 200, "Metro": 20}}, {"shares": {"Coast": 110, "Metro": 110}}`
+  network = altered(city_json, `["Eastgate"]}`, `["Eastgate"]}, ` + equal)
+  onward = Leg { ..leg("Red", "Westgate", "Central"), left_gates_before: true }
+  expect run_trip(trip_on([seagull("Canal", "Westgate"), onward]), network) == success(expected)
 }
 
 test "a discount may be at an interchange, but not where its operators don't meet" with scenarios {
