@@ -1,6 +1,6 @@
 // The command that drives the library: fares [--json] [--cheapest] NETWORK TRIP
 import cli
-import fares { Journey, Network, Trip }
+import fares { Journey, Network, NetworkError, Trip }
 import io
 import json
 import system
@@ -24,35 +24,42 @@ fn report(exit_code: u8, message: Str) -> u8 {
   io.report(exit_code, "fares: {system.unquoted_line(message)}")
 }
 
+// Says which input couldn't be read, and why.
+data BadInput { message: Text }
+
 fn main() -> u8 {
   options = cli.read<Options>("fares") catch e { return cli.report(e) }
-  railways = Network.from_json(io.read(options.network.path())) catch e {
-    reason = if e is json.Error(error) { error.public_message() } else { "{e}" }
-    return report(bad_input, "can't read the network: {reason}")
-  }
+  run(options) catch BadInput { message } { report(bad_input, message) }
+}
 
+fn run(options: Options) -> u8 {
+  railways = read_input("network", () => Network.from_json(io.read(options.network.path())))
   if options.cheapest { find_route(railways, options) } else { price_trip(railways, options) }
 }
 
 fn price_trip(railways: Network, options: Options) -> u8 {
-  trip = Trip.from_json(io.reader_or_stdin(options.trip.path()).read_all()) catch e {
-    reason = if e is json.Error(error) { error.public_message() } else { "{e}" }
-    return report(bad_input, "can't read the trip: {reason}")
-  }
-
+  trip = read_input("trip", () => Trip.from_json(contents_of(options.trip)))
   quote = fares.price(railways, trip) catch e { return report(trip_refused, "{e}") }
   print(if options.json { receipt.json_text(quote) } else { receipt.text(quote) })
 }
 
 fn find_route(railways: Network, options: Options) -> u8 {
-  journey = Journey.from_json(io.reader_or_stdin(options.trip.path()).read_all()) catch e {
-    reason = if e is json.Error(error) { error.public_message() } else { "{e}" }
-    return report(bad_input, "can't read the journey: {reason}")
-  }
-
+  journey = read_input("journey", () => Journey.from_json(contents_of(options.trip)))
   found = fares.cheapest(railways, journey) catch e { return report(trip_refused, "{e}") }
   print(if options.json { receipt.route_json_text(found) } else { receipt.route_text(found) })
 }
+
+fn read_input<T: Owned>(
+  name: Str,
+  load: fn() -> T fails io.Error | json.Error | NetworkError,
+) -> T {
+  load() catch e {
+    reason = if e is json.Error(error) { error.public_message() } else { "{e}" }
+    fail BadInput { message: "can't read the {name}: {reason}" }
+  }
+}
+
+fn contents_of(file: cli.FileOrDash) -> List<u8> { io.reader_or_stdin(file.path()).read_all() }
 
 fn print(output: Str) -> u8 {
   io.write_stdout(output) catch e { return report(output_lost, "the output was lost: {e}") }
