@@ -10,9 +10,11 @@ import ./src/bands
 import ./src/base_fare
 import ./src/charge
 import ./src/child
+import ./src/definition
 import ./src/express
 import ./src/journey
 import ./src/network
+import ./src/network_checks
 import ./src/passes { Cover }
 import ./src/quote
 import ./src/route { Ride }
@@ -25,21 +27,21 @@ pub type Km = units.Km
 
 // A network, and the parts of its definition.
 pub type Network = network.Network
-pub type Definition = network.Definition
-pub type Operator = network.Operator
+pub type Definition = definition.Definition
+pub type Operator = definition.Operator
 pub type Band = bands.Band
 pub type Bands = bands.Bands
-pub type ShortHop = network.ShortHop
-pub type Stops = network.Stops
-pub type Express = network.Express
+pub type ShortHop = definition.ShortHop
+pub type Stops = definition.Stops
+pub type Express = definition.Express
 pub type Rounding = child.Rounding
 pub type Step = child.Step
 pub type Direction = child.Direction
-pub type Line = network.Line
-pub type TransferDiscount = network.TransferDiscount
-pub type Shares = network.Shares
-pub type NetworkError = network.NetworkError
-pub type Flaw = network.Flaw
+pub type Line = definition.Line
+pub type TransferDiscount = definition.TransferDiscount
+pub type Shares = definition.Shares
+pub type NetworkError = network_checks.NetworkError
+pub type Flaw = network_checks.Flaw
 
 // What a rider asks to have priced.
 pub type Trip = trip.Trip

@@ -1,6 +1,7 @@
 // Prices the part of a ride that no pass covers.
 import ./bands
-import ./network { Network, ShortHop }
+import ./definition { ShortHop }
+import ./network { Network }
 import ./passes { Cover }
 import ./route { Ride }
 import ./track { Section }

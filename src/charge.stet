@@ -1,8 +1,9 @@
 // Takes one ride from its base fare to what the rider pays for it.
 import ./base_fare { BaseFare }
 import ./child
+import ./definition { Operator }
 import ./express { Supplement }
-import ./network { Network, Operator }
+import ./network { Network }
 import ./route { Ride }
 import ./transfers { Offer }
 import ./trip { Refusal, Rider }

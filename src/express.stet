@@ -1,6 +1,7 @@
 // Prices the express trains of a ride. A pass doesn't cover these.
 import ./bands
-import ./network { Network, Operator }
+import ./definition { Operator }
+import ./network { Network }
 import ./route { Ride, TracedLeg }
 import ./track
 import ./trip { Refusal }

@@ -5,8 +5,9 @@ import ./allowed {
   comes_to, has_visited, is_allowed, is_plain, may_follow, never_reboards, place_after, reboards,
 }
 import ./atlas { Atlas, has_one_leg_from }
+import ./definition { Line }
 import ./journey { Journey }
-import ./network { Line, Network }
+import ./network { Network }
 import ./trip { Leg }
 import ./units { Km }
 

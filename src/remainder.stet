@@ -2,7 +2,7 @@
 // fare. They're worked out backward, from the journey's end, and never overstate the truth.
 import ./base_fare { BaseFare }
 import ./charge
-import ./network { Operator, ShortHop }
+import ./definition { Operator, ShortHop }
 import ./stint { Meters, Stint }
 import ./tail { Tail }
 import ./track { Section }

@@ -1,7 +1,7 @@
 // Sums up some of a ride's charged sections, so that its base fare can be bounded a leg at a time.
 import ./bands
 import ./base_fare { fits, qualifies }
-import ./network { Operator, ShortHop, Stops }
+import ./definition { Operator, ShortHop, Stops }
 import ./tail
 import ./track { Section }
 import ./units { Km, Money }

@@ -3,8 +3,9 @@ import ./allowed { may_ride }
 import ./bands
 import ./base_fare { BaseFare, fits }
 import ./charge
+import ./definition { Operator, ShortHop }
 import ./journey { Journey }
-import ./network { Network, Operator, ShortHop }
+import ./network { Network }
 import ./passes { Cover }
 import ./route { TracedLeg }
 import ./track { Section }

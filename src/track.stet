@@ -1,5 +1,6 @@
 // Finds where a pair of stations is on a line, and the sections between them.
-import ./network { Line, Network }
+import ./definition { Line }
+import ./network { Network }
 import ./trip { Refusal }
 import ./units { Km }
 

@@ -1,5 +1,6 @@
 // Finds the discounts for changing between operators.
-import ./network { Network, TransferDiscount }
+import ./definition { TransferDiscount }
+import ./network { Network }
 import ./route { Ride }
 import ./units { Money }
 

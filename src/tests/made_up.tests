@@ -4,11 +4,11 @@
 import random { Rng }
 import ../bands { Band, Bands }
 import ../child { Rounding }
-import ./helpers { january }
+import ../definition { Definition, Express, Line, Operator, ShortHop, TransferDiscount }
 import ../journey { Changes, Journey }
-import ../network { Definition, Express, Line, Operator, ShortHop, TransferDiscount }
 import ../trip { Leg, Pass, PassLeg, Trip }
 import ../units { Km, Money }
+import ./helpers { january }
 
 const operator_names: List<Text> = ["X", "Y", "Z"]
 const station_names: List<Text> = ["a", "b", "c", "d", "e", "f"]

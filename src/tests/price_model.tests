@@ -1,16 +1,17 @@
 // Compares the library with a plain model, which walks a trip one station at a time and calls
 // nothing of the library's.
+import ../../fares
 import ../bands { Band }
 import ../base_fare { BaseFare }
 import ../charge { Charge }
 import ../child { Rounding }
+import ../definition { Definition, Line, Operator }
 import ../express { Supplement }
-import ../../fares
-import ./helpers { must_get, outcome }
-import ./made_up { for_each_trip }
-import ../network { Definition, Line, Network, Operator }
+import ../network { Network }
 import ../trip { Refusal, Trip }
 import ../units { Km }
+import ./helpers { must_get, outcome }
+import ./made_up { for_each_trip }
 
 // A move to the next station.
 data Step {
