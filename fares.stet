@@ -3,7 +3,7 @@
 pub module
 
 part promises, pricing_proofs, never_dearer, unridden_lines, flat_fares
-part cheapest, journey_passes, journey_promises, search_proofs, route_fares
+part src/search/cheapest, src/search/journey_passes, journey_promises, search_proofs, route_fares
 part same_track, staying_aboard
 
 import ./src/bands

@@ -1,10 +1,10 @@
 // Sums up some of a ride's charged sections, so that its base fare can be bounded a leg at a time.
-import ./bands
-import ./base_fare { fits, qualifies }
-import ./definition { Operator, ShortHop, Stops }
-import ./tail
-import ./track { Section }
-import ./units { Km, Money }
+import ../bands
+import ../base_fare { fits, qualifies }
+import ../definition { Operator, ShortHop, Stops }
+import ../tail
+import ../track { Section }
+import ../units { Km, Money }
 
 // A sum that's too large to hold stops at the largest number, which is still a lower bound.
 pub type Meters = Int where it >= 0

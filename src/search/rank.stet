@@ -1,6 +1,6 @@
 // The order in which a journey's routes are preferred.
-import ./trip { Leg }
-import ./units { Money }
+import ../trip { Leg }
+import ../units { Money }
 
 pub data Rank {
   fare: Money?,  // A route that has no price comes after all that have one.

@@ -1,4 +1,4 @@
-import ./tests/helpers { city, city_with, journey_between }
+import ../tests/helpers { city, city_with, journey_between }
 
 // Each route that begins with `start`, as in "Red Central-Eastgate, Ridge Eastgate-Summit".
 fn Planner.routes_after(self, start: [Leg]) -> List<Text> {

@@ -1,5 +1,5 @@
 // Looks a network up by station. A search does that too often to go through the network each time.
-import ./network { Network }
+import ../network { Network }
 
 pub type Atlas {
   pub readonly network: read Network,

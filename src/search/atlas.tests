@@ -1,4 +1,4 @@
-import ./tests/helpers { city, city_with }
+import ../tests/helpers { city, city_with }
 
 fn names(stations: Set<Text>) -> Text { stations.keys().sorted().join(", ") }
 

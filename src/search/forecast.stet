@@ -3,15 +3,15 @@
 // share all that follows it, and the time doesn't grow with the number of routes.
 part forecast_proofs
 
-import ./allowed { has_visited, is_plain, may_ride }
-import ./passes { Cover }
+import ../allowed { has_visited, is_plain, may_ride }
+import ../passes { Cover }
 import ./planner { Planner, Stop, builds_the_allowed_routes }
 import ./rank { Rank }
 import ./remainder { Remainder, has_bound, keep_best }
-import ./route
-import ./tail { fare_of, has_all_cover, specials_after, tail_of }
-import ./transfers { Transfer }
-import ./trip { Leg }
+import ../route
+import ../tail { fare_of, has_all_cover, specials_after, tail_of }
+import ../transfers { Transfer }
+import ../trip { Leg }
 
 // Has a rank for each leg that could follow `start` and lead to the journey's end. Its route is
 // `start` and that leg, and no route that begins so can beat it.

@@ -1,14 +1,14 @@
 // Sums up the end of a route in a few numbers, which are all that its start needs to bound the
 // fare. They're worked out backward, from the journey's end, and never overstate the truth.
-import ./base_fare { BaseFare }
-import ./charge
-import ./definition { Operator, ShortHop }
+import ../base_fare { BaseFare }
+import ../charge
+import ../definition { Operator, ShortHop }
 import ./stint { Meters, Stint }
-import ./tail { Tail }
-import ./track { Section }
-import ./transfers { Offer }
-import ./trip { Rider }
-import ./units { Km, Money }
+import ../tail { Tail }
+import ../track { Section }
+import ../transfers { Offer }
+import ../trip { Rider }
+import ../units { Km, Money }
 
 pub data Remainder {
   charged: Stint = Stint {},  // What's left to pay for on the ride that the rider is on.
