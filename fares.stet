@@ -2,9 +2,14 @@
 // one module that other projects import.
 pub module
 
-part promises, pricing_proofs, never_dearer, unridden_lines, flat_fares
-part src/search/cheapest, src/search/journey_passes, journey_promises, search_proofs, route_fares
-part same_track, staying_aboard
+// These two parts have `cheapest`.
+part fares/cheapest, fares/journey_passes
+
+// The rest never run. They say what the claims mean, and prove them.
+part fares/promises/trips, fares/promises/journeys
+part fares/proofs/pricing, fares/proofs/never_dearer, fares/proofs/unridden_lines
+part fares/proofs/flat_fares, fares/proofs/seen_routes, fares/proofs/staying_aboard
+part fares/proofs/same_track, fares/proofs/tail_bounds_price
 
 import ./src/bands
 import ./src/base_fare

@@ -1,5 +1,5 @@
 // Follows a route over the network, and joins its legs into rides.
-part outline
+part proofs/outline
 
 import ./network { Network }
 import ./track { Section }

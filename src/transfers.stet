@@ -47,7 +47,7 @@ pub fn Offer.discount_on(self, base_fare: Money) -> Money {
 pub fn share(network: Network, operator: Str, transfer: Transfer) -> Money {
   claim result == share_due(network, operator, transfer)
 
-  fitting = network.transfer_discounts().filter(discount => fits(discount, transfer))
+  fitting = network.transfer_discounts().filter(discount => applies_to(discount, transfer))
   prove every discount in fitting {
     discount.shares.values().sum(part => i128(part)) == worth(discount)
   }
@@ -62,7 +62,7 @@ pub fn share(network: Network, operator: Str, transfer: Transfer) -> Money {
   best.shares.get(operator) else panic("a discount that fits names both operators")
 }
 
-fn fits(discount: TransferDiscount, transfer: Transfer) -> Bool {
+fn applies_to(discount: TransferDiscount, transfer: Transfer) -> Bool {
   if transfer.from_operator == transfer.to_operator { return false }
   if not (discount.shares.has(transfer.from_operator)
       and discount.shares.has(transfer.to_operator)) {
@@ -77,7 +77,7 @@ pub spec fn Offer.total(self) -> Int { @boarding + @leaving }
 
 // An operator's share of the first discount that fits a transfer and that no other such one beats.
 pub spec fn share_due(network: Network, operator: Str, transfer: Transfer) -> Money {
-  fitting = network.transfer_discounts().filter(discount => fits(discount, transfer))
+  fitting = network.transfer_discounts().filter(discount => applies_to(discount, transfer))
   best = fitting.first_where(discount => every other in fitting { worth(other) <= worth(discount) })
   best?.shares.get(operator) else 0
 }

@@ -1,17 +1,17 @@
 // Says how well a route could rank, given how it starts. It tries every way to finish, but doesn't
 // mind if one comes twice to a station that the start hasn't. So the ways that reach the same stop
 // share all that follows it, and the time doesn't grow with the number of routes.
-part forecast_proofs
+part proofs/forecast_bounds_tail
 
-import ../allowed { has_visited, is_plain, may_ride }
 import ../passes { Cover }
-import ./planner { Planner, Stop, builds_the_allowed_routes }
-import ./rank { Rank }
-import ./remainder { Remainder, has_bound, keep_best }
 import ../route
-import ../tail { fare_of, has_all_cover, specials_after, tail_of }
 import ../transfers { Transfer }
 import ../trip { Leg }
+import ./planner { Planner, Stop, builds_the_allowed_routes }
+import ./promises/allowed { has_visited, is_plain, may_ride }
+import ./proofs/tail { fare_of, has_all_cover, specials_after, tail_of }
+import ./rank { Rank }
+import ./remainder { Remainder, has_bound, keep_best }
 
 // Has a rank for each leg that could follow `start` and lead to the journey's end. Its route is
 // `start` and that leg, and no route that begins so can beat it.

@@ -1,10 +1,10 @@
 import random
-import ./atlas { Atlas }
 import ../../fares
-import ../tests/helpers { city, city_with, journey_between, leg, pass_for }
 import ../journey { Journey }
-import ../tests/made_up
 import ../network { Network }
+import ../tests/helpers { city, city_with, journey_between, leg, pass_for }
+import ../tests/made_up
+import ./atlas { Atlas }
 
 // The journey's passes have to be for track that exists.
 fn cover_of(network: Network, asked: Journey) -> Cover {

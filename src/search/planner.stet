@@ -1,15 +1,15 @@
 // Builds a journey's allowed routes, a leg at a time. It knows nothing of fares.
-part planner_proofs
+part proofs/planned_routes
 
-import ../allowed {
-  comes_to, has_visited, is_allowed, is_plain, may_follow, never_reboards, place_after, reboards,
-}
-import ./atlas { Atlas, has_one_leg_from }
 import ../definition { Line }
 import ../journey { Journey }
 import ../network { Network }
 import ../trip { Leg }
 import ../units { Km }
+import ./atlas { Atlas, has_one_leg_from }
+import ./promises/allowed {
+  comes_to, has_visited, is_allowed, is_plain, may_follow, never_reboards, place_after, reboards,
+}
 
 pub type Planner {
   pub readonly atlas: read Atlas,

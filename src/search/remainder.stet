@@ -3,12 +3,12 @@
 import ../base_fare { BaseFare }
 import ../charge
 import ../definition { Operator, ShortHop }
-import ./stint { Meters, Stint }
-import ../tail { Tail }
 import ../track { Section }
 import ../transfers { Offer }
 import ../trip { Rider }
 import ../units { Km, Money }
+import ./proofs/tail { Tail }
+import ./stint { Meters, Stint }
 
 pub data Remainder {
   charged: Stint = Stint {},  // What's left to pay for on the ride that the rider is on.

@@ -2,9 +2,9 @@
 import ../bands
 import ../base_fare { fits, qualifies }
 import ../definition { Operator, ShortHop, Stops }
-import ../tail
 import ../track { Section }
 import ../units { Km, Money }
+import ./proofs/tail
 
 // A sum that's too large to hold stops at the largest number, which is still a lower bound.
 pub type Meters = Int where it >= 0

@@ -1,17 +1,17 @@
 // Says what's left to pay from some point of a route that takes no express. Only claims use this.
-import ./allowed { may_ride }
-import ./bands
-import ./base_fare { BaseFare, fits }
-import ./charge
-import ./definition { Operator, ShortHop }
-import ./journey { Journey }
-import ./network { Network }
-import ./passes { Cover }
-import ./route { TracedLeg }
-import ./track { Section }
-import ./transfers { Transfer }
-import ./trip { Leg, Rider }
-import ./units { Money }
+import ../../bands
+import ../../base_fare { BaseFare, fits }
+import ../../charge
+import ../../definition { Operator, ShortHop }
+import ../../journey { Journey }
+import ../../network { Network }
+import ../../passes { Cover }
+import ../../route { TracedLeg }
+import ../../track { Section }
+import ../../transfers { Transfer }
+import ../../trip { Leg, Rider }
+import ../../units { Money }
+import ../promises/allowed { may_ride }
 
 pub spec data Tail {
   charged: List<Section>,  // The uncovered sections that are left of the ride that the rider is on.

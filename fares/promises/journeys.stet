@@ -1,7 +1,7 @@
 // What the claims on `cheapest` mean.
 part of fares
 
-import ./src/allowed { is_allowed, may_ride, never_reboards, rides_line }
+import ../../src/search/promises/allowed { is_allowed, may_ride, never_reboards, rides_line }
 
 spec fn has_its_trips_quote(network: Network, journey: Journey, found: PricedRoute) -> Bool {
   opaque

@@ -3,10 +3,10 @@
 // start are worth trying first, and which can't win.
 part of fares
 
-import ./atlas { Atlas }
-import ./forecast { has_hope_for, hopes_after }
-import ./planner { Planner, begins_with_one_more, builds_the_allowed_routes }
-import ./rank { Rank, is_no_dearer }
+import ../src/search/atlas { Atlas }
+import ../src/search/forecast { has_hope_for, hopes_after }
+import ../src/search/planner { Planner, begins_with_one_more, builds_the_allowed_routes }
+import ../src/search/rank { Rank, is_no_dearer }
 
 pub data PricedRoute { route: List<Leg>, quote: Quote }
 

@@ -2,7 +2,7 @@
 // for each, there's an allowed route that stays aboard, on the same lines and at the same fare.
 part of fares
 
-import ./src/allowed { comes_to, has_visited, may_begin, may_follow, reboards }
+import ../../src/search/promises/allowed { comes_to, has_visited, may_begin, may_follow, reboards }
 
 // The route, with each leg that gets back on a line joined to the one before it.
 spec fn stayed_aboard(legs: [Leg]) -> [Leg] {
@@ -123,6 +123,6 @@ proof fn adding_a_leg(network: Network, journey: Journey, before: [Leg], leg: Le
 
   claim every section: Section {
     route.outline(network, legs, section)
-      == route.with_leg(network, route.outline(network, before, section), leg, section)
+      == route.outline_after(network, route.outline(network, before, section), leg, section)
   }
 }

@@ -1,8 +1,8 @@
 // Says which routes a journey allows. Only claims use this, and the search shares none of it.
-import ./journey { Journey }
-import ./network { Network }
-import ./track
-import ./trip { Leg }
+import ../../journey { Journey }
+import ../../network { Network }
+import ../../track
+import ../../trip { Leg }
 
 pub spec fn is_allowed(network: Network, journey: Journey, route: [Leg]) -> Bool {
   opaque

@@ -1,7 +1,7 @@
 // What the claims on `price` mean.
 part of fares
 
-import ./src/track { Section }
+import ../../src/track { Section }
 
 // The route is on the network's track, the passes are usable, and each ride is within its tables.
 pub spec fn can_be_ridden(network: Network, trip: Trip) -> Bool {

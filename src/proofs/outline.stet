@@ -16,10 +16,10 @@ pub spec fn Ride.outline(self, section: Section) -> RideOutline {
 
 pub spec fn outline(network: Network, route: [Leg], section: Section) -> [RideOutline] {
   leg = route.last() else return []
-  with_leg(network, outline(network, route[..route.size - 1], section), leg, section)
+  outline_after(network, outline(network, route[..route.size - 1], section), leg, section)
 }
 
-pub spec fn with_leg(
+pub spec fn outline_after(
   network: Network,
   before: [RideOutline],
   leg: Leg,
@@ -87,7 +87,7 @@ proof fn one_more_ride(network: Network, before: [Leg], ride: Ride, section: Sec
 
 pub proof fn one_more_leg(network: Network, before: [Leg], leg: Leg, section: Section) {
   claim outline(network, before + [leg], section)
-    == with_leg(network, outline(network, before, section), leg, section)
+    == outline_after(network, outline(network, before, section), leg, section)
 }
 
 // The second leg goes on along the first one's line, from where that ends and in the same

@@ -1,7 +1,9 @@
 // Proves that `fare_of`, which the forecast bounds, is no more than a route's price as a trip.
 part of fares
 
-import ./src/tail { Tail, fare_of, has_all_cover, on_boarding, ride_fare, tail_of, unpaid }
+import ../../src/search/proofs/tail {
+  Tail, fare_of, has_all_cover, on_boarding, ride_fare, tail_of, unpaid,
+}
 
 // The rider is a child if the other is, and their passes cover all that the other's do.
 spec fn has_terms_as_good(network: Network, better: Journey, worse: Journey) -> Bool {
