@@ -20,7 +20,7 @@ import ./src/express
 import ./src/journey
 import ./src/network
 import ./src/network_checks
-import ./src/passes { Cover }
+import ./src/passes { Cover, Wallet }
 import ./src/quote
 import ./src/route { Ride }
 import ./src/transfers
@@ -109,7 +109,7 @@ pub fn price(network: Network, trip: Trip) -> Quote fails Refusal {
 
   rides = route.rides(network, trip.route)
   prove every ride in rides { network.find_operator(ride.operator()) is not none }
-  cover = Cover.new(network, trip)
+  cover = Cover.of_trip(network, trip)
   proof sections_are_on_ridden_lines(network, trip.route, rides)
   proof base_fares_follow_the_track(network, trip, rides, cover)
   prove rides.sum(ride => full_fare_under(network, ride, cover) else 0)

@@ -1,7 +1,7 @@
 // Checks a journey's passes, and finds what they cover.
 part of fares
 
-// The passes have to be as sound as for one trip on all the lines that the rider could take.
+// A valid pass may not have a faulty leg on any line that the rider could take.
 fn cover_for(planner: Planner) -> Cover fails Refusal {
   spec network = planner.atlas.network
   spec journey = planner.journey
@@ -11,26 +11,26 @@ fn cover_for(planner: Planner) -> Cover fails Refusal {
   claim succeeds == has_usable_passes(network, journey)
   claim if succeeds { has_all_cover(network, journey, result) }
 
-  // Finding those lines means going through every route, so it's only done for a faulty leg.
-  named = planner.journey.passes.flat_map(pass => pass.route)
-  along_passes = named.map(leg => Leg { line: leg.line, from: leg.from, to: leg.to })
+  wallet = Wallet.of_journey(planner.journey)
+  pass_legs = wallet.passes.flat_map(pass => pass.route)
+  named = pass_legs.map(leg => leg.line)
   prove every pass in journey.passes {
-    every leg in pass.route {
-      named.has(leg) and not passes.is_unridden(network, along_passes, leg.line)
-    }
+    every leg in pass.route { pass_legs.has(leg) and named.has(leg.line) }
   }
 
-  Cover.new(planner.atlas.network, planner.journey.by_way_of(along_passes)) catch _ {
-    var ridden = Map<Text, Leg>()
+  // Finding the lines that the rider could take means going through every route. That's only needed
+  // if a leg is faulty, so first try all the lines that the passes name.
+  Cover.new(planner.atlas.network, wallet, named) catch _ {
+    var ridden = Set<Text>()
     note_lines(edit ridden, planner, [])
     proof built_routes_ride_every_line(planner, ridden)
-    proof one_trip_checks_the_passes(network, journey, ridden)
-    Cover.new(planner.atlas.network, planner.journey.by_way_of(ridden.values()))
+    proof ridden_lines_check_the_passes(network, journey, ridden.keys())
+    Cover.new(planner.atlas.network, wallet, ridden.keys())
   }
 }
 
-// Keeps a leg on each line of the routes that add one or more legs to `start`.
-fn note_lines(edit ridden: Map<Text, Leg>, planner: Planner, start: [Leg]) {
+// Adds the lines of the routes that add one or more legs to `start`.
+fn note_lines(edit ridden: Set<Text>, planner: Planner, start: [Leg]) {
   spec network = planner.atlas.network
   spec journey = planner.journey
 
@@ -39,7 +39,7 @@ fn note_lines(edit ridden: Map<Text, Leg>, planner: Planner, start: [Leg]) {
 
   claim terminates
   claim if are_ridden(network, journey, old ridden) { are_ridden(network, journey, ridden) }
-  claim every line, _ in old ridden { ridden.has(line) }
+  claim every line in old ridden { ridden.has(line) }
   claim every whole: List<Leg> {
     if planner.builds_after(start, whole) { has_lines_of(ridden, whole) }
   }
@@ -62,11 +62,11 @@ fn note_lines(edit ridden: Map<Text, Leg>, planner: Planner, start: [Leg]) {
         rides_line(legs, taken.line) and may_ride(network, journey, taken.line)
       }
 
-      for taken in legs { ridden[taken.line] = taken }
+      for taken in legs { ridden.add(taken.line) }
       prove has_lines_of(ridden, legs)
     }
 
-    prove every line, _ in earlier { ridden.has(line) }
+    prove every line in earlier { ridden.has(line) }
 
     // allow(deep-input): a route has at most six legs.
     note_lines(edit ridden, planner, legs)
@@ -78,15 +78,15 @@ fn note_lines(edit ridden: Map<Text, Leg>, planner: Planner, start: [Leg]) {
   }
 }
 
-spec fn are_ridden(network: Network, journey: Journey, ridden: Map<Text, Leg>) -> Bool {
-  every line, leg in ridden { leg.line == line and may_ride(network, journey, line) }
+spec fn are_ridden(network: Network, journey: Journey, ridden: Set<Text>) -> Bool {
+  every line in ridden { may_ride(network, journey, line) }
 }
 
-spec fn has_lines_of(ridden: Map<Text, Leg>, legs: [Leg]) -> Bool {
+spec fn has_lines_of(ridden: Set<Text>, legs: [Leg]) -> Bool {
   every leg in legs { ridden.has(leg.line) }
 }
 
-proof fn built_routes_ride_every_line(planner: Planner, ridden: Map<Text, Leg>) {
+proof fn built_routes_ride_every_line(planner: Planner, ridden: Set<Text>) {
   spec network = planner.atlas.network
   spec journey = planner.journey
 
@@ -109,10 +109,9 @@ proof fn built_routes_ride_every_line(planner: Planner, ridden: Map<Text, Leg>) 
   }
 }
 
-proof fn one_trip_checks_the_passes(network: Network, journey: Journey, ridden: Map<Text, Leg>) {
+proof fn ridden_lines_check_the_passes(network: Network, journey: Journey, ridden: [Text]) {
   require every line: Text { ridden.has(line) == may_ride(network, journey, line) }
-  require every line, leg in ridden { leg.line == line }
 
-  claim passes.has_usable_passes(network, journey.by_way_of(ridden.values()))
+  claim Wallet.of_journey(journey).is_usable_on(network, ridden)
     == has_usable_passes(network, journey)
 }

@@ -1,42 +1,64 @@
 // Works out which track a rider's passes have already paid for.
+import time { Date }
+import ./journey { Journey }
 import ./network { Network }
 import ./track { Section, Stretch }
 import ./trip { Leg, Pass, PassLeg, Trip }
 
-// All that a rider's passes cover on the day and the lines of a trip.
+// The passes that a rider holds, valid or not, and the day of travel.
+pub data Wallet { date: Date, passes: [Pass] }
+
+pub fn Wallet.of_trip(trip: Trip) -> Wallet { Wallet { date: trip.date, passes: trip.passes } }
+
+pub fn Wallet.of_journey(journey: Journey) -> Wallet {
+  Wallet { date: journey.date, passes: journey.passes }
+}
+
+// All that a wallet's valid passes cover on some of the network's lines.
 pub type Cover { stretches: List<Stretch> }
 
-pub fn Cover.new(network: Network, trip: Trip) -> Cover {
+pub fn Cover.new(network: Network, wallet: Wallet, lines: [Text]) -> Cover {
+  claim succeeds == wallet.is_usable_on(network, lines)
+  claim if succeeds {
+    every section: Section {
+      result.has(section) == (wallet.covers(network, section) and lines.has(section.stretch.line))
+    }
+  }
+
+  Cover.along(network, legs_that_count(network, wallet, lines))
+}
+
+// The cover on the lines that a trip rides.
+pub fn Cover.of_trip(network: Network, trip: Trip) -> Cover {
   claim succeeds == has_usable_passes(network, trip)
   claim if succeeds {
     every section: Section {
       result.has(section)
-        == (is_on_valid_pass(network, trip, section)
+        == (Wallet.of_trip(trip).covers(network, section)
           and not is_unridden(network, trip.route, section.stretch.line))
     }
   }
 
-  Cover.along(network, legs_that_count(network, trip))
+  Cover.new(network, Wallet.of_trip(trip), trip.route.map(leg => leg.line))
 }
 
 fn Cover.along(network: Network, legs: [PassLeg]) -> Cover {
   Cover { stretches: legs.map(leg => track.find_stretch(network, leg.line, leg.from, leg.to)) }
 }
 
-// Leaves out the passes that aren't valid that day and the lines that aren't ridden, since their
+// Leaves out the passes that aren't valid that day and the network's other lines, since their
 // stations may have closed. A leg on an unknown line stays, to be refused: it may be a misspelling,
 // and ignoring it could overcharge.
-pub fn legs_that_count(network: Network, trip: Trip) -> List<PassLeg> {
-  claim identical(result, trip.passes.flat_map(pass => counted_legs(network, trip, pass)))
+pub fn legs_that_count(network: Network, wallet: Wallet, lines: [Text]) -> List<PassLeg> {
+  claim identical(
+    result,
+    wallet.passes.flat_map(pass => counted_legs(network, wallet.date, lines, pass)),
+  )
 
-  ridden = Set.of(trip.route.map(leg => leg.line))
-  prove every line: Text {
-    ridden.has(line) == any leg in trip.route { leg.line == line }
-  }
-
-  trip.passes.flat_map(pass => {
-    if not (pass.first_day <= trip.date <= pass.last_day) { return List<PassLeg>() }
-    pass.route.filter(leg => ridden.has(leg.line) or network.line(leg.line) is none)
+  wanted = Set.of(lines)
+  wallet.passes.flat_map(pass => {
+    if not (pass.first_day <= wallet.date <= pass.last_day) { return List<PassLeg>() }
+    pass.route.filter(leg => wanted.has(leg.line) or network.line(leg.line) is none)
   })
 }
 
@@ -44,9 +66,14 @@ pub fn Cover.has(self, section: Section) -> Bool {
   @stretches.any(stretch => stretch.includes(section.stretch))
 }
 
-pub spec fn counted_legs(network: Network, trip: Trip, pass: Pass) -> [PassLeg] {
-  if trip.date < pass.first_day or pass.last_day < trip.date { return [] }
-  pass.route.filter(leg => not is_unridden(network, trip.route, leg.line))
+pub spec fn counted_legs(network: Network, date: Date, lines: [Text], pass: Pass) -> [PassLeg] {
+  if date < pass.first_day or pass.last_day < date { return [] }
+  pass.route.filter(leg => not is_other_line(network, lines, leg.line))
+}
+
+// The network has this line, and it isn't one of `lines`.
+pub spec fn is_other_line(network: Network, lines: [Text], line: Str) -> Bool {
+  network.line(line) is not none and not lines.has(line)
 }
 
 // The network has this line, and no leg of the route is on it.
@@ -54,22 +81,26 @@ pub spec fn is_unridden(network: Network, route: [Leg], line: Str) -> Bool {
   network.line(line) is not none and every leg in route { leg.line != line }
 }
 
-// The passes that are valid on the day are for track that the network has, except on unridden
-// lines.
 pub spec fn has_usable_passes(network: Network, trip: Trip) -> Bool {
   opaque
-  every pass in trip.passes {
-    trip.date < pass.first_day or pass.last_day < trip.date or every leg in pass.route {
-      is_unridden(network, trip.route, leg.line)
+  Wallet.of_trip(trip).is_usable_on(network, trip.route.map(leg => leg.line))
+}
+
+// The valid passes are for track that the network has, except on its other lines.
+pub spec fn Wallet.is_usable_on(self, network: Network, lines: [Text]) -> Bool {
+  every pass in @passes {
+    @date < pass.first_day or pass.last_day < @date or every leg in pass.route {
+      is_other_line(network, lines, leg.line)
         or track.between(network, leg.line, leg.from, leg.to) is not none
     }
   }
 }
 
-pub spec fn is_on_valid_pass(network: Network, trip: Trip, section: Section) -> Bool {
+// The section is on a pass that's valid that day.
+pub spec fn Wallet.covers(self, network: Network, section: Section) -> Bool {
   opaque
-  any pass in trip.passes {
-    pass.first_day <= trip.date <= pass.last_day
+  any pass in @passes {
+    pass.first_day <= @date <= pass.last_day
       and any leg in pass.route { is_between_its_stations(network, leg, section.stretch) }
   }
 }

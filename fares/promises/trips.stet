@@ -29,7 +29,7 @@ spec fn full_fare(network: Network, ride: Ride, charged: [Section]) -> Int? {
 }
 
 spec fn uncovered(network: Network, trip: Trip, ride: Ride) -> [Section] {
-  ride.sections().filter(section => not passes.is_on_valid_pass(network, trip, section))
+  ride.sections().filter(section => not Wallet.of_trip(trip).covers(network, section))
 }
 
 // Every meter between the stations of a ride's legs is either covered or charged, and no other is.

@@ -37,11 +37,11 @@ pub proof fn a_flat_fare_changes_no_other_fare(
     are_the_same_elsewhere(name, trip.rider, before.charges, after.charges)
   }
 
-  prove (Cover.new(one, trip) fails) == (Cover.new(other, trip) fails)
+  prove (Cover.of_trip(one, trip) fails) == (Cover.of_trip(other, trip) fails)
 
-  if route.rides(one, trip.route) returns rides and Cover.new(one, trip) returns cover {
+  if route.rides(one, trip.route) returns rides and Cover.of_trip(one, trip) returns cover {
     prove if route.rides(other, trip.route) returns same { same == rides }
-    prove if Cover.new(other, trip) returns same { same == cover }
+    prove if Cover.of_trip(other, trip) returns same { same == cover }
     other_rides_cost_the_same(one, other, name, rides, trip.rider, cover)
   }
 }

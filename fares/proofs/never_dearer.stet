@@ -7,8 +7,8 @@ part of fares
 pub proof fn more_passes_never_cost_more(network: Network, trip: Trip, more: List<Pass>) {
   require passes.has_usable_passes(network, Trip { ..trip, passes: more })
   require every section: Section {
-    if passes.is_on_valid_pass(network, trip, section) {
-      passes.is_on_valid_pass(network, Trip { ..trip, passes: more }, section)
+    if Wallet.of_trip(trip).covers(network, section) {
+      Wallet.of_trip(Trip { ..trip, passes: more }).covers(network, section)
     }
   }
 
@@ -17,8 +17,8 @@ pub proof fn more_passes_never_cost_more(network: Network, trip: Trip, more: Lis
   }
 
   if route.rides(network, trip.route) returns rides
-      and Cover.new(network, trip) returns narrower
-      and Cover.new(network, Trip { ..trip, passes: more }) returns wider {
+      and Cover.of_trip(network, trip) returns narrower
+      and Cover.of_trip(network, Trip { ..trip, passes: more }) returns wider {
     better_terms_cost_less(
       network,
       rides,
@@ -55,7 +55,7 @@ pub proof fn a_child_never_pays_more(network: Network, trip: Trip) {
   }
 
   if route.rides(network, trip.route) returns rides
-      and Cover.new(network, Trip { ..trip, rider: :adult }) returns cover {
+      and Cover.of_trip(network, Trip { ..trip, rider: :adult }) returns cover {
     better_terms_cost_less(
       network,
       rides,
@@ -134,8 +134,8 @@ pub proof fn more_passes_never_make_a_journey_dearer(
 
   require has_usable_passes(network, better)
   require every section: Section {
-    if passes.is_on_valid_pass(network, journey.by_way_of([]), section) {
-      passes.is_on_valid_pass(network, better.by_way_of([]), section)
+    if Wallet.of_journey(journey).covers(network, section) {
+      Wallet.of_journey(better).covers(network, section)
     }
   }
 

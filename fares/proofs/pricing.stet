@@ -5,7 +5,7 @@ proof fn base_fares_follow_the_track(network: Network, trip: Trip, rides: [Ride]
   require every ride in rides { route.is_one_ride(network, ride) }
   require every ride in rides {
     every section in ride.sections() {
-      cover.has(section) == passes.is_on_valid_pass(network, trip, section)
+      cover.has(section) == Wallet.of_trip(trip).covers(network, section)
     }
   }
 

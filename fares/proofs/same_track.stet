@@ -28,20 +28,33 @@ pub proof fn alike_routes_cost_the_same(
     first.total == second.total
   }
 
+  wallet = Wallet.of_journey(journey)
+  lines = one.map(leg => leg.line)
+  same_lines = other.map(leg => leg.line)
+  prove every line: Text { lines.has(line) == same_lines.has(line) } by {
+    prove rides_line(one, line) == rides_line(other, line)
+  }
+
   prove every pass in journey.passes {
-    identical(passes.counted_legs(network, this, pass), passes.counted_legs(network, that, pass))
+    identical(
+      passes.counted_legs(network, journey.date, lines, pass),
+      passes.counted_legs(network, journey.date, same_lines, pass),
+    )
   } by {
     filter_same(
       pass.route,
-      leg => not passes.is_unridden(network, one, leg.line),
-      leg => not passes.is_unridden(network, other, leg.line),
+      leg => not passes.is_other_line(network, lines, leg.line),
+      leg => not passes.is_other_line(network, same_lines, leg.line),
     )
   }
 
-  prove identical(passes.legs_that_count(network, this), passes.legs_that_count(network, that))
+  prove identical(
+    passes.legs_that_count(network, wallet, lines),
+    passes.legs_that_count(network, wallet, same_lines),
+  )
   if route.rides(network, one) returns these
       and route.rides(network, other) returns those
-      and Cover.new(network, this) returns cover {
+      and Cover.of_trip(network, this) returns cover {
     alike_routes_have_alike_rides(network, one, other, these, those)
     alike_rides_cost_the_same(network, these, those, journey.rider, cover)
   }

@@ -8,8 +8,8 @@ import ../../src/search/proofs/tail {
 // The rider is a child if the other is, and their passes cover all that the other's do.
 spec fn has_terms_as_good(network: Network, better: Journey, worse: Journey) -> Bool {
   (better.rider == :child or worse.rider == :adult) and every section: Section {
-    if passes.is_on_valid_pass(network, worse.by_way_of([]), section) {
-      passes.is_on_valid_pass(network, better.by_way_of([]), section)
+    if Wallet.of_journey(worse).covers(network, section) {
+      Wallet.of_journey(better).covers(network, section)
     }
   }
 }
@@ -35,12 +35,10 @@ proof fn fare_is_within_the_price(
   if price(network, taken) returns quoted
       and route.rides(network, legs) returns these
       and route.rides(network, direct) returns those
-      and Cover.new(network, taken) returns cover {
+      and Cover.of_trip(network, taken) returns cover {
     alike_routes_have_alike_rides(network, legs, direct, these, those)
     prove every section: Section {
-      if cover.has(section) {
-        passes.is_on_valid_pass(network, better.by_way_of([]), section)
-      }
+      if cover.has(section) { Wallet.of_journey(better).covers(network, section) }
     }
 
     prove every at in 0..those.size {
@@ -134,9 +132,7 @@ proof fn ride_fare_is_within_its_charge(
   require are_alike_rides(network, taken, ride), express.total(network, ride) == 0
   require journey.rider == :child or terms.rider == :adult
   require every section: Section {
-    if terms.cover.has(section) {
-      passes.is_on_valid_pass(network, journey.by_way_of([]), section)
-    }
+    if terms.cover.has(section) { Wallet.of_journey(journey).covers(network, section) }
   }
 
   require base_fare.new(network, taken, terms.cover) returns base and priced.base == base
@@ -152,7 +148,7 @@ proof fn ride_fare_is_within_its_charge(
   permutation_filter(
     sections,
     ride.legs.flat_map(traced => traced.sections),
-    section => not passes.is_on_valid_pass(network, journey.by_way_of([]), section),
+    section => not Wallet.of_journey(journey).covers(network, section),
   )
   prove is_permutation(same, few)
   prove few.size == same.size <= many.size

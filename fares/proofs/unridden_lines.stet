@@ -19,12 +19,16 @@ pub proof fn unridden_lines_change_nothing(network: Network, trip: Trip, struck:
 
   claim if price(network, trip) fails refusal { price(network, plainer) fails refusal }
 
+  lines = trip.route.map(leg => leg.line)
   prove every at, pass in trip.passes {
     identical(
-      passes.counted_legs(network, trip, pass),
-      passes.counted_legs(network, plainer, struck[at]),
+      passes.counted_legs(network, trip.date, lines, pass),
+      passes.counted_legs(network, trip.date, lines, struck[at]),
     )
   }
 
-  prove identical(passes.legs_that_count(network, trip), passes.legs_that_count(network, plainer))
+  prove identical(
+    passes.legs_that_count(network, Wallet.of_trip(trip), lines),
+    passes.legs_that_count(network, Wallet.of_trip(plainer), lines),
+  )
 }

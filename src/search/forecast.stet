@@ -3,7 +3,7 @@
 // share all that follows it, and the time doesn't grow with the number of routes.
 part proofs/forecast_bounds_tail
 
-import ../passes { Cover }
+import ../passes { Cover, Wallet }
 import ../route
 import ../transfers { Transfer }
 import ../trip { Leg }
@@ -170,7 +170,7 @@ fn Forecast.before(self, stop: Stop, leg: Leg, after: [Remainder]) -> List<Remai
     filter_same(
       traced.sections,
       section => not @cover.has(section),
-      section => not passes.is_on_valid_pass(network, @planner.journey.by_way_of([]), section),
+      section => not Wallet.of_journey(@planner.journey).covers(network, section),
     )
     prove charged == tail.unpaid(network, @planner.journey, traced.sections)
     prove specials_after(network, whole, stop.legs + 1) == operator.short_hops

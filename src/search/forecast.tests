@@ -8,7 +8,7 @@ import ./atlas { Atlas }
 
 // The journey's passes have to be for track that exists.
 fn cover_of(network: Network, asked: Journey) -> Cover {
-  Cover.new(network, asked.by_way_of(network.lines().keys().map(line => leg(line, "", ""))))
+  Cover.new(network, Wallet.of_journey(asked), network.lines().keys())
 }
 
 // Each leg after `start`, with the fare and the number of legs that it can hope for.

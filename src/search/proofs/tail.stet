@@ -5,7 +5,7 @@ import ../../charge
 import ../../definition { Operator, ShortHop }
 import ../../journey { Journey }
 import ../../network { Network }
-import ../../passes { Cover }
+import ../../passes { Cover, Wallet }
 import ../../route { TracedLeg }
 import ../../track { Section }
 import ../../transfers { Transfer }
@@ -66,7 +66,7 @@ pub spec fn on_boarding(
 }
 
 pub spec fn unpaid(network: Network, journey: Journey, sections: [Section]) -> [Section] {
-  sections.filter(section => not passes.is_on_valid_pass(network, journey.by_way_of([]), section))
+  sections.filter(section => not Wallet.of_journey(journey).covers(network, section))
 }
 
 pub spec fn before_ride(
@@ -133,7 +133,7 @@ pub spec fn has_all_cover(network: Network, journey: Journey, cover: Cover) -> B
   opaque
   every section: Section {
     if may_ride(network, journey, section.stretch.line) {
-      cover.has(section) == passes.is_on_valid_pass(network, journey.by_way_of([]), section)
+      cover.has(section) == Wallet.of_journey(journey).covers(network, section)
     }
   }
 }
