@@ -6,7 +6,7 @@ pub module
 part fares/cheapest, fares/journey_passes
 
 // The rest never run. They say what the claims mean, and prove them.
-part fares/promises/trips, fares/promises/journeys
+part fares/promises/trips, fares/promises/journeys, fares/promises/terms
 part fares/proofs/pricing, fares/proofs/never_dearer, fares/proofs/unridden_lines
 part fares/proofs/flat_fares, fares/proofs/seen_routes, fares/proofs/staying_aboard
 part fares/proofs/same_track, fares/proofs/tail_bounds_price

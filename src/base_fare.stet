@@ -103,7 +103,7 @@ pub spec fn fits(hop: ShortHop, charged: [Section]) -> Bool {
 
 // More cover can only lower a base fare.
 pub proof fn keeps_order(network: Network, ride: Ride, wider: Cover, narrower: Cover) {
-  require every section: Section { wider.has(section) or not narrower.has(section) }
+  require wider.includes(narrower)
 
   claim if new(network, ride, wider) returns less and new(network, ride, narrower) returns more {
     less.price <= more.price and less.charged_km <= more.charged_km
@@ -131,7 +131,7 @@ pub proof fn more_cover_fits_the_table(
   wider: Cover,
   narrower: Cover,
 ) {
-  require every section: Section { wider.has(section) or not narrower.has(section) }
+  require wider.includes(narrower)
 
   spec few = ride.sections().filter(section => not wider.has(section))
   spec many = ride.sections().filter(section => not narrower.has(section))

@@ -83,32 +83,37 @@ pub fn price_for(
   child.flat_price(due, extras, adult, operator.child_rounding)
 }
 
-// Of two rides with no express, the one that costs an adult less costs a child no more.
-pub proof fn price_for_keeps_order(
-  operator: Operator,
-  better: (BaseFare, Money, Rider),
-  worse: (BaseFare, Money, Rider),
-) {
-  require better.1 <= worse.1, worse.0.is_charged() or not better.0.is_charged()
-  require better.2 == :child or worse.2 == :adult
+// What a proof varies when it compares two charges for one ride.
+pub data Basis { base: BaseFare, offer: Offer, rider: Rider }
 
-  claim price_for(better.2, operator, better.0, 0, better.1)
-    <= price_for(worse.2, operator, worse.0, 0, worse.1)
+// What an adult pays, apart from supplements.
+pub spec fn Basis.discounted(self) -> Money { max(@base.price - @offer.total(), 0) }
+
+// This is what terms at least as good come to on one ride.
+pub spec fn Basis.is_as_good_as(self, other: Basis) -> Bool {
+  has_rate_as_good(@rider, other.rider)
+    and @discounted() <= other.discounted()
+    and (other.base.is_charged() or not @base.is_charged())
+}
+
+pub spec fn has_rate_as_good(rider: Rider, other: Rider) -> Bool {
+  rider == :child or other == :adult
+}
+
+// This is for a ride with no express.
+pub proof fn price_for_keeps_order(operator: Operator, better: Basis, worse: Basis) {
+  require better.is_as_good_as(worse)
+
+  claim price_for(better.rider, operator, better.base, 0, better.discounted())
+    <= price_for(worse.rider, operator, worse.base, 0, worse.discounted())
 }
 
 // A lower base fare or none, a larger offer and being a child can each only lower a charge.
-pub proof fn keeps_order(
-  network: Network,
-  ride: Ride,
-  better: (BaseFare, Offer, Rider),
-  worse: (BaseFare, Offer, Rider),
-) {
-  require better.0.price <= worse.0.price, better.1.total() >= worse.1.total()
-  require worse.0.is_charged() or not better.0.is_charged()
-  require better.2 == :child or worse.2 == :adult
+pub proof fn keeps_order(network: Network, ride: Ride, better: Basis, worse: Basis) {
+  require better.is_as_good_as(worse)
 
-  claim if new(network, ride, better.0, better.1, better.2) returns less
-      and new(network, ride, worse.0, worse.1, worse.2) returns more {
+  claim if new(network, ride, better.base, better.offer, better.rider) returns less
+      and new(network, ride, worse.base, worse.offer, worse.rider) returns more {
     less.amount <= more.amount
   }
 

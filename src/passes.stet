@@ -66,6 +66,10 @@ pub fn Cover.has(self, section: Section) -> Bool {
   @stretches.any(stretch => stretch.includes(section.stretch))
 }
 
+pub spec fn Cover.includes(self, other: Cover) -> Bool {
+  every section: Section { @has(section) or not other.has(section) }
+}
+
 pub spec fn counted_legs(network: Network, date: Date, lines: [Text], pass: Pass) -> [PassLeg] {
   if date < pass.first_day or pass.last_day < date { return [] }
   pass.route.filter(leg => not is_other_line(network, lines, leg.line))

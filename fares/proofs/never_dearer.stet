@@ -2,46 +2,21 @@
 // journey, or gets it refused.
 part of fares
 
+import ../../src/charge { Basis }
+
 // The rider swaps their passes for `more`, which cover all that those did: longer ones, or further
 // ones.
 pub proof fn more_passes_never_cost_more(network: Network, trip: Trip, more: List<Pass>) {
-  require passes.has_usable_passes(network, Trip { ..trip, passes: more })
-  require every section: Section {
-    if Wallet.of_trip(trip).covers(network, section) {
-      Wallet.of_trip(Trip { ..trip, passes: more }).covers(network, section)
-    }
-  }
+  spec better = Trip { ..trip, passes: more }
+
+  require passes.has_usable_passes(network, better)
+  require Terms.of_trip(better).are_as_good_as(network, Terms.of_trip(trip))
 
   claim if price(network, trip) returns before {
-    price(network, Trip { ..trip, passes: more }) returns after and after.total <= before.total
+    price(network, better) returns after and after.total <= before.total
   }
 
-  if route.rides(network, trip.route) returns rides
-      and Cover.of_trip(network, trip) returns narrower
-      and Cover.of_trip(network, Trip { ..trip, passes: more }) returns wider {
-    better_terms_cost_less(
-      network,
-      rides,
-      Terms { rider: trip.rider, cover: wider },
-      Terms { rider: trip.rider, cover: narrower },
-    )
-  }
-}
-
-pub proof fn a_pass_never_costs_more(network: Network, trip: Trip) {
-  claim if price(network, trip) returns shown
-      and price(network, Trip { ..trip, passes: [] }) returns withheld {
-    shown.total <= withheld.total
-  }
-
-  claim if price(network, Trip { ..trip, passes: [] }) returns _
-      and passes.has_usable_passes(network, trip) {
-    not (price(network, trip) fails)
-  }
-
-  if passes.has_usable_passes(network, trip) {
-    more_passes_never_cost_more(network, Trip { ..trip, passes: [] }, trip.passes)
-  }
+  better_terms_cost_less(network, better, trip)
 }
 
 pub proof fn a_child_never_pays_more(network: Network, trip: Trip) {
@@ -54,51 +29,39 @@ pub proof fn a_child_never_pays_more(network: Network, trip: Trip) {
     not (price(network, Trip { ..trip, rider: :child }) fails)
   }
 
-  if route.rides(network, trip.route) returns rides
-      and Cover.of_trip(network, Trip { ..trip, rider: :adult }) returns cover {
-    better_terms_cost_less(
-      network,
-      rides,
-      Terms { rider: :child, cover },
-      Terms { rider: :adult, cover },
-    )
+  if passes.has_usable_passes(network, trip) {
+    better_terms_cost_less(network, Trip { ..trip, rider: :child }, Trip { ..trip, rider: :adult })
   }
 }
 
-// Who a trip's rides are priced for, and what their passes cover.
-data Terms { rider: Rider, cover: Cover }
+// Compares two quotes for the same route, one charge at a time.
+proof fn better_terms_cost_less(network: Network, better: Trip, worse: Trip) {
+  require better.route == worse.route, passes.has_usable_passes(network, better)
+  require Terms.of_trip(better).are_as_good_as(network, Terms.of_trip(worse))
 
-spec fn Terms.are_as_good_as(self, other: Terms) -> Bool {
-  (@rider == :child or other.rider == :adult)
-    and every section: Section { @cover.has(section) or not other.cover.has(section) }
-}
-
-// Compares two quotes for the same rides, one charge at a time.
-proof fn better_terms_cost_less(network: Network, rides: [Ride], better: Terms, worse: Terms) {
-  require better.are_as_good_as(worse)
-
-  claim if quote_for(network, rides, worse.rider, worse.cover) returns _ {
-    not (quote_for(network, rides, better.rider, better.cover) fails)
-  }
-
-  claim if quote_for(network, rides, better.rider, better.cover) returns less
-      and quote_for(network, rides, worse.rider, worse.cover) returns more {
+  claim if price(network, worse) returns _ { not (price(network, better) fails) }
+  claim if price(network, better) returns less and price(network, worse) returns more {
     less.total <= more.total
   }
 
-  if charges_for(network, rides, worse.rider, worse.cover) returns more {
-    prove every at in 0..rides.size { can_be_charged_at(network, rides, better.cover, at) } by {
-      better_terms_can_be_charged(network, rides, better, worse, at, more[at])
+  if route.rides(network, worse.route) returns rides
+      and Cover.of_trip(network, better) returns wider
+      and Cover.of_trip(network, worse) returns narrower
+      and charges_for(network, rides, worse.rider, narrower) returns more {
+    prove wider.includes(narrower)
+    prove every at in 0..rides.size { can_be_charged_at(network, rides, wider, at) } by {
+      more_cover_can_be_charged(network, rides, worse.rider, wider, narrower, at, more[at])
     }
 
-    if charges_for(network, rides, better.rider, better.cover) returns less {
+    if charges_for(network, rides, better.rider, wider) returns less {
       prove every at in 0..rides.size { less[at].amount <= more[at].amount } by {
-        base_fare.keeps_order(network, rides[at], better.cover, worse.cover)
+        offer = transfers.offer(network, rides, at)
+        base_fare.keeps_order(network, rides[at], wider, narrower)
         charge.keeps_order(
           network,
           rides[at],
-          (less[at].base, transfers.offer(network, rides, at), better.rider),
-          (more[at].base, transfers.offer(network, rides, at), worse.rider),
+          Basis { base: less[at].base, offer, rider: better.rider },
+          Basis { base: more[at].base, offer, rider: worse.rider },
         )
       }
 
@@ -107,22 +70,23 @@ proof fn better_terms_cost_less(network: Network, rides: [Ride], better: Terms, 
   }
 }
 
-proof fn better_terms_can_be_charged(
+proof fn more_cover_can_be_charged(
   network: Network,
   rides: [Ride],
-  better: Terms,
-  worse: Terms,
+  rider: Rider,
+  wider: Cover,
+  narrower: Cover,
   at: Size,
   priced: Charge,
 ) {
-  require better.are_as_good_as(worse), at < rides.size
-  require base_fare.new(network, rides[at], worse.cover) returns base and priced.base == base
-  require is_charge_at(network, rides, worse.rider, at, priced)
+  require at < rides.size, wider.includes(narrower)
+  require base_fare.new(network, rides[at], narrower) returns base and priced.base == base
+  require is_charge_at(network, rides, rider, at, priced)
 
-  claim can_be_charged_at(network, rides, better.cover, at)
+  claim can_be_charged_at(network, rides, wider, at)
 
-  base_fare.keeps_order(network, rides[at], better.cover, worse.cover)
-  base_fare.more_cover_fits_the_table(network, rides[at], better.cover, worse.cover)
+  base_fare.keeps_order(network, rides[at], wider, narrower)
+  base_fare.more_cover_fits_the_table(network, rides[at], wider, narrower)
 }
 
 pub proof fn more_passes_never_make_a_journey_dearer(
@@ -133,11 +97,7 @@ pub proof fn more_passes_never_make_a_journey_dearer(
   spec better = Journey { ..journey, passes: more }
 
   require has_usable_passes(network, better)
-  require every section: Section {
-    if Wallet.of_journey(journey).covers(network, section) {
-      Wallet.of_journey(better).covers(network, section)
-    }
-  }
+  require Terms.of_journey(better).are_as_good_as(network, Terms.of_journey(journey))
 
   claim if cheapest(network, journey) returns _ { not (cheapest(network, better) fails) }
   claim if cheapest(network, journey) returns before and cheapest(network, better) returns after {
@@ -184,7 +144,8 @@ proof fn found_route_has_a_fare(
   worse: Journey,
   found: PricedRoute,
 ) {
-  require has_terms_as_good(network, better, worse), is_allowed(network, worse, found.route)
+  require Terms.of_journey(better).are_as_good_as(network, Terms.of_journey(worse))
+  require is_allowed(network, worse, found.route)
   require has_tried(network, worse, found.route), has_its_trips_quote(network, worse, found)
 
   claim fare_of(network, better, found.route) is some(fare) and fare <= found.quote.total

@@ -4,15 +4,7 @@ part of fares
 import ../../src/search/proofs/tail {
   Tail, fare_of, has_all_cover, on_boarding, ride_fare, tail_of, unpaid,
 }
-
-// The rider is a child if the other is, and their passes cover all that the other's do.
-spec fn has_terms_as_good(network: Network, better: Journey, worse: Journey) -> Bool {
-  (better.rider == :child or worse.rider == :adult) and every section: Section {
-    if Wallet.of_journey(worse).covers(network, section) {
-      Wallet.of_journey(better).covers(network, section)
-    }
-  }
-}
+import ../../src/transfers { Offer }
 
 // The two journeys may be the same, and so may the two routes.
 proof fn fare_is_within_the_price(
@@ -22,7 +14,8 @@ proof fn fare_is_within_the_price(
   worse: Journey,
   legs: [Leg],
 ) {
-  require has_terms_as_good(network, better, worse), are_alike(network, legs, direct)
+  require Terms.of_journey(better).are_as_good_as(network, Terms.of_journey(worse))
+  require are_alike(network, legs, direct)
   require is_allowed(network, worse, direct)
 
   spec taken = worse.by_way_of(legs)
@@ -37,10 +30,6 @@ proof fn fare_is_within_the_price(
       and route.rides(network, direct) returns those
       and Cover.of_trip(network, taken) returns cover {
     alike_routes_have_alike_rides(network, legs, direct, these, those)
-    prove every section: Section {
-      if cover.has(section) { Wallet.of_journey(better).covers(network, section) }
-    }
-
     prove every at in 0..those.size {
       ride_costs_at_most(
         network,
@@ -54,13 +43,14 @@ proof fn fare_is_within_the_price(
       prove offer_due(network, these, at) == offer_due(network, those, at)
       prove gets_its_discounts(network, these, at, quoted.charges[at])
       prove quoted.charges[at].discount
-        == min(offer_due(network, these, at), quoted.charges[at].base.price)
+        == min(offer_due(network, these, at).total(), quoted.charges[at].base.price)
       ride_fare_is_within_its_charge(
         network,
         better,
         those[at],
         these[at],
-        Terms { rider: worse.rider, cover },
+        Terms.of_journey(worse),
+        cover,
         offer_due(network, those, at),
         quoted.charges[at],
       )
@@ -101,50 +91,59 @@ spec fn share_before(network: Network, rides: [Ride], at: Int, giver: Ride) -> M
   transfers.share_due(network, giver.operator(), transfers.between(rides[at - 1], rides[at]))
 }
 
-spec fn offer_due(network: Network, rides: [Ride], at: Int) -> Int {
-  ride = rides.get(at) else return 0
-  share_before(network, rides, at, ride) + share_before(network, rides, at + 1, ride)
+spec fn offer_due(network: Network, rides: [Ride], at: Int) -> Offer {
+  ride = rides.get(at) else return Offer { boarding: 0, leaving: 0 }
+  Offer {
+    boarding: share_before(network, rides, at, ride),
+    leaving: share_before(network, rides, at + 1, ride),
+  }
 }
 
 spec fn ride_costs_at_most(
   network: Network,
   journey: Journey,
   ride: Ride,
-  offered: Int,
+  offer: Offer,
   amount: Int,
 ) -> Bool {
   charged = unpaid(network, journey, ride.legs.flat_map(traced => traced.sections))
   network.find_operator(ride.operator()) is some(operator)
-    and ride_fare(operator, journey.rider, charged, offered) is some(fare)
+    and ride_fare(operator, journey.rider, charged, offer.total()) is some(fare)
     and fare <= amount
 }
 
-// `priced` is the charge for `taken`, on those terms.
+// `priced` is the charge for `taken`, on those terms and with the cover that they give.
 proof fn ride_fare_is_within_its_charge(
   network: Network,
   journey: Journey,
   ride: Ride,
   taken: Ride,
   terms: Terms,
-  offered: Int,
+  cover: Cover,
+  offer: Offer,
   priced: Charge,
 ) {
   require are_alike_rides(network, taken, ride), express.total(network, ride) == 0
-  require journey.rider == :child or terms.rider == :adult
+  require Terms.of_journey(journey).are_as_good_as(network, terms)
   require every section: Section {
-    if terms.cover.has(section) { Wallet.of_journey(journey).covers(network, section) }
+    if cover.has(section) { terms.wallet.covers(network, section) }
   }
 
-  require base_fare.new(network, taken, terms.cover) returns base and priced.base == base
-  require priced.operator == taken.operator(), priced.discount == min(offered, priced.base.price)
+  require base_fare.new(network, taken, cover) returns base and priced.base == base
+  require priced.operator == taken.operator(),
+    priced.discount == min(offer.total(), priced.base.price)
   require adds_up(network, taken, priced), is_riders_price(network, terms.rider, priced)
 
-  claim ride_costs_at_most(network, journey, ride, offered, priced.amount)
+  claim ride_costs_at_most(network, journey, ride, offer, priced.amount)
+
+  prove every section: Section {
+    if cover.has(section) { Wallet.of_journey(journey).covers(network, section) }
+  }
 
   sections = taken.legs.flat_map(traced => traced.sections)
   few = unpaid(network, journey, ride.legs.flat_map(traced => traced.sections))
   same = unpaid(network, journey, sections)
-  many = sections.filter(section => not terms.cover.has(section))
+  many = sections.filter(section => not cover.has(section))
   permutation_filter(
     sections,
     ride.legs.flat_map(traced => traced.sections),
@@ -171,8 +170,8 @@ proof fn ride_fare_is_within_its_charge(
       base = BaseFare { covered_km: 0, charged_km: km, price: least }
       charge.price_for_keeps_order(
         operator,
-        (base, least - min(offered, least), journey.rider),
-        (priced.base, adult, terms.rider),
+        Basis { base, offer, rider: journey.rider },
+        Basis { base: priced.base, offer, rider: terms.rider },
       )
     }
   }
