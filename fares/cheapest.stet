@@ -6,7 +6,7 @@ part of fares
 import ../src/search/atlas { Atlas }
 import ../src/search/forecast { has_hope_for, hopes_after }
 import ../src/search/planner { Planner, begins_with_one_more, builds_the_allowed_routes }
-import ../src/search/rank { Rank, is_no_dearer }
+import ../src/search/rank { Rank, Score, is_no_dearer }
 
 pub data PricedRoute { route: List<Leg>, quote: Quote }
 
@@ -130,11 +130,11 @@ fn Search.explore(edit self, planner: Planner, cover: Cover, start: [Leg]) {
       }
     }
 
-    legs = hope.route
+    legs = hope.start
     prove planner.adds_a_leg(start, legs)
     proof begins_with_one_more(planner, start, legs[start.size])
     proof builds_the_allowed_routes(planner, legs)
-    if @best is some(best) and not hope.beats(best.rank) {
+    if @best is some(best) and not hope.could_beat(best.rank) {
       prove every whole: List<Leg> {
         if planner.builds(whole) and forecast.is_hope_for(planner, hope, whole) {
           @has_seen(network, journey, whole)
@@ -160,13 +160,8 @@ fn Search.consider(edit self, planner: Planner, legs: [Leg]) {
   claim @builds_on(network, journey, old self) and @has_seen(network, journey, legs)
 
   outcome = outcome_by(planner.atlas.network, planner.journey, legs)
-  rank = Rank {
-    fare: outcome.fare(),
-    legs: legs.size,
-    meters: planner.meters_of(legs),
-    route: legs,
-  }
-
+  score = Score { fare: outcome.fare(), legs: legs.size, meters: planner.meters_of(legs) }
+  rank = Rank { route: legs, score }
   if @best is some(best) and not rank.beats(best.rank) { return }
   @best = Candidate { rank, outcome }
 }

@@ -8,7 +8,7 @@ spec fn Search.is_sound(self, network: Network, journey: Journey) -> Bool {
     is_allowed(network, journey, legs)
       and never_reboards(legs)
       and has_tried(network, journey, legs)
-      and best.rank.fare == best.outcome.fare()
+      and best.rank.score.fare == best.outcome.fare()
       and match best.outcome {
         :quoted(quoted) =>
           has_its_trips_quote(network, journey, PricedRoute { route: legs, quote: quoted })
@@ -32,7 +32,7 @@ spec fn is_no_cheaper(network: Network, journey: Journey, legs: [Leg], best: Mon
 }
 
 spec fn Search.has_seen(self, network: Network, journey: Journey, legs: [Leg]) -> Bool {
-  @best is some(best) and is_no_cheaper(network, journey, legs, best.rank.fare)
+  @best is some(best) and is_no_cheaper(network, journey, legs, best.rank.score.fare)
 }
 
 // A route that reboards counts as seen once the one that stays aboard has been.
@@ -57,13 +57,13 @@ proof fn built_routes_stand_for_all(search: Search, planner: Planner, legs: [Leg
 spec fn Search.covers(self, network: Network, journey: Journey, legs: [Leg]) -> Bool {
   @best is some(best)
     and if price(network, journey.by_way_of(legs)) returns quoted {
-      is_no_dearer(best.rank.fare, quoted.total)
+      is_no_dearer(best.rank.score.fare, quoted.total)
     }
 }
 
 spec fn Search.builds_on(self, network: Network, journey: Journey, earlier: Search) -> Bool {
   (if earlier.is_sound(network, journey) { @is_sound(network, journey) })
     and if earlier.best is some(then) {
-      @best is some(now) and is_no_dearer(now.rank.fare, then.rank.fare)
+      @best is some(now) and is_no_dearer(now.rank.score.fare, then.rank.score.fare)
     }
 }

@@ -10,16 +10,15 @@ import ../trip { Leg }
 import ./planner { Planner, Stop, builds_the_allowed_routes }
 import ./promises/allowed { has_visited, is_plain, may_ride }
 import ./proofs/tail { fare_of, has_all_cover, specials_after, tail_of }
-import ./rank { Rank }
+import ./rank { Hope }
 import ./remainder { Remainder, has_bound, keep_best }
 
-// Has a rank for each leg that could follow `start` and lead to the journey's end. Its route is
-// `start` and that leg, and no route that begins so can beat it.
-pub fn hopes_after(planner: Planner, cover: Cover, start: [Leg]) -> List<Rank> {
+// Has a hope for each leg that could follow `start` and lead to the journey's end.
+pub fn hopes_after(planner: Planner, cover: Cover, start: [Leg]) -> List<Hope> {
   proved require planner.journey.from != planner.journey.to, planner.begins(start)
   proved require has_all_cover(planner.atlas.network, planner.journey, cover)
 
-  claim every hope in result { planner.adds_a_leg(start, hope.route) }
+  claim every hope in result { planner.adds_a_leg(start, hope.start) }
   claim every whole: List<Leg> {
     if planner.builds_after(start, whole) { has_hope_for(planner, result, start, whole) }
   }
@@ -27,7 +26,7 @@ pub fn hopes_after(planner: Planner, cover: Cover, start: [Leg]) -> List<Rank> {
   visited = planner.visited(start)
   next = planner.legs_at(planner.stop_after(start), visited)
   var forecast = Forecast { planner, cover, visited, known: Map() }
-  var hopes = List<Rank>()
+  var hopes = List<Hope>()
   for at, leg in next {
     invariant every whole: List<Leg> {
       if planner.builds_after(start, whole) and next[..at].has(whole[start.size]) {
@@ -60,12 +59,12 @@ type Forecast {
   claim every stop, remainders in @known { foresees(@planner, @visited, stop, remainders) }
 
 // It's none if no route begins with these legs.
-fn Forecast.hope(edit self, legs: [Leg]) -> Rank? {
+fn Forecast.hope(edit self, legs: [Leg]) -> Hope? {
   spec end = (old @planner).stop_after(legs)
 
   proved require legs.size > 0, every leg in legs { is_plain(@planner.atlas.network, leg) }
 
-  claim if result is some(hope) { hope.route == legs }
+  claim if result is some(hope) { hope.start == legs }
   claim every whole: List<Leg> {
     if legs.is_prefix_of(whole) and goes_through(@planner, @visited, end, whole) {
       result is some(hope) and is_hope_for(@planner, hope, whole)
@@ -83,9 +82,8 @@ fn Forecast.hope(edit self, legs: [Leg]) -> Rank? {
     remainders = @before(@planner.stop_after(legs[..at]), leg, remainders)
   }
 
-  best =
-    try remainders.min_by(each => (each.later is none, each.later else 0, each.legs, each.meters))
-  Rank { fare: best.later, legs: best.legs, meters: best.meters, route: legs }
+  best = try remainders.min_by(each => each.score().key())
+  Hope { start: legs, score: best.score() }
 }
 
 fn Forecast.remainders_at(edit self, stop: Stop) -> List<Remainder> {

@@ -5,6 +5,7 @@ import ../network { Network }
 import ../tests/helpers { city, city_with, journey_between, leg, pass_for }
 import ../tests/made_up
 import ./atlas { Atlas }
+import ./rank { Rank, Score }
 
 // The journey's passes have to be for track that exists.
 fn cover_of(network: Network, asked: Journey) -> Cover {
@@ -15,8 +16,8 @@ fn cover_of(network: Network, asked: Journey) -> Cover {
 fn hopes(network: Network, asked: Journey, start: [Leg] = []) -> List<Text> {
   indexed = Atlas.new(network)
   hopes_after(Planner.new(indexed, asked), cover_of(network, asked), start).map(hope => {
-    fare = if hope.fare is some(amount) { "{amount}" } else { "no price" }
-    "{hope.route[start.size].line} to {hope.route[start.size].to}: {fare} in {hope.legs}"
+    fare = if hope.score.fare is some(amount) { "{amount}" } else { "no price" }
+    "{hope.start[start.size].line} to {hope.start[start.size].to}: {fare} in {hope.score.legs}"
   })
 }
 
@@ -49,11 +50,13 @@ fn checked_ranks(routes: Planner, cover: Cover, start: [Leg]) -> List<Rank> {
         none
       }
 
-      ranks.push(Rank { fare, legs: legs.size, meters: routes.meters_of(legs), route: legs })
+      score = Score { fare, legs: legs.size, meters: routes.meters_of(legs) }
+      ranks.push(Rank { route: legs, score })
     }
 
     for rank in ranks {
-      expect hoped.first_where(hope => hope.route == legs) is some(hope) and not rank.beats(hope)
+      expect hoped.first_where(hope => hope.start == legs) is some(hope)
+        and not rank.beats(Rank { route: hope.start, score: hope.score })
     }
 
     found.append(ranks)

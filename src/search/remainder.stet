@@ -8,6 +8,7 @@ import ../transfers { Offer }
 import ../trip { Rider }
 import ../units { Km, Money }
 import ./proofs/tail { Tail }
+import ./rank { Score }
 import ./stint { Meters, Stint }
 
 pub data Remainder {
@@ -111,6 +112,9 @@ pub fn before_ride(
 
   before
 }
+
+// This is only for what remains before a route's first leg, where all of its rides are later ones.
+pub fn Remainder.score(self) -> Score { Score { fare: @later, legs: @legs, meters: @meters } }
 
 // The fare for a ride that starts here and takes no express, and for those after it.
 fn Remainder.fare(self, operator: Operator, rider: Rider, boarding: Money) -> Money? {

@@ -2,15 +2,15 @@
 part of forecast
 
 // The hope is no higher than the whole route's fare.
-pub spec fn is_hope_for(planner: Planner, hope: Rank, whole: [Leg]) -> Bool {
+pub spec fn is_hope_for(planner: Planner, hope: Hope, whole: [Leg]) -> Bool {
   if fare_of(planner.atlas.network, planner.journey, whole) is some(fare) {
-    hope.fare is some(least) and least <= fare
+    hope.score.fare is some(least) and least <= fare
   }
 }
 
-pub spec fn has_hope_for(planner: Planner, hopes: [Rank], start: [Leg], whole: [Leg]) -> Bool {
+pub spec fn has_hope_for(planner: Planner, hopes: [Hope], start: [Leg], whole: [Leg]) -> Bool {
   any hope in hopes {
-    hope.route.get(start.size) == whole.get(start.size) and is_hope_for(planner, hope, whole)
+    hope.start.get(start.size) == whole.get(start.size) and is_hope_for(planner, hope, whole)
   }
 }
 
