@@ -92,7 +92,7 @@ pub spec fn is_one_ride(network: Network, ride: Ride) -> Bool {
 
 // A leg has its line's operator, and its sections and direction are those of the track from its
 // first station to its second.
-spec fn is_traced(network: Network, traced: TracedLeg) -> Bool {
+pub spec fn is_traced(network: Network, traced: TracedLeg) -> Bool {
   leg = traced.leg
   traced.operator == operator_of(network, leg)
     and track.between(network, leg.line, leg.from, leg.to) is some(stretch)

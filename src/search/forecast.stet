@@ -3,8 +3,9 @@
 // share all that follows it, and the time doesn't grow with the number of routes.
 part proofs/forecast_bounds_tail
 
+import ../network { Network }
 import ../passes { Cover, Wallet }
-import ../route
+import ../route { TracedLeg }
 import ../transfers { Transfer }
 import ../trip { Leg }
 import ./planner { Planner, Stop, builds_the_allowed_routes }
@@ -142,50 +143,61 @@ fn Forecast.before(self, stop: Stop, leg: Leg, after: [Remainder]) -> List<Remai
 
   if after.is_empty() { return [] }
 
-  network = @planner.atlas.network
-  rider = @planner.journey.rider
-  traced = route.follow(network, leg) catch _ { panic("a planned leg is on the network's track") }
-  operator = network.operator(traced.operator)
-  charged = traced.sections.filter(section => not @cover.has(section))
-  aboard = remainder.with_leg(after, operator, charged, @planner.km_of(leg))
-  prove every whole: List<Leg> {
-    if takes(@planner, stop, leg, whole) and bounds_rest(@planner, after, whole, stop.legs + 1) {
-      has_bound(
-        aboard,
-        operator.short_hops,
-        tail.on_boarding(
-          network,
-          @planner.journey,
-          traced,
-          tail_of(network, @planner.journey, whole, stop.legs + 1),
-        ),
-      )
-    }
-  } by {
-    builds_the_allowed_routes(@planner, whole)
-    prove may_ride(network, @planner.journey, whole[stop.legs].line)
-    prove every section in traced.sections { section.stretch.line == leg.line }
-    filter_same(
-      traced.sections,
-      section => not @cover.has(section),
-      section => not Wallet.of_journey(@planner.journey).covers(network, section),
-    )
-    prove charged == tail.unpaid(network, @planner.journey, traced.sections)
-    prove specials_after(network, whole, stop.legs + 1) == operator.short_hops
+  traced = route.follow(@planner.atlas.network, leg) catch _ {
+    panic("a planned leg is on the network's track")
   }
 
-  line = stop.line else return remainder.before_ride(aboard, operator, rider, 0, 0)
-  previous = network.line(line) else panic("a planned leg is on one of the network's lines")
-  if previous.operator == traced.operator { return aboard }
+  aboard = @once_aboard(traced, after)
+  @before_boarding(stop, traced, aboard)
+}
 
-  transfer = Transfer {
+// Adds the leg's distance, and the sections of it that no pass covers.
+fn Forecast.once_aboard(self, traced: TracedLeg, after: [Remainder]) -> List<Remainder> {
+  proved require route.is_traced(@planner.atlas.network, traced)
+  proved require is_plain(@planner.atlas.network, traced.leg)
+
+  claim every whole: List<Leg>, at: Size {
+    if has_leg_at(@planner, whole, at, traced.leg) and bounds_rest(@planner, after, whole, at + 1) {
+      bounds_rest_aboard(@planner, result, traced, whole, at)
+    }
+  } by {
+    cover_leaves_the_unpaid(@planner, @cover, traced, whole, at)
+  }
+
+  operator = @planner.atlas.network.operator(traced.operator)
+  charged = traced.sections.filter(section => not @cover.has(section))
+  remainder.with_leg(after, operator, charged, @planner.km_of(traced.leg))
+}
+
+// If the leg starts a ride, all of that ride is now known, and so it's priced.
+fn Forecast.before_boarding(
+  self,
+  stop: Stop,
+  traced: TracedLeg,
+  take aboard: List<Remainder>,
+) -> List<Remainder> {
+  proved require is_on_a_line(@planner, stop), route.is_traced(@planner.atlas.network, traced)
+
+  network = @planner.atlas.network
+  rider = @planner.journey.rider
+  operator = network.operator(traced.operator)
+  transfer = transfer_at(network, stop, traced)
+    else return remainder.before_ride(aboard, operator, rider, 0, 0)
+  if transfer.from_operator == transfer.to_operator { return aboard }
+
+  boarding = transfers.share(network, transfer.to_operator, transfer)
+  leaving = transfers.share(network, transfer.from_operator, transfer)
+  remainder.before_ride(aboard, operator, rider, boarding, leaving)
+}
+
+// It's none for a route's first leg.
+fn transfer_at(network: Network, stop: Stop, traced: TracedLeg) -> Transfer? {
+  previous =
+    network.line(try stop.line) else panic("a planned leg is on one of the network's lines")
+  Transfer {
     from_operator: previous.operator,
     arrival: stop.station,
     to_operator: traced.operator,
-    departure: leg.from,
+    departure: traced.leg.from,
   }
-
-  boarding = transfers.share(network, traced.operator, transfer)
-  leaving = transfers.share(network, previous.operator, transfer)
-  remainder.before_ride(aboard, operator, rider, boarding, leaving)
 }

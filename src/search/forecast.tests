@@ -1,7 +1,6 @@
 import random
 import ../../fares
 import ../journey { Journey }
-import ../network { Network }
 import ../tests/helpers { city, city_with, journey_between, leg, pass_for }
 import ../tests/made_up
 import ./atlas { Atlas }

@@ -20,7 +20,11 @@ spec fn is_on_a_line(planner: Planner, stop: Stop) -> Bool {
 
 // The planner builds the route, which takes this leg from the stop.
 spec fn takes(planner: Planner, stop: Stop, leg: Leg, whole: [Leg]) -> Bool {
-  planner.builds(whole) and planner.is_stop_of(stop, whole) and whole.get(stop.legs) == leg
+  planner.is_stop_of(stop, whole) and has_leg_at(planner, whole, stop.legs, leg)
+}
+
+spec fn has_leg_at(planner: Planner, whole: [Leg], at: Int, leg: Leg) -> Bool {
+  planner.builds(whole) and whole.get(at) == leg
 }
 
 // One of the remainders bounds what's left of the route after `done` of its legs.
@@ -31,6 +35,24 @@ spec fn bounds_rest(planner: Planner, remainders: [Remainder], whole: [Leg], don
     specials_after(network, whole, done),
     tail_of(network, planner.journey, whole, done),
   )
+}
+
+// The same, for a rider who has just boarded `traced`, which is the route's leg at `at`.
+spec fn bounds_rest_aboard(
+  planner: Planner,
+  remainders: [Remainder],
+  traced: TracedLeg,
+  whole: [Leg],
+  at: Int,
+) -> Bool {
+  network = planner.atlas.network
+  after = tail_of(network, planner.journey, whole, at + 1)
+  network.find_operator(traced.operator) is some(operator)
+    and has_bound(
+      remainders,
+      operator.short_hops,
+      tail.on_boarding(network, planner.journey, traced, after),
+    )
 }
 
 // The planner builds the route, which has come to all of `visited` when it reaches the stop.
@@ -62,4 +84,31 @@ proof fn goes_on(planner: Planner, visited: [Str], stop: Stop, whole: [Leg]) {
   }
 
   if stop.legs < whole.size { prove planner.offers(whole[..stop.legs], whole[stop.legs]) }
+}
+
+// On a route that the planner builds, the search's cover takes off just what the passes do.
+proof fn cover_leaves_the_unpaid(
+  planner: Planner,
+  cover: Cover,
+  traced: TracedLeg,
+  whole: [Leg],
+  at: Int,
+) {
+  spec network = planner.atlas.network
+  spec journey = planner.journey
+
+  require journey.from != journey.to, has_all_cover(network, journey, cover)
+  require route.is_traced(network, traced), has_leg_at(planner, whole, at, traced.leg)
+
+  claim traced.sections.filter(section => not cover.has(section))
+    == tail.unpaid(network, journey, traced.sections)
+
+  builds_the_allowed_routes(planner, whole)
+  prove may_ride(network, journey, whole[at].line)
+  prove every section in traced.sections { section.stretch.line == traced.leg.line }
+  filter_same(
+    traced.sections,
+    section => not cover.has(section),
+    section => not Wallet.of_journey(journey).covers(network, section),
+  )
 }
