@@ -118,11 +118,9 @@ fn Search.explore(edit self, planner: Planner, cover: Cover, start: [Leg]) {
 
   var hopes = hopes_after(planner, cover, start)
   hopes.sort_with((one, other) => one.beats(other))
-  prove every whole: List<Leg> {
-    if planner.builds_after(start, whole) { has_hope_for(planner, hopes, start, whole) }
-  }
 
   for at, hope in hopes {
+    // The best route so far is an allowed one, and never gets dearer.
     invariant @builds_on(network, journey, old self)
     invariant every whole: List<Leg> {
       if planner.builds_after(start, whole) and has_hope_for(planner, hopes[..at], start, whole) {

@@ -58,10 +58,6 @@ fn note_lines(edit ridden: Set<Text>, planner: Planner, start: [Leg]) {
     proof begins_with_one_more(planner, start, leg)
     proof builds_the_allowed_routes(planner, legs)
     if planner.arrives(leg) {
-      prove every taken in legs {
-        rides_line(legs, taken.line) and may_ride(network, journey, taken.line)
-      }
-
       for taken in legs { ridden.add(taken.line) }
       prove has_lines_of(ridden, legs)
     }

@@ -105,10 +105,4 @@ proof fn cover_leaves_the_unpaid(
 
   builds_the_allowed_routes(planner, whole)
   prove may_ride(network, journey, whole[at].line)
-  prove every section in traced.sections { section.stretch.line == traced.leg.line }
-  filter_same(
-    traced.sections,
-    section => not cover.has(section),
-    section => not Wallet.of_journey(journey).covers(network, section),
-  )
 }
