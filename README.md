@@ -1,8 +1,12 @@
 # Through fares
 
-A library that builds a rail fare across several operators, and a small command that drives it. Give
-it a network and a trip, and it shows the fare, how it came about, and each operator's portion. Or
-give it two stations, and it finds the cheapest route between them.
+A commuter may cross three railways on one trip, each with its own fare table. This library works
+out what they pay, after passes, specials, discounts and supplements, and how much of it goes to each
+operator. It can also find the cheapest route between two stations. A small command drives it.
+
+## Pricing a trip
+The command reads two JSON files. The *network* has a city's lines and fare tables, and the *trip*
+has a date, a route and any passes. From this folder, build it and price a child's commute:
 
     stet build
     tmp/main examples/city.json examples/commute.json
@@ -35,7 +39,8 @@ Add `--json` for the same as JSON, or give `-` as the trip to read it from stand
 command exits with 1 if the trip can't be priced, 2 for bad input and 3 if its output was lost.
 
 ## Finding the cheapest route
-With `--cheapest`, the second input is a *journey*, such as examples/journey.json:
+With `--cheapest`, the second input is a *journey*, which gives two stations in place of a route.
+This one is examples/journey.json:
 
 ```json
 {"date": "2027-01-08", "from": "Harbor", "to": "College"}
@@ -88,7 +93,8 @@ A journey is refused, with exit code 1, for the first of these that applies:
 1. `from`, or else `to`, is on no line.
 2. They're the same station or share an interchange, so no train is needed.
 3. A valid pass has a leg on an unknown line, or a faulty one on a line that any allowed route
-   rides, even one that wouldn't win. A misspelling there could hide the cheapest route.
+   rides, even one that wouldn't win or can't be priced. A leg is *faulty* unless it's between two
+   different stations of its line. A misspelling there could hide the cheapest route.
 4. No route is allowed: "no route from Harbor to College with at most 1 change".
 5. All are passed over: "no route from Orchard to Summit can be priced: Hill has no price for
    12.2 km". The reason is what the first allowed route gets as a trip, in the order for ties.
@@ -109,8 +115,8 @@ These can still be slow:
 - **A much larger network.** A grid of 40,000 stations takes about 3 s at three changes.
 
 ## The library
-In your own project, run `stet add DIR rail/fares`, where DIR is this folder. With a copy of
-examples/city.json beside your code:
+In your own project, run `stet add DIR rail/fares`, where DIR is this folder. This program then
+prices a trip, if there's a copy of examples/city.json beside it:
 
 ```stet
 import rail/fares { Leg, Network, Trip }
@@ -150,6 +156,7 @@ the gates. Then, for each ride:
    line. So does one that's on the same line as that leg, and goes the other way. A change of line
    is never taken as turning back, even if the new line leads back to where the rider was.
 6. A child pays half of the result, rounded as the operator says, unless it has a flat fare.
+   Rounding up never takes that above the adult's price.
 
 ### A flat fare for children
 If an operator has a `child_flat_fare`, a child pays that for each ride in place of what steps 2 to
@@ -203,7 +210,7 @@ begins or ends with white space, including Unicode's, such as a no-break space. 
 misspelling, even a capital letter or a zero-width space, still makes a different station.
 
 A station appears once on a line, so write a loop or a branch as two lines. Changing between them
-costs nothing.
+starts no new fare, but it does use one of a journey's `max_changes`.
 
 Each station in a discount's `at` must be on a line of one of its two operators, and either be on a
 line of the other or share an interchange with a station that is. Otherwise the network is refused,
@@ -216,76 +223,43 @@ A pass's leg on one of the network's lines that the trip doesn't ride is ignored
 stations. A valid pass's leg on an unknown line, or a faulty one on a line that's ridden, gets the
 trip refused, since it may be a misspelling.
 
-## What's proved, and what's tested
-These are proved of `fares.price`, for every network and every trip:
-- It always ends, with a quote or a refusal, and never panics. Running out of memory isn't covered.
-- A trip gets a quote exactly when all of these hold, unless its distances or prices are too large
-  to add up in 64 bits:
-  - It has legs. Each is between two stations of its line, and connects with the one before.
-  - Its expresses run on their legs' lines.
-  - No charged or express distance is beyond its table.
-  - Each leg of its valid passes is for track that exists, or is on a known line that isn't ridden.
-- A longer pass, or one more, for track that exists, never makes a trip dearer or gets it refused.
-- A pass's leg on a known line that the trip doesn't ride changes nothing in its quote or refusal.
-- A trip that's priced for an adult is priced for a child, and costs no more.
-- Where an operator has a flat fare, a child who keeps to its trains, inside the gates, pays no more
-  than one flat fare and the supplements.
-- Adding, changing or removing a flat fare never gets an adult's trip refused. Nor does it change
-  what an adult pays for any ride, or what a child pays for another operator's ride or for one that
-  passes cover in full.
+## What's proved
+These hold for every input, unless the program runs out of memory or stack.
 
-And of every quote:
-- The rides hold the route's legs, each once and in order. A new ride starts exactly where the rider
-  changes operator or leaves the gates, and each ride has one charge.
-- A leg's sections are all the track between its two stations, cut at each station on the way, in
-  whatever order the line lists them. A ride's covered and charged distances add up to its legs'.
-- The distance that's charged is exactly that of the ride's sections that no valid pass covers, and
-  a ride that's covered in full has no base fare.
-- That distance is priced once, by the band that it falls in, or at the lower price of one of the
-  operator's own specials. That a rider gets the special that's due, and no other, is only tested.
-- A ride's discount is exactly its operator's share of the best discount that fits the transfer at
-  each end, up to its base fare, whatever passes the rider holds. Which ones fit is only tested.
-- A ride's supplements add up to the band's price for each run of legs on one express, and no run
-  has legs on both sides of a walk. That a run ends where the service changes or the rider turns
-  back, and nowhere else, is only tested.
-- A charge's steps add up to its amount. A child pays half, rounded as the operator says, or else
-  one flat fare and half of the supplements, as described above, and never more than the adult's
-  price.
-- The portions add up to the fare, and each is the sum of that operator's own rides.
+- **Answers.** `fares.price` and `fares.cheapest` always end, and never panic. A trip gets a quote
+  exactly when its route can be ridden, its passes are acceptable and it's within its tables, unless
+  its distances or undiscounted prices are too large to add up in 64 bits.
+- **Rides.** A new ride starts exactly where the rider changes operator or leaves the gates. Its
+  charged distance is exactly the track that it goes over and no valid pass covers. That's priced
+  once, by its band or a cheaper special of its operator's. A ride covered in full has no base fare.
+- **Discounts, supplements and children.** A ride gets its operator's share of the best discount
+  that fits each of its transfers, up to its base fare. Each run on an express pays its band's
+  supplement, and no run spans a walk. A child pays half or a flat fare, as described above.
+- **Portions.** They add up to the fare, and each is the sum of its operator's own rides.
+- **Better terms never cost more.** Being a child never makes a trip or a journey dearer, or gets it
+  refused. Nor does a longer pass, or one more, for track that exists.
+- **What makes no difference.** A pass's leg on a known line that a trip doesn't ride changes
+  nothing. A flat fare never gets an adult's trip refused, or changes what's paid for an adult's
+  ride, another operator's ride or one that's covered in full.
+- **The cheapest route** is allowed, no allowed route costs less, and its quote is what it gets as a
+  trip. Unless one of refusals 1 to 3 applies, a route is found whenever an allowed one can be
+  priced. Refusal 4 comes only when none is allowed, and 5 gives an allowed route's reason.
+- **Networks.** In one that's accepted, a discount's `at` is never empty, and its operators meet at
+  each of those stations.
 
-And of every network that's accepted: if a discount has an `at`, it names at least one station, and
-the two operators meet at each. That a sound network is accepted is only tested.
+## What's only tested
+Examples test these, and most of the first three are also compared with plain models, on thousands
+of made-up trips and journeys.
 
-And of `fares.cheapest`, for every network and every journey:
-- It always ends, though it may take minutes or more, and never panics. Running out of memory or
-  stack isn't covered.
-- The route that it gives is allowed, and no allowed route costs less. It never says "no route", in
-  either wording, when an allowed one can be priced.
-- It says "no route … with at most" so many changes only when no route is allowed. Otherwise its
-  reason is one that an allowed route gets as a trip. That it's the first route's is only tested.
-- The quote is exactly what `fares.price` gives for that route.
-- It gives a route or says "no route" exactly when both stations exist, a train is needed and no
-  pass is faulty (refusals 1 to 3, above).
-- A journey that gets a route for an adult gets one for a child, and costs no more. So does one
-  with passes that cover at least as much, as long as none of them is faulty in that way.
-
-The rest is only tested:
-- By examples, and against a plain model on 8,000 made-up trips: which special applies, which
-  discounts fit a transfer, where a run on an express ends, the name and distance shown for each
-  supplement, and the reason given when a table or an express refuses a trip. The model compares
-  every field of the quote. Its cities have unordered stations, interchanges, flat fares and tables
-  that end.
-- On made-up trips: that a flat fare leaves every other field of an adult's quote, or of another
-  operator's charge, as it was, and changes no reason for a refusal.
-- By examples, and on 4,300 made-up journeys against a plain model that lists every allowed route:
-  which of two equally cheap routes wins, which of the first three refusals is given, with what
-  station or reason, and whose reason is given when no route can be priced.
-- By scripts, on examples and on 90 made-up journeys: how long a search takes.
-- With each of Unicode's white space characters: that a station's name can't begin or end with one.
-- By an example, and on 2,000 made-up trips: that taking a special away never lowers a trip's fare.
-- By examples alone: which stations connect (the proofs take that on trust), the other reasons for
-  refusing a trip, which other networks are refused and the reason given for any, reading JSON,
-  printing a quote or a route, and the command's exit codes.
+- The proofs take on trust which stations connect, which discounts fit a transfer, and where else
+  than at a walk a run on an express ends.
+- They don't show that a rider gets the special that's due and no other, or that each supplement
+  has the right name and distance.
+- They don't show which of two equally cheap routes wins, or which reason a refusal gives.
+- They don't show that taking a special away never lowers a fare, or that a flat fare leaves the
+  steps of other rides as they were.
+- They don't cover which other networks are refused or accepted, reading JSON, printing, the
+  command's exit codes or how long a search takes.
 
 The rules on single values, such as that bands rise and that no price is negative, are checked at
-run time as those values are read or built.
+run time, as those values are read or built.
