@@ -1,8 +1,8 @@
 # Through fares
 
 A commuter may cross three railways on one trip, each with its own fare table. This library works
-out what they pay, after passes, specials, discounts and supplements, and how much of it goes to each
-operator. It can also find the cheapest route between two stations. A small command drives it.
+out what they pay, after passes, specials, discounts and supplements, and how much of it goes to
+each operator. It can also find the cheapest route between two stations. A small command drives it.
 
 ## Pricing a trip
 The command reads two JSON files. The *network* has a city's lines and fare tables, and the *trip*
