@@ -8,9 +8,15 @@ import ./trip { Leg, Pass, PassLeg, Trip }
 // The passes that a rider holds, valid or not, and the day of travel.
 pub data Wallet { date: Date, passes: [Pass] }
 
-pub fn Wallet.of_trip(trip: Trip) -> Wallet { Wallet { date: trip.date, passes: trip.passes } }
+pub fn Wallet.of_trip(trip: Trip) -> Wallet {
+  claim result.date == trip.date and result.passes == trip.passes
+
+  Wallet { date: trip.date, passes: trip.passes }
+}
 
 pub fn Wallet.of_journey(journey: Journey) -> Wallet {
+  claim result.date == journey.date and result.passes == journey.passes
+
   Wallet { date: journey.date, passes: journey.passes }
 }
 
