@@ -147,12 +147,13 @@ fn Forecast.before(self, stop: Stop, leg: Leg, after: [Remainder]) -> List<Remai
     panic("a planned leg is on the network's track")
   }
 
-  aboard = @once_aboard(traced, after)
-  @before_boarding(stop, traced, aboard)
+  // The two steps are about the same operator.
+  prove operator_of(@planner.atlas.network, leg.line) == traced.operator
+  @before_boarding(stop, leg, @once_aboard(traced, after))
 }
 
 // Adds the leg's distance, and the sections of it that no pass covers.
-fn Forecast.once_aboard(self, traced: TracedLeg, after: [Remainder]) -> List<Remainder> {
+fn Forecast.once_aboard(self, take traced: TracedLeg, after: [Remainder]) -> List<Remainder> {
   proved require route.is_traced(@planner.atlas.network, traced)
   proved require is_plain(@planner.atlas.network, traced.leg)
 
@@ -165,7 +166,10 @@ fn Forecast.once_aboard(self, traced: TracedLeg, after: [Remainder]) -> List<Rem
   }
 
   operator = @planner.atlas.network.operator(traced.operator)
-  charged = traced.sections.filter(section => not @cover.has(section))
+
+  // A `filter` would copy each section's names, which slows the search.
+  var charged = take traced.sections
+  charged.retain(section => not @cover.has(section))
   remainder.with_leg(after, operator, charged, @planner.km_of(traced.leg))
 }
 
@@ -173,16 +177,16 @@ fn Forecast.once_aboard(self, traced: TracedLeg, after: [Remainder]) -> List<Rem
 fn Forecast.before_boarding(
   self,
   stop: Stop,
-  traced: TracedLeg,
+  leg: Leg,
   take aboard: List<Remainder>,
 ) -> List<Remainder> {
-  proved require is_on_a_line(@planner, stop), route.is_traced(@planner.atlas.network, traced)
+  proved require is_on_a_line(@planner, stop), is_plain(@planner.atlas.network, leg)
 
   network = @planner.atlas.network
   rider = @planner.journey.rider
-  operator = network.operator(traced.operator)
-  transfer = transfer_at(network, stop, traced)
-    else return remainder.before_ride(aboard, operator, rider, 0, 0)
+  operator = network.operator(operator_of(network, leg.line))
+  transfer =
+    transfer_at(network, stop, leg) else return remainder.before_ride(aboard, operator, rider, 0, 0)
   if transfer.from_operator == transfer.to_operator { return aboard }
 
   boarding = transfers.share(network, transfer.to_operator, transfer)
@@ -191,13 +195,23 @@ fn Forecast.before_boarding(
 }
 
 // It's none for a route's first leg.
-fn transfer_at(network: Network, stop: Stop, traced: TracedLeg) -> Transfer? {
-  previous =
-    network.line(try stop.line) else panic("a planned leg is on one of the network's lines")
+fn transfer_at(network: Network, stop: Stop, leg: Leg) -> Transfer? {
+  proved require is_plain(network, leg)
+  proved require if stop.line is some(name) { network.line(name) is not none }
+
   Transfer {
-    from_operator: previous.operator,
+    from_operator: operator_of(network, try stop.line),
     arrival: stop.station,
-    to_operator: traced.operator,
-    departure: traced.leg.from,
+    to_operator: operator_of(network, leg.line),
+    departure: leg.from,
   }
+}
+
+fn operator_of(network: Network, name: Str) -> Str {
+  proved require network.line(name) is not none
+
+  claim network.find_operator(result) is not none
+
+  line = network.line(name) else panic("a planned leg is on one of the network's lines")
+  line.operator
 }
