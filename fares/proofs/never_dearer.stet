@@ -130,10 +130,6 @@ pub proof fn a_childs_journey_is_never_dearer(network: Network, journey: Journey
     the_same_routes_are_allowed(network, journey, better)
     a_child_never_pays_more(network, journey.by_way_of(adult.route))
     found_route_has_a_fare(network, better, journey, adult)
-    prove if has_tried(network, better, adult.route) {
-      price(network, better.by_way_of(adult.route)) returns quoted
-        and quoted.total <= adult.quote.total
-    }
   }
 }
 
