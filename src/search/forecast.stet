@@ -147,8 +147,6 @@ fn Forecast.before(self, stop: Stop, leg: Leg, after: [Remainder]) -> List<Remai
     panic("a planned leg is on the network's track")
   }
 
-  // The two steps are about the same operator.
-  prove operator_of(@planner.atlas.network, leg.line) == traced.operator
   @before_boarding(stop, leg, @once_aboard(traced, after))
 }
 
@@ -181,6 +179,15 @@ fn Forecast.before_boarding(
   take aboard: List<Remainder>,
 ) -> List<Remainder> {
   proved require is_on_a_line(@planner, stop), is_plain(@planner.atlas.network, leg)
+
+  claim if route.follow(@planner.atlas.network, leg) returns traced {
+    every whole: List<Leg> {
+      if takes(@planner, stop, leg, whole)
+          and bounds_rest_aboard(@planner, aboard, traced, whole, stop.legs) {
+        bounds_rest(@planner, result, whole, stop.legs)
+      }
+    }
+  }
 
   network = @planner.atlas.network
   rider = @planner.journey.rider
